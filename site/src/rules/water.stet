@@ -39,14 +39,15 @@ pub fn Water.joined(self, other: Water) -> Water {
   sum
 }
 
-// Returns a share of the water, and then the rest.
-pub fn Water.split(self, share: Percent) -> (Water, Water) {
+// Returns `part` out of every `whole` drops, and then the rest.
+pub fn Water.split(self, part: Int, whole: Int) -> (Water, Water) {
+  require 0 <= part <= whole and whole > 0
   claim every dye in 0..dye_count { result.0.drops[dye] + result.1.drops[dye] == @drops[dye] }
-  claim every dye in 0..dye_count { result.0.drops[dye] == @drops[dye] * share / 100 }
+  claim every dye in 0..dye_count { result.0.drops[dye] == @drops[dye] * part / whole }
 
   var taken = Water {}, rest = Water {}
   for dye in 0..dye_count {
-    taken.drops[dye] = @drops[dye] * share / 100
+    taken.drops[dye] = @drops[dye] * part / whole
     rest.drops[dye] = @drops[dye] - taken.drops[dye]
   }
 
@@ -85,7 +86,7 @@ pub fn Band.divide(self, share: Percent) -> (Band, Band) {
     result.0.drops_of(dye) + result.1.drops_of(dye) == @drops_of(dye)
   }
 
-  (left, right) = (@left.split(share), @right.split(share))
+  (left, right) = (@left.split(share, 100), @right.split(share, 100))
   (Band { left: left.0, right: right.0 }, Band { left: left.1, right: right.1 })
 }
 
@@ -94,8 +95,7 @@ pub fn Band.stirred(self, strength: Percent) -> Band {
   claim every dye: Dye { result.drops_of(dye) == @drops_of(dye) }
 
   if @is_dry() { return self }
-  share = (strength * @right.volume() + @volume() / 2) / @volume()
-  (leaves_left, stays_left) = @left.split(share)
-  (leaves_right, stays_right) = @right.split(strength - share)
+  (leaves_left, stays_left) = @left.split(strength * @right.volume(), 100 * @volume())
+  (leaves_right, stays_right) = @right.split(strength * @left.volume(), 100 * @volume())
   Band { left: stays_left.joined(leaves_right), right: stays_right.joined(leaves_left) }
 }

@@ -1,0 +1,146 @@
+// The water in every reach, and the gates and logs with which the viewer changes it.
+import ./map { Gate, Place, Reach }
+import ./water { Band, Dye, Percent, Water }
+
+// This many drops rise from each spring whenever the water moves on by a row.
+pub const spring_volume = 10_000
+
+// An open gate takes this much of its stream.
+const diverted_share = 55
+
+// Left alone, the two halves of a stream blend by this much in each row.
+const gentle_stir = 5
+
+// A log shelters this many rows below it from the current.
+pub const lee_rows = 7
+
+// Fish cast for a scent in this many rows below a fork.
+pub const pool_rows = 8
+
+pub const max_logs = 12
+
+// Water takes fewer rows than this to reach the sea by any route.
+const longest_route = 240
+
+pub data NoLogsLeft {}
+
+pub type River {
+  bands: List<List<Band>>,
+  open_gates: Set<Gate> = Set(),
+  pub readonly logs: List<Place> = [],
+}
+
+// A river that has run with its gates shut for long enough to fill.
+pub fn River.new() -> River {
+  var river = River { bands: Reach.all.map(reach => List.filled(reach.rows, Band {})) }
+  river.settle()
+  river
+}
+
+pub fn River.settle(edit self) {
+  for _ in 0..longest_route { @flow() }
+}
+
+pub fn River.at(self, place: Place) -> read Band { @bands[Int(place.reach)][place.row] }
+
+// ## Flowing
+
+// Moves all the water down by a row. What was at the mouth is lost to the sea.
+pub fn River.flow(edit self) {
+  arriving = Reach.all.map(reach => @arriving_in(reach))
+  for index, edit rows in @bands { shift(edit rows, arriving[index]) }
+  for log in @logs { @bands[Int(log.reach)][log.row] = @at(log).stirred(100) }
+}
+
+fn River.arriving_in(self, reach: Reach) -> Band {
+  match reach.head() {
+    :spring(dye) => {
+      half = Water.pure(dye, spring_volume / 2)
+      Band { left: half, right: half }
+    }
+    :fork(left, right) => water.meet(@at(left.foot()), @at(right.foot()))
+    :through(gate) => @divided_at(gate).0
+    :past(gate) => @divided_at(gate).1
+  }
+}
+
+fn River.divided_at(self, gate: Gate) -> (Band, Band) {
+  @at(gate.above.foot()).divide(if @is_open(gate) { diverted_share } else { 0 })
+}
+
+fn shift(edit rows: List<Band>, arriving: Band) {
+  _ = rows.pop()
+  for edit band in rows { band = band.stirred(gentle_stir) }
+  rows.insert(0, arriving)
+}
+
+// ## Gates and logs
+
+pub fn River.is_open(self, gate: Gate) -> Bool { @open_gates.has(gate) }
+
+pub fn River.toggle(edit self, gate: Gate) {
+  if @is_open(gate) { @open_gates.swap_remove(gate) } else { @open_gates.add(gate) }
+}
+
+// A log that's dropped in the pool below a fork lodges at its head, above all the casting fish.
+pub fn lodging_place(place: Place) -> Place {
+  is_in_pool = place.reach.head() is :fork(_, _) and place.row < pool_rows
+  if is_in_pool { Place { reach: place.reach, row: 1 } } else { place }
+}
+
+// Lifts out the log that's near a place, or else drops one there.
+pub fn River.toggle_log(edit self, touched: Place) {
+  place = lodging_place(touched)
+  if (@log_near(touched) else @log_near(place)) is some(found) {
+    @logs.retain(log => log != found)
+    return
+  }
+
+  if @logs.size >= max_logs { fail NoLogsLeft {} }
+  @logs.push(place)
+}
+
+pub fn River.log_near(self, place: Place) -> Place? {
+  @logs.first_where(log => log.reach == place.reach and (log.row - place.row).abs() <= 2)
+}
+
+// ## The effort of the climb
+
+// What a fish meets in a row, and the fat that it costs at the stream's usual volume.
+pub table Going | usual_cost: Int {
+  slack         | 3
+  steady        | 10
+  rapids        | 60
+  leap          | 150
+}
+
+pub fn River.going_at(self, place: Place) -> Going {
+  if @logs.has(place) { return :leap }
+  if @logs.any(log => log.reach == place.reach and 0 < place.row - log.row <= lee_rows) {
+    return :slack
+  }
+
+  if place.is_rapids() { :rapids } else { :steady }
+}
+
+// The fat that it takes to swim into a row. A swollen stream costs more, and a drained one less.
+pub fn River.effort_at(self, place: Place) -> Size {
+  claim result >= 1
+
+  usual = usual_volumes[Int(place.reach)]
+  max(@going_at(place).usual_cost * (usual + @at(place).volume()) / (2 * usual), 1)
+}
+
+// A side channel is dug to hold the whole of the stream that feeds it.
+pub const usual_volumes: List<Int> = Reach.all.map(reach => {
+  volume_with_gates_shut(if reach.head() is :through(gate) { gate.above } else { reach })
+})
+
+fn volume_with_gates_shut(reach: Reach) -> Int {
+  match reach.head() {
+    :spring(_) => spring_volume
+    :fork(left, right) => volume_with_gates_shut(left) + volume_with_gates_shut(right)
+    :past(gate) => volume_with_gates_shut(gate.above)
+    :through(_) => 0
+  }
+}

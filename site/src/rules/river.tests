@@ -1,0 +1,71 @@
+import ./scent { Scent }
+
+const pool = Place { reach: :north_upper, row: 4 }
+
+fn snow_at(river: River, bank: water.Side) -> Int {
+  Scent.of(river.at(pool).along(bank)).shares[Int(Dye.snow)]
+}
+
+fn effort_through(river: River, reach: Reach) -> Int {
+  List.filled_by(reach.rows, row => Int(river.effort_at(Place { reach, row }))).sum()
+}
+
+test "every spring's dye reaches the sea, whichever gates are open" {
+  var river = River()
+  for gate in each([[], [Gate.long], Gate.all.list()]) { river.toggle(gate) }
+  river.settle()
+  expect river.at(map.mouth).whole().drops == [10_000; 6]
+}
+
+test "a gate carries its dye into the next valley until it's shut" {
+  var river = River()
+  expect river.at(Reach.snow_channel.top()).is_dry()
+  river.toggle(:snow)
+  river.settle()
+  expect river.at(Reach.cedar_lower.foot()).whole().drops == [10_000, 5500, 0, 0, 0, 0]
+  expect river.at(Reach.snow_lower.foot()).whole().drops == [0, 4500, 0, 0, 0, 0]
+  river.toggle(:snow)
+  river.settle()
+  expect river == River()
+}
+
+test "the banks below a fork smell different, until a log churns them together" {
+  var river = River()
+  expect (snow_at(river, :left), snow_at(river, :right)) == (90, 9)
+  river.toggle_log(pool)
+  river.settle()
+  expect (snow_at(river, :left), snow_at(river, :right)) == (50, 50)
+}
+
+test "a log eases the rapids below it, but is only an obstacle in steady water" {
+  var river = River()
+  expect effort_through(river, :north_middle) == 18 * 10 + 6 * 60
+  river.toggle_log(Place { reach: :north_middle, row: 10 })
+  expect effort_through(river, :north_middle) == 16 * 10 + 150 + 7 * 3
+  expect effort_through(river, :snow_lower) == 23 * 10
+  river.toggle_log(Place { reach: :snow_lower, row: 10 })
+  expect effort_through(river, :snow_lower) == 15 * 10 + 150 + 7 * 3
+}
+
+test "a gate eases the stream that it drains, and hardens the one that it swells" {
+  var river = River()
+  river.toggle(:snow)
+  river.settle()
+  expect river.effort_at(Reach.snow_lower.foot()) == 7
+  expect river.effort_at(Reach.cedar_lower.foot()) == 12
+}
+
+test "a second touch lifts the log that the first one dropped" (place: Place) {
+  var river = River { bands: [] }
+  river.toggle_log(place)
+  expect river.logs.size == 1
+  river.toggle_log(place)
+  expect river.logs == []
+}
+
+test "there are only twelve logs" {
+  var river = River()
+  for reach in Reach.all[..12] { river.toggle_log(reach.foot()) }
+  expect river.toggle_log(Reach.long_channel.foot()) fails NoLogsLeft {}
+  expect river.logs.size == 12
+}
