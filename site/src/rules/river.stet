@@ -43,6 +43,14 @@ pub fn River.settle(edit self) {
 
 pub fn River.at(self, place: Place) -> read Band { @bands[Int(place.reach)][place.row] }
 
+pub fn River.is_running(self, reach: Reach) -> Bool { not @at(reach.foot()).is_dry() }
+
+// The left and right arms of the fork at the head of a reach, if both have water to offer.
+pub fn River.running_arms(self, reach: Reach) -> (Reach, Reach)? {
+  :fork(left, right) = reach.head() else return none
+  if @is_running(left) and @is_running(right) { (left, right) } else { none }
+}
+
 // ## Flowing
 
 // Moves all the water down by a row. What was at the mouth is lost to the sea.

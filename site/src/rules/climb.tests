@@ -1,0 +1,87 @@
+import ./map { Gate, Reach }
+import ./salmon { Fry }
+import ./water { Dye, Water }
+
+const untouched = River()
+const plenty = 9000
+
+fn set_out(home: Water, fat: Size, edit rng: Rng) -> Climber {
+  Climber(Fry.hatch(home).grown(fat), edit rng)
+}
+
+fn finish(take climber: Climber, waters: River, edit rng: Rng) -> Climber {
+  while climber.activity is not :spawning(_) { climber.advance(waters, edit rng) }
+  climber
+}
+
+// Where each of a hundred fish from the same water ends up.
+fn run(waters: River, home: Water, fat: Size) -> List<Climber> {
+  var rng = random.new(1)
+  List.filled_by(100, _ => finish(set_out(home, fat, edit rng), waters, edit rng))
+}
+
+fn count_of(climbers: [Climber], ending: Ending) -> Int {
+  climbers.count(climber => climber.activity == :spawning(ending))
+}
+
+test "well-fed fish all find their own stream in an untouched river" {
+  dye = each(Dye.all)
+  for climber in run(untouched, Water.pure(dye, 1), plenty) {
+    expect climber.activity == :spawning(:home)
+    expect Scent.of(untouched.at(climber.place).whole()) == Scent.pure(dye)
+  }
+}
+
+test "fish that hatched in a blend stop where they meet it again" {
+  reach = each(Reach.north_upper, Reach.south_lower)
+  for climber in run(untouched, untouched.at(reach.top()).whole(), plenty) {
+    expect (climber.activity, climber.place.reach) == (:spawning(:home), reach)
+  }
+}
+
+test "a log below a fork sends about half the fish up the wrong arm" {
+  var waters = untouched
+  waters.toggle_log(Reach.north_upper.top())
+  waters.settle()
+  expect 35 <= count_of(run(waters, Water.pure(:snow, 1), plenty), :lost) <= 65
+}
+
+test "fish follow their scent up a side channel" {
+  var waters = untouched, rng = random.new(1), detours = 0
+  waters.toggle(:snow)
+  waters.settle()
+  for _ in 0..100 {
+    var climber = set_out(Water.pure(:snow, 1), plenty, edit rng)
+    while climber.activity is not :spawning(_) and climber.place.reach != :snow_channel {
+      climber.advance(waters, edit rng)
+    }
+
+    if climber.place.reach == :snow_channel { detours += 1 }
+  }
+
+  expect detours > 60
+}
+
+test "lean fish settle short of home, unless logs tame the rapids for them" {
+  var waters = untouched
+  expect count_of(run(waters, Water.pure(:iron, 1), 1750), :worn_out) == 100
+  waters.toggle_log(Place { reach: :north_middle, row: 10 })
+  waters.toggle_log(Place { reach: :north_upper, row: 18 })
+  expect count_of(run(waters, Water.pure(:iron, 1), 1750), :home) == 100
+}
+
+test "a fish in a channel that's shut backs out of it, and carries on" {
+  var waters = untouched, rng = random.new(1)
+  waters.toggle(:snow)
+  waters.settle()
+  var climber = set_out(Water.pure(:cedar, 1), plenty, edit rng)
+  climber.place = Place { reach: :snow_channel, row: each(10, 11) }
+  waters.toggle(:snow)
+  while climber.activity is not :spawning(_) {
+    waters.flow()
+    climber.advance(waters, edit rng)
+  }
+
+  expect climber.activity == :spawning(:home)
+  expect climber.place.reach is :cedar_upper | :cedar_lower
+}

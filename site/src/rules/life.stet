@@ -1,0 +1,118 @@
+// The circle of a salmon's life: the sea, the climb, the nest, and the way back down.
+import random { Rng }
+import ./climb { Climber }
+import ./map { Place }
+import ./river { River }
+import ./salmon { Fry, Salmon }
+import ./scent { Scent }
+import ./water { dye_count }
+
+// The young of one nest travel together, so a single Fry stands for them all. They're called smolts
+// once they reach salt water.
+pub type Stage =
+  | at_sea(Salmon)
+  | climbing(Climber)
+  | eggs(Place)
+  | fry(Fry, Place)
+  | smolts(Fry)
+  | stranded
+
+pub fn Stage.next(self, waters: River, edit rng: Rng) -> Stage {
+  // A climb begins at the mouth, and from there on the fish's fat only falls.
+  claim if result is :climbing(after) {
+    match self {
+      :at_sea(salmon) => after.salmon == salmon and after.place == map.mouth
+      :climbing(before) =>
+        after.salmon.fat <= before.salmon.fat and after.salmon.home == before.salmon.home
+      else => false
+    }
+  }
+
+  // No climber goes back to sea to feed, and it lays its eggs where it stopped.
+  claim if self is :climbing(climber) { result is :climbing(_) or result == :eggs(climber.place) }
+
+  // Eggs that are under water hatch, and the young remember just what's flowing over them then.
+  claim if self is :eggs(nest) and not waters.at(nest).is_dry() {
+    result is :fry(young, place) and place == nest and every dye in 0..dye_count {
+      young.home.shares[dye]
+        == (waters.at(nest).left.drops[dye] + waters.at(nest).right.drops[dye]) * 100
+          / waters.at(nest).volume()
+    }
+  }
+
+  // None of the water that they pass through afterward changes that.
+  claim if self is :fry(young, _) and result is :fry(later, _) | :smolts(later) { later == young }
+
+  match self {
+    :at_sea(salmon) => :climbing(Climber(salmon, edit rng))
+    :climbing(climber) if climber.activity is :spawning(_) => :eggs(climber.place)
+    :climbing(climber) => {
+      var moved = climber
+      moved.advance(waters, edit rng)
+      :climbing(moved)
+    }
+    :eggs(place) | :fry(_, place) if waters.at(place).is_dry() => :stranded
+    :eggs(place) => :fry(Fry.hatch(waters.at(place).whole()), place)
+    :fry(young, place) => if place.downstream() is some(below) {
+      :fry(young, below)
+    } else {
+      :smolts(young)
+    }
+    :smolts(_) | :stranded => self
+  }
+}
+
+// Eggs remember nothing yet.
+pub fn Stage.memory(self) -> Scent? {
+  match self {
+    :at_sea(salmon) => salmon.home
+    :climbing(climber) => climber.salmon.home
+    :fry(young, _) | :smolts(young) => young.home
+    :eggs(_) | :stranded => none
+  }
+}
+
+// A fish's `id` passes to its eggs and then to the first of its young, so that a viewer can follow
+// one family. The present move lasts `ticks`, of which `ticks_done` have gone by.
+pub type Life {
+  pub readonly id: Int,
+  pub readonly generation: Int,
+  pub readonly stage: Stage,
+  pub readonly ticks: Int,
+  pub readonly ticks_done: Int = 0,
+}
+
+pub fn Life.new(id: Int, generation: Int, salmon: Salmon, ticks_at_sea: Int) -> Life {
+  Life { id, generation, stage: :at_sea(salmon), ticks: ticks_at_sea }
+}
+
+pub fn Life.is_due(self) -> Bool { @ticks_done >= @ticks }
+
+pub fn Life.tick(edit self, waters: River, edit rng: Rng) {
+  claim if old @stage is :climbing(before) and @stage is :climbing(after) {
+    after.salmon.fat <= before.salmon.fat
+  }
+
+  if @is_due() {
+    @stage = @stage.next(waters, edit rng)
+    (@ticks, @ticks_done) = (@length_of_move(), 0)
+  }
+
+  @ticks_done += 1
+}
+
+// Some fish swim faster than others, so that they don't travel in step.
+fn Life.length_of_move(self) -> Int {
+  match @stage {
+    :climbing(climber) => match climber.activity {
+      :swimming => (11 + @id % 5) * (if climber.place.is_rapids() { 2 } else { 1 })
+      :leaping => 44
+      :casting => 54
+      :falling_back => 8
+      :spawning(_) => 200
+    }
+    :eggs(_) => 720
+    :fry(_, _) => 9
+    else => 180
+  }
+}

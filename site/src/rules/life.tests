@@ -1,0 +1,30 @@
+import ./map { Reach }
+import ./water { Water }
+
+fn live_until(edit life: Life, waters: River, is_reached: fn(Stage) -> Bool) {
+  var rng = random.new(1)
+  while not is_reached(life.stage) { life.tick(waters, edit rng) }
+}
+
+fn snow_fish(fat: Size) -> Life { Life(1, 1, Fry.hatch(Water.pure(:snow, 1)).grown(fat), 0) }
+
+test "a strong fish's young remember its own stream, and a weak one's remember another" {
+  (fat, remembered) = each((3000, [0, 100, 0, 0, 0, 0]), (1500, [0, 50, 50, 0, 0, 0]))
+  var life = snow_fish(fat)
+  live_until(edit life, River(), stage => stage is :smolts(_))
+  expect life.stage.memory()?.shares.map(share => Int(share)) == remembered.list()
+}
+
+test "the young remember the water that they hatch in, and not the water that they were laid in" {
+  var waters = River(), rng = random.new(1)
+  eggs = Stage.eggs(Reach.cedar_lower.foot())
+  expect eggs.next(waters, edit rng).memory() == Scent.pure(:cedar)
+  waters.toggle(:snow)
+  waters.settle()
+  expect eggs.next(waters, edit rng).memory() == Scent { shares: [64, 35, 0, 0, 0, 0] }
+}
+
+test "eggs in a dry channel never hatch" {
+  var rng = random.new(1)
+  expect Stage.eggs(Reach.snow_channel.foot()).next(River(), edit rng) == :stranded
+}
