@@ -1,0 +1,67 @@
+import ./map { Gate, Place, Reach }
+
+const under_way = Valley(1, lead_in: 20 * ticks_per_second)
+
+fn pass(edit valley: Valley, seconds: Int) {
+  for _ in 0..seconds * ticks_per_second { valley.tick() }
+}
+
+fn size_of(valley: Valley, dyes: List<Dye>) -> Int {
+  runs.census(valley.lives).first_where(count => count.run.dyes == dyes)?.fish else 0
+}
+
+test "left alone, the six runs last, most fish get home, and the weak found runs of their own" {
+  var valley = Valley(each(1, 2))
+  pass(edit valley, 600)
+  for dye in Dye.all { expect 10 <= size_of(valley, [dye]) <= 50 }
+  expect size_of(valley, [:snow, :iron]) >= 10
+  expect valley.endings.size == 50
+  expect valley.endings.count(ending => ending == :home) >= 40
+}
+
+test "a log at the first fork leaves many fish lost or worn out" {
+  var valley = Valley(1)
+  valley.river.toggle_log(Reach.estuary.top())
+  pass(edit valley, 120)
+  expect valley.endings.count(ending => ending == :lost) >= 5
+  expect valley.endings.count(ending => ending == :home) <= 30
+}
+
+test "an open gate makes a blend that no fish knew before, and strays make it their home" {
+  is_open = each(false, true)
+  var valley = Valley(1)
+  if is_open { valley.river.toggle(:iron) }
+  pass(edit valley, 300)
+  expect (size_of(valley, [:iron, :moss]) > 0) == is_open
+}
+
+test "a log jam starves the runs above it, and spares the rest" {
+  var valley = Valley(1)
+  for row in 8..38 by 3 { valley.river.toggle_log(Place { reach: :north_upper, row }) }
+  pass(edit valley, 600)
+  expect size_of(valley, [:snow]) + size_of(valley, [:iron]) == 0
+  expect size_of(valley, [:moss]) >= 10
+}
+
+type Meddling = gate(Gate) | log(Place) | wait(ticks: u8)
+
+test "whatever the viewer does, no climber gains fat and no two lives share an id" (
+  meddlings: List<Meddling>,
+) {
+  var valley = under_way
+  for meddling in meddlings {
+    before = Map.of(valley.lives, life => ((life.id, life.generation), life.stage))
+    match meddling {
+      :gate(gate) => valley.river.toggle(gate)
+      :log(place) => valley.river.toggle_log(place) catch river.NoLogsLeft(_) {}
+      :wait(ticks) => for _ in 0..ticks { valley.tick() }
+    }
+
+    expect Set.of(valley.lives.map(life => life.id)).size == valley.lives.size
+    for life in valley.lives {
+      :climbing(now) = life.stage else continue
+      some(:climbing(then)) = before.get((life.id, life.generation)) else continue
+      expect now.salmon.fat <= then.salmon.fat
+    }
+  }
+}
