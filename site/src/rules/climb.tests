@@ -2,7 +2,6 @@ import ./map { Gate, Reach }
 import ./salmon { Fry }
 import ./water { Dye, Water }
 
-const untouched = River()
 const plenty = 9000
 
 fn set_out(home: Water, fat: Size, edit rng: Rng) -> Climber {
@@ -25,7 +24,7 @@ fn count_of(climbers: [Climber], ending: Ending) -> Int {
 }
 
 test "well-fed fish all find their own stream in an untouched river" {
-  dye = each(Dye.all)
+  (untouched, dye) = (River(), each(Dye.all))
   for climber in run(untouched, Water.pure(dye, 1), plenty) {
     expect climber.activity == :spawning(:home)
     expect Scent.of(untouched.at(climber.place).whole()) == Scent.pure(dye)
@@ -33,21 +32,21 @@ test "well-fed fish all find their own stream in an untouched river" {
 }
 
 test "fish that hatched in a blend stop where they meet it again" {
-  reach = each(Reach.north_upper, Reach.south_lower)
+  (untouched, reach) = (River(), each(Reach.north_upper, Reach.south_lower))
   for climber in run(untouched, untouched.at(reach.top()).whole(), plenty) {
     expect (climber.activity, climber.place.reach) == (:spawning(:home), reach)
   }
 }
 
 test "a log below a fork sends about half the fish up the wrong arm" {
-  var waters = untouched
+  var waters = River()
   waters.toggle_log(Reach.north_upper.top())
   waters.settle()
   expect 35 <= count_of(run(waters, Water.pure(:snow, 1), plenty), :lost) <= 65
 }
 
 test "fish follow their scent up a side channel" {
-  var waters = untouched, rng = random.new(1), detours = 0
+  var waters = River(), rng = random.new(1), detours = 0
   waters.toggle(:snow)
   waters.settle()
   for _ in 0..100 {
@@ -63,7 +62,7 @@ test "fish follow their scent up a side channel" {
 }
 
 test "lean fish settle short of home, unless logs tame the rapids for them" {
-  var waters = untouched
+  var waters = River()
   expect count_of(run(waters, Water.pure(:iron, 1), 1750), :worn_out) == 100
   waters.toggle_log(Place { reach: :north_middle, row: 10 })
   waters.toggle_log(Place { reach: :north_upper, row: 18 })
@@ -71,7 +70,7 @@ test "lean fish settle short of home, unless logs tame the rapids for them" {
 }
 
 test "a fish in a channel that's shut backs out of it, and carries on" {
-  var waters = untouched, rng = random.new(1)
+  var waters = River(), rng = random.new(1)
   waters.toggle(:snow)
   waters.settle()
   var climber = set_out(Water.pure(:cedar, 1), plenty, edit rng)

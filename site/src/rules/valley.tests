@@ -1,7 +1,5 @@
 import ./map { Gate, Place, Reach }
 
-const under_way = Valley(1, lead_in: 20 * ticks_per_second)
-
 fn pass(edit valley: Valley, seconds: Int) {
   for _ in 0..seconds * ticks_per_second { valley.tick() }
 }
@@ -48,7 +46,7 @@ type Meddling = gate(Gate) | log(Place) | wait(ticks: u8)
 test "whatever the viewer does, no climber gains fat and no two lives share an id" (
   meddlings: List<Meddling>,
 ) {
-  var valley = under_way
+  var valley = Valley(1, lead_in: 20 * ticks_per_second)
   for meddling in meddlings {
     before = Map.of(valley.lives, life => ((life.id, life.generation), life.stage))
     match meddling {

@@ -1,0 +1,27 @@
+test "a row is about a unit long everywhere, so that the water seems to keep its speed" {
+  reach = each(Reach.all)
+  length = distances_along(trace_curve(reach)).last() else 0
+  expect 0.9 < length / F32(reach.rows) < 1.1
+}
+
+test "every reach is on the map, and ends in the one below it" {
+  reach = each(Reach.all)
+  head = station(reach, 0).at
+  expect 0 < head.x < map_size.x and 0 < head.y < map_size.y
+  below = reach.below() else return
+  expect (station(reach, F32(reach.rows)).at - station(below, 0).at).length()
+    < bed_half_width(below)
+}
+
+test "a fork's right arm is on the right of its left arm" {
+  reach = each(Reach.all)
+  :fork(left, right) = reach.head() else return
+  apart = station(right, F32(right.rows - 6)).at - station(left, F32(left.rows - 6)).at
+  expect apart.dot(station(reach, 0).upstream.perpendicular()) > 3
+}
+
+test "a point finds the row that it's in, and a point in the forest finds none" {
+  place = Place { reach: each(Reach.all), row: 9 }
+  expect place_near(middle_of(place).beside(1)) == place
+  expect place_near(vec2(50, 10)) is none
+}
