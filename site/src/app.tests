@@ -1,6 +1,6 @@
 import shading { vec2 }
-import test_tabs { open_tab }
-import ./looking { hue_at, open_world }
+import test_tabs { BrowserTab, TestColor, open_tab }
+import ./looking { color_at, commonest, hue_at, hue_of, hues_along, open_world, skip }
 import ./scene/course
 
 with test_tabs
@@ -9,10 +9,35 @@ test "a browser with no GPU is told why there's no picture" {
   expect open_tab("/").is_visible("This page needs WebGPU.")
 }
 
-test "the land has meadows and woods, and a shut channel is bare gravel" {
+// The colors along a line through the woods north of the river.
+fn woods(tab: BrowserTab) -> List<TestColor> {
+  List.filled_by(10, k => color_at(tab, vec2(36 + F32(k) * 1.5, 20)))
+}
+
+test "the world opens in autumn, and snow falls in winter" {
+  set_time_limit(5m)
+  tab = open_world()
+  (meadow, alder) = (vec2(100, 44), vec2(27.2, 8))
+  expect commonest(woods(tab).map(hue_of)) == :green
+  expect hue_at(tab, alder) is :red | :amber and color_at(tab, alder).r > 90
+  expect hue_at(tab, course.station(:long_channel, 20).at) == :gray
+  expect color_at(tab, meadow).b < 70
+  skip(tab, 36s)
+  expect color_at(tab, meadow).b > 130
+}
+
+test "each spring has its own dye, which keeps to its own bank below a fork" {
   set_time_limit(3m)
   tab = open_world()
-  expect hue_at(tab, vec2(35, 30)) == :amber
-  expect hue_at(tab, vec2(63, 20)) == :green
-  expect hue_at(tab, course.station(:long_channel, 20).at) == :gray
+  expect commonest(hues_along(tab, :cedar_upper, 4, 20)) == :amber
+  expect commonest(hues_along(tab, :snow_upper, 4, 20)) == :cyan
+  expect commonest(hues_along(tab, :iron_upper, 4, 20)) == :red
+  expect commonest(hues_along(tab, :moss_upper, 4, 20)) == :green
+  expect commonest(hues_along(tab, :heather_upper, 4, 20)) == :pink
+  expect commonest(hues_along(tab, :slate_upper, 4, 20)) == :blue
+  expect commonest(hues_along(tab, :south_upper, 1, 12, offset: -2)) == :green
+  expect commonest(hues_along(tab, :south_upper, 1, 12, offset: 2)) == :pink
+
+  sea = color_at(tab, vec2(3, 85))
+  expect sea.b > sea.g > sea.r
 }

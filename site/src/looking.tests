@@ -1,6 +1,8 @@
 // Helpers for tests that open the page and look at its picture.
 import shading { Vec2 }
 import test_tabs { BrowserTab, TestColor, css, open_blank_tab, wait }
+import ./rules/map { Reach }
+import ./scene/course
 
 pub const canvas = css("canvas")
 
@@ -9,15 +11,22 @@ pub fn open_world() -> BrowserTab {
   tab = open_blank_tab()
   tab.add_gpu()
   tab.resize(1056, 700)
+  tab.set_frame_rate(10)
   tab.visit("/")
+  wait(100ms)
   look(tab)
   tab
 }
 
 pub fn look(tab: BrowserTab) {
   tab.set_gpu_drawing(true)
-  wait(40ms)
+  wait(100ms)
   tab.set_gpu_drawing(false)
+}
+
+pub fn skip(tab: BrowserTab, time: Duration) {
+  wait(time)
+  look(tab)
 }
 
 // Where a point of the map is on the canvas, while all 176 by 100 units of it are in view.
@@ -49,3 +58,11 @@ pub fn hue_of(color: TestColor) -> Hue {
 }
 
 pub fn hue_at(tab: BrowserTab, point: Vec2) -> Hue { hue_of(color_at(tab, point)) }
+
+// The hues at several rows of a reach, this far toward its right bank.
+pub fn hues_along(tab: BrowserTab, reach: Reach, from: Int, to: Int, offset: F32 = 0) -> List<Hue> {
+  List.filled_by(to - from, k => hue_at(tab, course.station(reach, F32(from + k)).beside(offset)))
+}
+
+// Fish and thin patches of dye can cover any one point.
+pub fn commonest(hues: [Hue]) -> Hue? { hues.max_by(hue => hues.count(other => other == hue)) }

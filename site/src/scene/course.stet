@@ -42,9 +42,9 @@ table shape_of(reach: Reach) -> Shape {
   :heather_channel => Shape(138, 84, -8, -54, 2, -2.2)
 }
 
-const river_mouth = vec2(16, 54)
+pub const river_mouth = vec2(16, 54)
 
-pub fn half_width_for(volume: F32) -> F32 { 2.15 * sqrt(volume / river.spring_volume) }
+pub fn half_width_for(volume: F32) -> F32 { 2.4 * sqrt(volume / river.spring_volume) }
 
 // Half the width of a reach's bed, which the water may fall short of or spill over.
 pub fn bed_half_width(reach: Reach) -> F32 {

@@ -77,8 +77,9 @@ pub fn offshore(at: Vec2) -> F32 {
 fn height_at(at: Vec2, inland: F32) -> F32 {
   ridges = 1 - abs(rough_noise(at * 0.06) * 2 - 1)
   crags = 1 - abs(rough_noise(at * 0.21) * 2 - 1)
-  uplift = 6 + 13 * smoothstep(70, 180, at.x)
-  smoothstep(-1, valley_width, inland) * uplift * (0.25 + ridges * 0.75 + crags * 0.2)
+  uplift = 5 + 12 * smoothstep(70, 180, at.x)
+  (1 - (1 - saturate(inland / valley_width)).powi(2)) * uplift
+    * (0.25 + ridges * 0.75 + crags * 0.2)
 }
 
 pub fn Land.ground_at(self, at: Vec2) -> Ground {
@@ -94,13 +95,13 @@ pub fn Ground.daylight(self) -> Rgb { rgb(0.3, 0.42, 0.62).mix(rgb(1.55, 1.3, 1)
 pub fn Ground.color(self, at: Vec2, now: Light) -> Rgb {
   grain = rough_noise(at * 1.3)
   green = rgb(0.05, 0.085, 0.03).mix(rgb(0.075, 0.13, 0.035), now.spring)
-  meadow = green.mix(rgb(0.075, 0.07, 0.03), now.autumn)
+  meadow = green.mix(rgb(0.062, 0.068, 0.028), now.autumn)
   turf = meadow.mix(rgb(0.016, 0.04, 0.028), smoothstep(0.3, 0.55, @lushness))
-  upland = turf.mix(rgb(0.085, 0.085, 0.1), smoothstep(-2, 2, @height + grain * 2 - tree_line - 1))
+  upland = turf.mix(rgb(0.06, 0.07, 0.09), smoothstep(-2, 2, @height + grain * 2 - tree_line - 1))
 
   snow_line = shading.mix(15.5, -4, now.winter)
   snow = smoothstep(-0.5, 1.5, @height + (grain - @lushness) * 5 - snow_line)
-  cover = (upland * (0.7 + grain * 0.6)).mix(rgb(0.3, 0.36, 0.48), snow)
+  cover = (upland * (0.7 + grain * 0.6)).mix(rgb(0.2, 0.3, 0.5), snow)
 
   beach = smoothstep(-7, -1, offshore(at))
   bareness = smoothstep(0.5, -0.3, @inland - grain * 1.1 - beach * 2.5)
@@ -110,7 +111,7 @@ pub fn Ground.color(self, at: Vec2, now: Light) -> Rgb {
 
 fn gravel(at: Vec2) -> Rgb {
   stones = max(pebbles(at.rotate(vec2(1.3, 0.7))), pebbles(at.rotate(vec2(0.8, 2.1))) * 0.7)
-  rgb(0.075, 0.07, 0.06).mix(rgb(0.17, 0.16, 0.14), stones)
+  rgb(0.06, 0.062, 0.062).mix(rgb(0.15, 0.155, 0.15), stones)
 }
 
 // One round stone in each square of a grid, each of its own size and shade.

@@ -1,21 +1,42 @@
 // Draws the valley, from the ground up.
 import browser
+import gpu
 import graphics { Frame }
-import shading { Camera2d, black }
+import shading { Camera2d, black, transparent }
 import ../rules/valley { Valley }
+import ./forest { Tree }
 import ./land { Land }
 import ./light { Light }
+import ./sea
+import ./streams
+import ./surface
+import ./weather
 
 // What stays on the GPU from frame to frame. It can all be made again if the GPU is lost.
-pub type Scene { land: Land }
+pub type Scene { land: Land, trees: gpu.Buffer<Tree> }
 
-pub fn Scene.new() -> Scene { Scene { land: Land() } }
+pub fn Scene.new() -> Scene {
+  terrain = Land()
+  Scene { land: terrain, trees: forest.plant(terrain) }
+}
 
 pub fn Scene.draw(self, canvas: HTMLCanvasElement, shown: Camera2d, valley: Valley) {
   var frame = Frame.new(canvas)
   now = Light(valley.now, shown.size.y / F32(frame.height))
+  water = frame.render_to_texture(frame.width, frame.height, transparent, (edit pass) => {
+    pass.camera = shown
+    sea.draw(edit pass, valley.river, now)
+    streams.draw(edit pass, valley, now)
+  })
+
   frame.render_to_screen(black, (edit pass) => {
     pass.camera = shown
-    pass.fill(pixel => @land.ground_at(pixel.position_2d()).color(pixel.position_2d(), now))
+    pass.fill(pixel => {
+      at = pixel.position_2d()
+      surface.flood(@land.ground_at(at).color(at, now), water.sample(pixel.uv), at, now)
+    })
+
+    forest.draw(edit pass, @trees, now)
+    weather.draw(edit pass, now)
   })
 }
