@@ -32,7 +32,7 @@ task play {
     last_frame = now
     graphics.resize_to_display(canvas)
     world.resize(canvas.client_width, canvas.client_height)
-    scene.draw(canvas, world.camera.shown(), world.valley)
+    scene.draw(canvas, world.camera.shown(), world.valley, world.bodies)
   }
 }
 

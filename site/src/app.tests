@@ -1,6 +1,7 @@
 import shading { vec2 }
 import test_tabs { BrowserTab, TestColor, open_tab }
-import ./looking { color_at, commonest, hue_at, hue_of, hues_along, open_world, skip }
+import ./looking { brightness, color_at, commonest, hue_at, hue_of, hues_along, open_world, skip }
+import ./rules/runs { Run }
 import ./scene/course
 
 with test_tabs
@@ -40,4 +41,31 @@ test "each spring has its own dye, which keeps to its own bank below a fork" {
 
   sea = color_at(tab, vec2(3, 85))
   expect sea.b > sea.g > sea.r
+}
+
+test "each salmon is drawn where it is, brighter than the water, in the color of its home" {
+  set_time_limit(3m)
+  tab = open_world()
+  var seen = 0
+  for (life, at) in looking.lone_lives() {
+    :climbing(climber) = life.stage else continue
+    color = color_at(tab, at)
+    expect hue_of(color) == looking.hue_for(Run.of(climber.salmon.home).dyes[0])
+    expect brightness(color) > 210
+    seen += 1
+  }
+
+  expect seen >= 15
+}
+
+test "salmon wait at sea, and fry swim down to it" {
+  set_time_limit(3m)
+  (tab, lives) = (open_world(), looking.lone_lives())
+  (_, adult) =
+    lives.first_where(((life, at)) => life.stage is :at_sea(_) and at.y > 66) else panic("no adult")
+  (_, shoal) = lives.first_where(((life, _)) => life.stage is :fry(_, _)) else panic("no fry")
+  expect brightness(color_at(tab, adult)) > 130
+  around =
+    List.filled_by(25, k => color_at(tab, shoal + vec2(F32(k % 5 - 2), F32(k / 5 - 2)) * 0.17))
+  expect around.any(color => brightness(color) > 200 and min(color.r, min(color.g, color.b)) > 130)
 }

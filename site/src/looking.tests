@@ -1,8 +1,12 @@
 // Helpers for tests that open the page and look at its picture.
 import shading { Vec2 }
 import test_tabs { BrowserTab, TestColor, css, open_blank_tab, wait }
+import ./rules/life { Life }
 import ./rules/map { Reach }
+import ./rules/valley { Valley }
+import ./rules/water { Dye }
 import ./scene/course
+import ./scene/swimmers { Swimmers }
 
 pub const canvas = css("canvas")
 
@@ -66,3 +70,28 @@ pub fn hues_along(tab: BrowserTab, reach: Reach, from: Int, to: Int, offset: F32
 
 // Fish and thin patches of dye can cover any one point.
 pub fn commonest(hues: [Hue]) -> Hue? { hues.max_by(hue => hues.count(other => other == hue)) }
+
+pub table hue_for(dye: Dye) -> Hue {
+  :cedar   => :amber
+  :snow    => :cyan
+  :iron    => :red
+  :moss    => :green
+  :heather => :pink
+  :slate   => :blue
+}
+
+pub fn brightness(color: TestColor) -> Int { max(color.r, max(color.g, color.b)) }
+
+// The page's world is the same on every visit, so a twin of it can say where to look. This gives
+// each life that has no other near it, after the twelve ticks that `open_world` takes.
+pub fn lone_lives() -> List<(Life, Vec2)> {
+  var twin = Valley(1, lead_in: 70 * 60)
+  var bodies = Swimmers(twin)
+  for _ in 0..12 {
+    twin.tick()
+    bodies.follow(twin)
+  }
+
+  all = twin.lives.filter_map(life => (life, (try bodies.body_of(life)).at))
+  all.filter(((_, at)) => all.count(((_, other)) => (other - at).length() < 2) == 1)
+}

@@ -3,11 +3,13 @@ import shading
 import ./rules/calendar { ticks_per_second }
 import ./rules/valley { Valley }
 import ./scene/camera { Camera }
+import ./scene/swimmers { Swimmers }
 
 // By this time, there are salmon at every stage of life.
 const lead_in = 70 * ticks_per_second
 
 pub var valley = Valley(1, lead_in: lead_in)
+pub var bodies = Swimmers(@valley)
 pub var camera = Camera()
 
 var ticks_owed = 0.25
@@ -17,6 +19,7 @@ pub fn pass_time(milliseconds: F64) {
   @ticks_owed += min(milliseconds, 100.0) / 1000.0 * ticks_per_second
   while @ticks_owed >= 1.0 {
     @valley.tick()
+    @bodies.follow(@valley)
     @ticks_owed -= 1.0
   }
 }

@@ -3,7 +3,7 @@
 import math { pi }
 import shading { Vec2, direction, sin, smoothstep, sqrt, vec2 }
 import ../rules/map { Place, Reach }
-import ../rules/river
+import ../rules/river { River }
 
 pub const map_size = vec2(176, 100)
 
@@ -44,7 +44,7 @@ table shape_of(reach: Reach) -> Shape {
 
 pub const river_mouth = vec2(16, 54)
 
-pub fn half_width_for(volume: F32) -> F32 { 2.4 * sqrt(volume / river.spring_volume) }
+fn half_width_for(volume: F32) -> F32 { 2.4 * sqrt(volume / river.spring_volume) }
 
 // Half the width of a reach's bed, which the water may fall short of or spill over.
 pub fn bed_half_width(reach: Reach) -> F32 {
@@ -55,6 +55,10 @@ pub fn bed_half_width(reach: Reach) -> F32 {
 // The share of its usual width that a reach has at some point. It narrows toward a spring.
 pub fn taper(reach: Reach, rows_down: F32) -> F32 {
   if reach.head() is :spring(_) { 1 - 0.4 * smoothstep(18, 0, rows_down) } else { 1 }
+}
+
+pub fn wet_half_width(waters: River, place: Place) -> F32 {
+  half_width_for(F32(waters.at(place).volume())) * taper(place.reach, F32(place.row))
 }
 
 // A point in the middle of a stream, and the way upstream from it.

@@ -50,6 +50,17 @@ pub fn Tint.marbled(self, at: Vec2) -> Rgb {
   sum / total
 }
 
+// The dyes side by side, each as wide as its share, as `along` goes from 0 to 1.
+pub fn Tint.banded(self, along: F32) -> Rgb {
+  var color = black, start: F32 = 0
+  for dye in 0..dye_count {
+    if @shares()[dye] > 0.04 and (along >= start or start < 0.1) { color = colors[dye] }
+    start += @shares()[dye]
+  }
+
+  color
+}
+
 // From 0 to 1, how thick the dye lies at a point of the same pattern.
 pub fn billows(at: Vec2) -> F32 {
   smoothstep(0.15, 0.9, noise(at * vec2(0.17, 1.3)) * 0.6 + noise(at * vec2(0.22, 3.1)) * 0.4)

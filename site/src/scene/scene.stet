@@ -4,12 +4,14 @@ import gpu
 import graphics { Frame }
 import shading { Camera2d, black, transparent }
 import ../rules/valley { Valley }
+import ./fish
 import ./forest { Tree }
 import ./land { Land }
 import ./light { Light }
 import ./sea
 import ./streams
 import ./surface
+import ./swimmers { Swimmers }
 import ./weather
 
 // What stays on the GPU from frame to frame. It can all be made again if the GPU is lost.
@@ -20,7 +22,13 @@ pub fn Scene.new() -> Scene {
   Scene { land: terrain, trees: forest.plant(terrain) }
 }
 
-pub fn Scene.draw(self, canvas: HTMLCanvasElement, shown: Camera2d, valley: Valley) {
+pub fn Scene.draw(
+  self,
+  canvas: HTMLCanvasElement,
+  shown: Camera2d,
+  valley: Valley,
+  bodies: Swimmers,
+) {
   var frame = Frame.new(canvas)
   now = Light(valley.now, shown.size.y / F32(frame.height))
   water = frame.render_to_texture(frame.width, frame.height, transparent, (edit pass) => {
@@ -38,5 +46,6 @@ pub fn Scene.draw(self, canvas: HTMLCanvasElement, shown: Camera2d, valley: Vall
 
     forest.draw(edit pass, @trees, now)
     weather.draw(edit pass, now)
+    fish.draw(edit pass, valley, bodies, now)
   })
 }

@@ -30,8 +30,7 @@ fn Flow.at(waters: River, place: Place) -> Flow {
     left: Tint.of(Scent.of(band.left)),
     right: Tint.of(Scent.of(band.right)),
     seam: F32(band.left.volume() - band.right.volume()) / F32(max(band.volume(), 1)),
-    half_width: course.half_width_for(F32(band.volume()))
-      * course.taper(place.reach, F32(place.row)),
+    half_width: course.wet_half_width(waters, place),
     foam: if going is :rapids | :leap { 1 } else { 0 },
     calm: if going == :slack { 1 } else { 0 },
   }

@@ -1,4 +1,4 @@
-// What lies over everything else: the shadows of clouds, and the mist in which the land ends.
+// The shadows of clouds, and the mist in which the land ends.
 import graphics { RenderPass }
 import shading { noise, rgb, smoothstep, vec2, Vec2 }
 import ./course { map_size }
