@@ -3,6 +3,7 @@ import test_tabs { BrowserTab, TestColor, open_tab }
 import ./looking { brightness, color_at, commonest, hue_at, hue_of, hues_along, open_world, skip }
 import ./rules/runs { Run }
 import ./scene/course
+import ./scene/timber
 
 with test_tabs
 
@@ -68,4 +69,44 @@ test "salmon wait at sea, and fry swim down to it" {
   around =
     List.filled_by(25, k => color_at(tab, shoal + vec2(F32(k % 5 - 2), F32(k / 5 - 2)) * 0.17))
   expect around.any(color => brightness(color) > 200 and min(color.r, min(color.g, color.b)) > 130)
+}
+
+test "an open gate fills its channel with dye, and a shut one drains it" {
+  set_time_limit(3m)
+  tab = open_world()
+  leaf = timber.gate_station(:iron).beside(0.9) + timber.gate_station(:iron).upstream * 0.35
+  expect hue_at(tab, leaf) == :amber
+  tab.click("Open the Iron channel")
+  skip(tab, 5s)
+  expect commonest(hues_along(tab, :iron_channel, 10, 18)) == :red
+  expect hue_at(tab, leaf) == :red
+  expect commonest(hues_along(tab, :snow_channel, 10, 18)) == :gray
+  tab.click("Shut the Iron channel")
+  skip(tab, 5s)
+  expect commonest(hues_along(tab, :iron_channel, 10, 18)) == :gray
+}
+
+test "a touch drops a log, which outlasts the loss of the GPU, and another lifts it" {
+  set_time_limit(3m)
+  (tab, spot) = (open_world(), course.station(:slate_upper, 5.5).at)
+  expect hue_at(tab, spot) == :blue
+  looking.touch(tab, spot)
+  tab.set_gpu_drawing(true)
+  tab.lose_gpu(missing_for: 1s)
+  skip(tab, 2200ms)
+  expect hue_at(tab, spot) == :amber
+  looking.touch(tab, spot)
+  looking.touch(tab, vec2(100, 44))
+  looking.look(tab)
+  expect hue_at(tab, spot) == :blue
+}
+
+test "the wheel zooms in on what's under the pointer" {
+  set_time_limit(3m)
+  tab = open_world()
+  before = tab.bounding_box("Open the Long channel").x
+  tab.scroll_by(looking.canvas, 0.0, -200.0)
+  looking.look(tab)
+  expect tab.bounding_box("Open the Long channel").x > before + 10.0
+  expect commonest(hues_along(tab, :heather_upper, 4, 12)) != :pink
 }

@@ -45,6 +45,13 @@ pub fn color_at(tab: BrowserTab, point: Vec2) -> TestColor {
   tab.color_at(canvas, x, y)
 }
 
+pub fn touch(tab: BrowserTab, point: Vec2) {
+  (x, y) = pixel_of(tab, point)
+  tab.point_at(canvas, x, y)
+  tab.pointer_down()
+  tab.pointer_up()
+}
+
 pub type Hue = gray | red | amber | green | cyan | blue | pink
 
 pub fn hue_of(color: TestColor) -> Hue {

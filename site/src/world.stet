@@ -1,8 +1,14 @@
 // The state of the page's world, and the clock that moves it on.
-import shading
+import shading { Vec2, vec2 }
+import extra/gestures { Motion }
+import widgets/toasts
 import ./rules/calendar { ticks_per_second }
+import ./rules/map { Gate, Place }
+import ./rules/river { River }
 import ./rules/valley { Valley }
 import ./scene/camera { Camera }
+import ./scene/course
+import ./scene/scene { Viewpoint }
 import ./scene/swimmers { Swimmers }
 
 // By this time, there are salmon at every stage of life.
@@ -12,7 +18,24 @@ pub var valley = Valley(1, lead_in: lead_in)
 pub var bodies = Swimmers(@valley)
 pub var camera = Camera()
 
+var pointer: Vec2? = none
 var ticks_owed = 0.25
+
+pub live hovered = if @pointer is some(pixel) {
+  course.place_near(@camera.to_map(pixel))
+} else {
+  none
+}
+
+pub live viewpoint = Viewpoint {
+  shown: @camera.shown(),
+  ghost_log: ghost_log(@valley.river, @hovered),
+}
+
+fn ghost_log(waters: River, pointed_at: Place?) -> Place? {
+  place = try pointed_at
+  if waters.log_touched_at(place) is none { river.lodging_place(place) } else { none }
+}
 
 pub fn pass_time(milliseconds: F64) {
   // A hidden tab gets no frames, so the gap is limited.
@@ -25,5 +48,18 @@ pub fn pass_time(milliseconds: F64) {
 }
 
 pub fn resize(width: Int, height: Int) {
-  @camera.frame = shading.vec2(F32(max(width, 1)), F32(max(height, 1)))
+  @camera.frame = vec2(F32(max(width, 1)), F32(max(height, 1)))
 }
+
+pub fn steer(motion: Motion) { @camera.steer(motion) }
+
+pub fn hover(pixel: Vec2?) { @pointer = pixel }
+
+pub fn touch(pixel: Vec2) {
+  place = course.place_near(@camera.to_map(pixel)) else return
+  @valley.river.toggle_log(place) catch river.NoLogsLeft(_) {
+    toasts.show("All {river.max_logs} logs are in the river. Touch one to lift it out.")
+  }
+}
+
+pub fn toggle(gate: Gate) { @valley.river.toggle(gate) }

@@ -58,11 +58,11 @@ pub table Reach.head(self) -> Head {
 }
 
 // A gate stands at the foot of the reach `above` it, and lets water into a side channel.
-pub table Gate | label: Str        | above: Reach {
-  snow         | "Snow channel"    | :snow_upper
-  iron         | "Iron channel"    | :iron_upper
-  long         | "Long channel"    | :south_upper
-  heather      | "Heather channel" | :heather_upper
+pub table Gate | label: Str        | above: Reach   | channel: Reach {
+  snow         | "Snow channel"    | :snow_upper    | :snow_channel
+  iron         | "Iron channel"    | :iron_upper    | :iron_channel
+  long         | "Long channel"    | :south_upper   | :long_channel
+  heather      | "Heather channel" | :heather_upper | :heather_channel
 }
 
 // The reach that this one flows on into, leaving side channels aside. The estuary has none.

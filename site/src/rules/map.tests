@@ -12,3 +12,4 @@ test "every dye has one spring" {
 expect Reach.snow_upper.below() == :snow_lower
 expect Reach.snow_channel.below() == :cedar_lower
 expect mouth.downstream() is none
+expect Gate.all.all(gate => gate.channel.head() == :through(gate))

@@ -98,17 +98,20 @@ pub fn lodging_place(place: Place) -> Place {
 
 // Lifts out the log that's near a place, or else drops one there.
 pub fn River.toggle_log(edit self, touched: Place) {
-  place = lodging_place(touched)
-  if (@log_near(touched) else @log_near(place)) is some(found) {
+  if @log_touched_at(touched) is some(found) {
     @logs.retain(log => log != found)
     return
   }
 
   if @logs.size >= max_logs { fail NoLogsLeft {} }
-  @logs.push(place)
+  @logs.push(lodging_place(touched))
 }
 
-pub fn River.log_near(self, place: Place) -> Place? {
+pub fn River.log_touched_at(self, place: Place) -> Place? {
+  @log_near(place) else @log_near(lodging_place(place))
+}
+
+fn River.log_near(self, place: Place) -> Place? {
   @logs.first_where(log => log.reach == place.reach and (log.row - place.row).abs() <= 2)
 }
 

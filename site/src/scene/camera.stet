@@ -1,21 +1,35 @@
 // Which part of the map the canvas shows.
 import shading { Camera2d, Vec2, vec2 }
+import extra/gestures { Motion }
+import extra/zoomable/zoom { Extent, Zoom }
 import ./course { map_size }
 
+const closest_scale = 8.0
+
 // `frame` is the canvas's size on the page, in CSS pixels.
-pub type Camera { pub frame: Vec2 = vec2(1, 1) }
+pub type Camera { pub frame: Vec2 = vec2(1, 1), zoom: Zoom = Zoom() }
 
 pub fn Camera.new() -> Camera { Camera {} }
 
-fn Camera.pixels_per_unit(self) -> F32 { min(@frame.x / map_size.x, @frame.y / map_size.y) }
+// The pixels to a unit at which the whole map just fits.
+fn Camera.fit(self) -> F32 { min(@frame.x / map_size.x, @frame.y / map_size.y) }
+
+fn Camera.pixels_per_unit(self) -> F32 { @fit() * F32(@zoom.scale) }
+
+fn Camera.middle(self) -> Vec2 { vec2(F32(@zoom.x), F32(@zoom.y)) * map_size }
 
 pub fn Camera.shown(self) -> Camera2d {
   size = @frame / @pixels_per_unit()
-  Camera2d { top_left: (map_size - size) / 2, size }
+  Camera2d { top_left: @middle() - size / 2, size }
 }
 
 pub fn Camera.to_map(self, pixel: Vec2) -> Vec2 { @shown().top_left + pixel / @pixels_per_unit() }
 
 pub fn Camera.to_pixel(self, point: Vec2) -> Vec2 {
   (point - @shown().top_left) * @pixels_per_unit()
+}
+
+pub fn Camera.steer(edit self, motion: Motion) {
+  (frame, picture) = (@frame.to_f64(), (map_size * @fit()).to_f64())
+  @zoom.follow(motion, Extent(frame.x, picture.x), Extent(frame.y, picture.y), closest_scale)
 }

@@ -3,6 +3,7 @@ import browser
 import gpu
 import graphics { Frame }
 import shading { Camera2d, black, transparent }
+import ../rules/map { Place }
 import ../rules/valley { Valley }
 import ./fish
 import ./forest { Tree }
@@ -12,6 +13,7 @@ import ./sea
 import ./streams
 import ./surface
 import ./swimmers { Swimmers }
+import ./timber
 import ./weather
 
 // What stays on the GPU from frame to frame. It can all be made again if the GPU is lost.
@@ -22,13 +24,17 @@ pub fn Scene.new() -> Scene {
   Scene { land: terrain, trees: forest.plant(terrain) }
 }
 
+// What the viewer brings to the picture. `ghost_log` is where the pointer would drop a log.
+pub data Viewpoint { shown: Camera2d, ghost_log: Place? }
+
 pub fn Scene.draw(
   self,
   canvas: HTMLCanvasElement,
-  shown: Camera2d,
   valley: Valley,
   bodies: Swimmers,
+  viewpoint: Viewpoint,
 ) {
+  shown = viewpoint.shown
   var frame = Frame.new(canvas)
   now = Light(valley.now, shown.size.y / F32(frame.height))
   water = frame.render_to_texture(frame.width, frame.height, transparent, (edit pass) => {
@@ -46,6 +52,7 @@ pub fn Scene.draw(
 
     forest.draw(edit pass, @trees, now)
     weather.draw(edit pass, now)
+    timber.draw(edit pass, valley.river, viewpoint.ghost_log, now)
     fish.draw(edit pass, valley, bodies, now)
   })
 }

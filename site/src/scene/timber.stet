@@ -1,0 +1,96 @@
+// Everything that's made of wood: the viewer's logs, and the gates of the side channels.
+import gpu
+import graphics { RenderPass }
+import shading {
+  Quad, Rgba, Vec2, abs, black, direction, noise, random, rgb, saturate, sin, smoothstep, sqrt,
+  vec2,
+}
+import ../rules/map { Gate, Place }
+import ../rules/river { River }
+import ./course { Station }
+import ./light { Light, sunward }
+
+// A gate is drawn a little way down its channel, where that has parted from the stream.
+const gate_row = 6
+
+data Beam { from: Vec2, to: Vec2, radius: F32, opacity: F32 = 1 }
+
+pub fn gate_station(gate: Gate) -> Station { course.station(gate.channel, gate_row) }
+
+// `ghost` is where the pointer would drop a log.
+pub fn draw(edit pass: RenderPass, waters: River, ghost: Place?, now: Light) {
+  var beams = Gate.all.flat_map(gate => gate_beams(gate, waters.is_open(gate)))
+  for place in waters.logs { beams.append(log_beams(place, 1, now)) }
+  if ghost is some(place) { beams.append(log_beams(place, 0.45, now)) }
+
+  buffer = gpu.Buffer.of(beams)
+  pass.draw_quads(
+    buffer,
+    :alpha,
+    beam => Quad.stroke(beam.from, beam.to, beam.radius + 1.3),
+    (pixel, beam) => beam.shadow(pixel.position_2d()),
+  )
+  pass.draw_quads(
+    buffer,
+    :alpha,
+    beam => Quad.stroke(beam.from, beam.to, beam.radius + 0.4),
+    (pixel, beam) => beam.color(pixel.position_2d(), now),
+  )
+}
+
+// A log lies a little aslant, rocks in the current, and has the stubs of two branches.
+fn log_beams(place: Place, opacity: F32, now: Light) -> List<Beam> {
+  middle = course.middle_of(place)
+  slant = random(Int(place.reach) * 64 + place.row) * 0.5 - 0.25
+  rocking = sin(now.seconds * 1.3 + slant * 40) * 0.012
+  half = middle.upstream.perpendicular().rotate(direction(slant + rocking))
+    * (course.bed_half_width(place.reach) + 0.9)
+  stub = middle.upstream * 1.3 + half.normalize_or_zero() * 0.8
+  (upper, lower) = (middle.at + half * 0.45, middle.at - half * 0.5)
+  [
+    Beam { from: upper, to: upper + stub, radius: 0.2, opacity },
+    Beam { from: lower, to: lower + stub - middle.upstream * 2.5, radius: 0.24, opacity },
+    Beam { from: middle.at - half, to: middle.at + half, radius: 0.7, opacity },
+  ]
+}
+
+// Two leaves meet in the middle of a shut gate, and lie back along the banks of an open one.
+fn gate_beams(gate: Gate, is_open: Bool) -> List<Beam> {
+  station = gate_station(gate)
+  banks: [F32; 2] = [-1, 1]
+  banks.flat_map(bank => {
+    hinge = station.beside(bank * 2.1)
+    tip = if is_open { hinge - station.upstream * 2.2 } else { station.at + station.upstream * 0.6 }
+    [
+      Beam { from: hinge, to: tip, radius: 0.42 },
+      Beam { from: station.beside(bank * 1.8), to: station.beside(bank * 3), radius: 0.62 },
+    ]
+  })
+}
+
+// x runs along the beam from its middle, and y across it.
+fn Beam.local(self, at: Vec2) -> Vec2 {
+  (along, offset) = ((@to - @from).normalize_or_zero(), at - (@from + @to) / 2)
+  vec2(offset.dot(along), offset.dot(along.perpendicular()))
+}
+
+fn Beam.past_end(self, local: Vec2) -> F32 {
+  abs(local.x) - (@to - @from).length() / 2 + local.y * local.y * 0.3 - 0.1
+}
+
+fn Beam.outside(self, local: Vec2) -> F32 { max(abs(local.y) - @radius, @past_end(local)) }
+
+fn Beam.shadow(self, at: Vec2) -> Rgba {
+  black.with_alpha(smoothstep(0.7, -0.2, @outside(@local(at + sunward * 0.35))) * 0.8 * @opacity)
+}
+
+fn Beam.color(self, at: Vec2, now: Light) -> Rgba {
+  local = @local(at)
+  across = local.y / @radius
+  facing_sun = (@to - @from).normalize_or_zero().perpendicular().dot(sunward) * across
+  grain = noise(local * vec2(0.7, 7) + @radius * 50) * 0.7 + noise(local * vec2(3, 12)) * 0.3
+  bark = rgb(0.15, 0.07, 0.03).mix(rgb(0.48, 0.28, 0.13), grain)
+  wood = bark.mix(rgb(0.75, 0.55, 0.3), smoothstep(-0.3, -0.22, @past_end(local)))
+  lit = wood * (0.3 + sqrt(saturate(1 - across * across)) * 0.7 + facing_sun * 0.28)
+  lit.with_alpha(now.coverage(@outside(local) + (grain - 0.5) * 0.12) * @opacity)
+}
