@@ -110,3 +110,22 @@ test "the wheel zooms in on what's under the pointer" {
   expect tab.bounding_box("Open the Long channel").x > before + 10.0
   expect commonest(hues_along(tab, :heather_upper, 4, 12)) != :pink
 }
+
+test "a fish that has come home sends out a ring, and leaves orange eggs" {
+  set_time_limit(3m)
+  (spawner, at) = looking.lone_lives().first_where(((life, _)) => {
+    life.stage is :climbing(climber)
+      and climber.activity == :spawning(:home)
+      and Run.of(climber.salmon.home).dyes != [:cedar]
+  }) else panic("no fish is spawning")
+
+  (tab, center) = (open_world(), at + vec2(1, 0))
+  bank = List.filled_by(16, k => center + vec2(0, 3.2 + F32(k) * 0.1))
+  skip(tab, 100ms * ((spawner.ticks - spawner.ticks_done) / 6) + 1100ms)
+  with_ring = bank.map(point => brightness(color_at(tab, point)))
+  skip(tab, 2s)
+  expect List
+    .filled_by(16, k => with_ring[k] - brightness(color_at(tab, bank[k])))
+    .any(fade => fade > 25)
+  expect hue_at(tab, at) == :amber and color_at(tab, at).r > 220
+}

@@ -90,11 +90,11 @@ pub table hue_for(dye: Dye) -> Hue {
 pub fn brightness(color: TestColor) -> Int { max(color.r, max(color.g, color.b)) }
 
 // The page's world is the same on every visit, so a twin of it can say where to look. This gives
-// each life that has no other near it, after the twelve ticks that `open_world` takes.
-pub fn lone_lives() -> List<(Life, Vec2)> {
+// each life that has no other near it. `open_world` takes twelve ticks, and each frame takes six.
+pub fn lone_lives(ticks: Int = 12) -> List<(Life, Vec2)> {
   var twin = Valley(1, lead_in: 70 * 60)
   var bodies = Swimmers(twin)
-  for _ in 0..12 {
+  for _ in 0..ticks {
     twin.tick()
     bodies.follow(twin)
   }

@@ -8,6 +8,7 @@ import ./rules/river { River }
 import ./rules/valley { Valley }
 import ./scene/camera { Camera }
 import ./scene/course
+import ./scene/ripples { Ripples }
 import ./scene/scene { Viewpoint }
 import ./scene/swimmers { Swimmers }
 
@@ -16,6 +17,7 @@ const lead_in = 70 * ticks_per_second
 
 pub var valley = Valley(1, lead_in: lead_in)
 pub var bodies = Swimmers(@valley)
+pub var rings = Ripples()
 pub var camera = Camera()
 
 var pointer: Vec2? = none
@@ -43,6 +45,7 @@ pub fn pass_time(milliseconds: F64) {
   while @ticks_owed >= 1.0 {
     @valley.tick()
     @bodies.follow(@valley)
+    @rings.follow(@valley.lives, @bodies)
     @ticks_owed -= 1.0
   }
 }

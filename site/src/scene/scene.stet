@@ -9,6 +9,8 @@ import ./fish
 import ./forest { Tree }
 import ./land { Land }
 import ./light { Light }
+import ./nests
+import ./ripples { Ripples }
 import ./sea
 import ./streams
 import ./surface
@@ -32,6 +34,7 @@ pub fn Scene.draw(
   canvas: HTMLCanvasElement,
   valley: Valley,
   bodies: Swimmers,
+  rings: Ripples,
   viewpoint: Viewpoint,
 ) {
   shown = viewpoint.shown
@@ -52,6 +55,8 @@ pub fn Scene.draw(
 
     forest.draw(edit pass, @trees, now)
     weather.draw(edit pass, now)
+    nests.draw(edit pass, valley.lives, now)
+    rings.draw(edit pass, now)
     timber.draw(edit pass, valley.river, viewpoint.ghost_log, now)
     fish.draw(edit pass, valley, bodies, now)
   })
