@@ -28,7 +28,7 @@ test "the world opens in autumn, and snow falls in winter" {
   expect color_at(tab, meadow).b > 130
 }
 
-test "each spring has its own dye, which keeps to its own bank below a fork" {
+test "six dyes rise among boulders, keep to their banks below a fork, and foam down to the sea" {
   set_time_limit(3m)
   tab = open_world()
   expect commonest(hues_along(tab, :cedar_upper, 4, 20)) == :amber
@@ -42,6 +42,11 @@ test "each spring has its own dye, which keeps to its own bank below a fork" {
 
   sea = color_at(tab, vec2(3, 85))
   expect sea.b > sea.g > sea.r
+
+  rapids =
+    List.filled_by(12, k => color_at(tab, course.station(:south_lower, 23).beside(F32(k) / 2 - 3)))
+  expect rapids.any(foam => hue_of(foam) == :gray and brightness(foam) > 170)
+  expect hue_at(tab, course.station(:moss_upper, -1.4).at) == :gray
 }
 
 test "each salmon is drawn where it is, brighter than the water, in the color of its home" {

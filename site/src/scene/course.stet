@@ -25,7 +25,7 @@ table shape_of(reach: Reach) -> Shape {
   :south_middle    => Shape(101, 60, 0, -26, 2, 1.8)
   :south_upper     => Shape(120, 68, 14, 0, 1, 0.5)
   :cedar_lower     => Shape(97, 14, -30, -42, 1, -0.8)
-  :cedar_upper     => Shape(118, 5, -12, -12, 2, -1.2)
+  :cedar_upper     => Shape(117, 4, -18, -12, 2, -1.2)
   :snow_lower      => Shape(138, 20, -12, -26, 2, 1.2)
   :snow_upper      => Shape(160, 10, -30, 0, 3, 1.4)
   :iron_lower      => Shape(146, 38, -28, 34, 2, -1.6)
@@ -36,10 +36,10 @@ table shape_of(reach: Reach) -> Shape {
   :heather_upper   => Shape(161, 88, 15, 0, 2, 2)
   :slate_lower     => Shape(90, 85, 32, 40, 1, 0.8)
   :slate_upper     => Shape(113, 95, 12, 12, 2, 1.2)
-  :snow_channel    => Shape(138, 20, -4, 52, 2, 1.8)
+  :snow_channel    => Shape(138, 20, 24, 58, 2, 2)
   :iron_channel    => Shape(146, 38, -72, -42, 2, -1.2)
-  :long_channel    => Shape(101, 60, 34, 52, 3, -2.6)
-  :heather_channel => Shape(138, 84, -8, -54, 2, -2.2)
+  :long_channel    => Shape(101, 60, 42, 52, 3, -2.6)
+  :heather_channel => Shape(138, 84, -20, -54, 2, -2.2)
 }
 
 pub const river_mouth = vec2(16, 54)
@@ -48,8 +48,8 @@ fn half_width_for(volume: F32) -> F32 { 2.4 * sqrt(volume / river.spring_volume)
 
 // Half the width of a reach's bed, which the water may fall short of or spill over.
 pub fn bed_half_width(reach: Reach) -> F32 {
-  if reach.head() is :through(_) { return 1.5 }
-  half_width_for(F32(river.usual_volumes[Int(reach)]))
+  dug: F32 = if reach.head() is :through(_) { 0.7 } else { 1 }
+  half_width_for(F32(river.usual_volumes[Int(reach)])) * dug
 }
 
 // The share of its usual width that a reach has at some point. It narrows toward a spring.

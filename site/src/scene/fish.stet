@@ -4,7 +4,8 @@ import gpu
 import graphics { RenderPass }
 import math { pi }
 import shading {
-  Quad, Rgba, Vec2, abs, black, direction, mix, rgb, saturate, sin, smoothstep, sqrt, vec2, white,
+  Quad, Rgb, Rgba, Vec2, abs, black, direction, mix, noise, rgb, saturate, sin, smoothstep, sqrt,
+  vec2, white,
 }
 import ../rules/life { Life }
 import ../rules/valley { Valley, most_fat }
@@ -17,7 +18,7 @@ const ink = rgb(0.004, 0.008, 0.016)
 const fry_drawn_per_nest = 5
 
 // `size` is half its length. The rest run from 0 to 1, and `lift` is its height in a leap.
-data Fish {
+pub data Fish {
   body: Body,
   size: F32 = 1.6,
   plumpness: F32 = 1,
@@ -26,12 +27,18 @@ data Fish {
   opacity: F32 = 1,
 }
 
-pub fn draw(edit pass: RenderPass, world: Valley, bodies: Swimmers, now: Light) {
+pub fn Fish.is_in_air(self) -> Bool { @lift > 0 }
+
+pub fn all_in(world: Valley, bodies: Swimmers) -> List<Fish> {
   var all = List<Fish>()
   for life in world.lives {
     if bodies.body_of(life) is some(body) { all.append(fish_for(life, body)) }
   }
 
+  all
+}
+
+pub fn draw(edit pass: RenderPass, all: [Fish], now: Light) {
   buffer = gpu.Buffer.of(all)
   pass.draw_quads(
     buffer,
@@ -48,7 +55,7 @@ fn fish_for(life: Life, body: Body) -> List<Fish> {
     :at_sea(_) => {
       depth = smoothstep(30, 300, F32(life.ticks - life.ticks_done))
       opacity = smoothstep(0, 90, F32(life.ticks_done)) * (1 - depth * 0.55)
-      [Fish { body, size: 1.6 - depth * 0.4, pallor: depth * 0.45, opacity }]
+      [Fish { body, size: 1.6 - depth * 0.5, pallor: depth * 0.2, opacity }]
     }
     :climbing(climber) => {
       lift: F32 = if climber.activity == :leaping { sin(progress * pi) } else { 0 }
@@ -67,7 +74,7 @@ fn shoal(leader: Body, opacity: F32) -> List<Fish> {
   List.filled_by(fry_drawn_per_nest, k => {
     offset = direction(F32(k) * 2.4 + leader.stroke * 0.03) * (sqrt(F32(k) + 0.3) * 0.5)
     body = Body { ..leader, at: leader.at + offset, stroke: leader.stroke * 1.5 + F32(k) }
-    Fish { body, size: 0.55, pallor: 0.3, opacity }
+    Fish { body, size: 0.55, pallor: 0.25, opacity }
   })
 }
 
@@ -99,7 +106,7 @@ fn Fish.outside_fins(self, at: Vec2) -> F32 {
   side = abs(at.y)
   tail = max(side - (-0.62 - at.x) * 0.65, -0.88 - side * 0.55 - at.x)
   out = side - @girth_at(0.4)
-  pectoral = max(abs(at.x - 0.42 + out * 1.1) - 0.1 + out * 0.45, -0.05 - out)
+  pectoral = max(abs(at.x - 0.42 + out * 1.1) - 0.1 + out * 0.62, -0.05 - out)
   min(tail, pectoral)
 }
 
@@ -107,18 +114,24 @@ fn Fish.shadow(self, uv: Vec2) -> Rgba {
   black.with_alpha(smoothstep(0.16, -0.1, @outside_body(@straightened(uv))) * 0.6 * @opacity)
 }
 
+// The back is speckled, and gleams along the spine.
+fn Fish.skin(self, at: Vec2, flank: Rgb, now: Light) -> Rgb {
+  roundness = saturate(1 - (at.y / max(@girth_at(at.x), 0.01)).powi(2))
+  head = smoothstep(0.52, 0.6, at.x - at.y * at.y * 2)
+  speckle = smoothstep(0.68, 0.8, noise(at.rotate(vec2(17, 9)))) * smoothstep(0.1, 0.04, now.pixel)
+  eye = now.coverage(
+    (vec2(at.x - 0.78, abs(at.y) - @girth_at(0.78) * 0.8).length() - 0.028) * @size
+  )
+  scales = (flank * (1 - speckle * 0.6)).mix(flank.mix(silver, 0.6) * 0.75, head)
+  (scales * (0.6 + sqrt(roundness) * 0.55) + white * (roundness.powi(8) * 0.1)).mix(ink, eye)
+}
+
 fn Fish.color(self, uv: Vec2, now: Light) -> Rgba {
   at = @straightened(uv)
   (body, fins) = (@outside_body(at) * @size, @outside_fins(at) * @size)
-  roundness = saturate(1 - (at.y / max(@girth_at(at.x), 0.01)).powi(2))
   flank =
-    @body.tint.banded((0.58 - at.x - abs(at.y) * 0.5) / 1.15).mix(silver, 0.08 + @pallor * 0.9)
-  head = smoothstep(0.52, 0.58, at.x - at.y * at.y * 2)
-  eye = now.coverage(
-    ((vec2(at.x - 0.78, abs(at.y) - @girth_at(0.78) * 0.7)).length() - 0.035) * @size
-  )
-  skin = flank.mix(silver, head) * (0.8 + roundness * 0.4) + white * (roundness.powi(8) * 0.16)
-  painted = flank.mix(silver, 0.4).mix(skin.mix(ink, eye), now.coverage(body))
+    @body.tint.banded((0.58 - at.x - abs(at.y) * 0.5) / 1.15).mix(silver, 0.06 + @pallor * 0.9)
+  painted = (flank.mix(silver, 0.3) * 0.8).mix(@skin(at, flank, now), now.coverage(body))
 
   // A dark outline keeps a fish in sight when it's in water of its own color.
   outside = min(body, fins)

@@ -6,7 +6,7 @@ import shading {
   vec2,
 }
 import ./land { Land, region }
-import ./light { Light, sunward }
+import ./light { Light, rough_noise, sunward }
 
 // A tree may stand in each square of a grid over the land.
 const columns = 128
@@ -81,8 +81,9 @@ fn Tree.fir(self, at: Vec2, now: Light) -> Rgba {
 }
 
 fn Tree.alder(self, at: Vec2, now: Light) -> Rgba {
-  clumps = noise(at * 2.6 + @seed * 90) * 0.7 + noise(at * 7 + @seed * 50) * 0.3
-  lit = saturate(0.15 + at.dot(sunward) * 0.5 + clumps * 0.8)
+  clumps = rough_noise(at * 3.2 + @seed * 90)
+  relief = clumps - rough_noise(at * 3.2 + @seed * 90 + sunward * 0.25)
+  lit = saturate(0.3 + at.dot(sunward) * 0.4 + clumps * 0.5 + relief * 1.3)
   green = rgb(0.05, 0.11, 0.025).mix(rgb(0.13, 0.2, 0.05), now.spring)
   turned = rgb(0.24, 0.14, 0.018).mix(rgb(0.19, 0.045, 0.015), fract(@seed * 13))
   leaves =

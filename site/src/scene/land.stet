@@ -93,7 +93,7 @@ pub const tree_line = 8
 pub fn Ground.daylight(self) -> Rgb { rgb(0.3, 0.42, 0.62).mix(rgb(1.55, 1.3, 1), @sunlight) }
 
 pub fn Ground.color(self, at: Vec2, now: Light) -> Rgb {
-  grain = rough_noise(at * 1.3)
+  grain = rough_noise(at * 1.3) * 0.75 + noise(at.rotate(vec2(0.9, 0.4)) * vec2(11, 5)) * 0.25
   green = rgb(0.05, 0.085, 0.03).mix(rgb(0.075, 0.13, 0.035), now.spring)
   meadow = green.mix(rgb(0.062, 0.068, 0.028), now.autumn)
   turf = meadow.mix(rgb(0.016, 0.04, 0.028), smoothstep(0.3, 0.55, @lushness))
@@ -101,7 +101,7 @@ pub fn Ground.color(self, at: Vec2, now: Light) -> Rgb {
 
   snow_line = shading.mix(15.5, -4, now.winter)
   snow = smoothstep(-0.5, 1.5, @height + (grain - @lushness) * 5 - snow_line)
-  cover = (upland * (0.7 + grain * 0.6)).mix(rgb(0.2, 0.3, 0.5), snow)
+  cover = (upland * (0.55 + grain * 0.9)).mix(rgb(0.2, 0.3, 0.5), snow)
 
   beach = smoothstep(-7, -1, offshore(at))
   bareness = smoothstep(0.5, -0.3, @inland - grain * 1.1 - beach * 2.5)
@@ -109,7 +109,7 @@ pub fn Ground.color(self, at: Vec2, now: Light) -> Rgb {
     * @daylight()
 }
 
-fn gravel(at: Vec2) -> Rgb {
+pub fn gravel(at: Vec2) -> Rgb {
   stones = max(pebbles(at.rotate(vec2(1.3, 0.7))), pebbles(at.rotate(vec2(0.8, 2.1))) * 0.7)
   rgb(0.06, 0.062, 0.062).mix(rgb(0.15, 0.155, 0.15), stones)
 }

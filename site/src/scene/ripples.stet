@@ -32,10 +32,10 @@ fn ring_from(life: Life, bodies: Swimmers) -> Ring? {
 }
 
 table ring_style(activity: Activity, has_just_ended: Bool) -> (F32, F32)? {
-  :casting | true => (1.5, 0.3)
-  :leaping | true => (2.2, 1)
+  :casting         | true => (1.5, 0.3)
+  :leaping         | true => (2.2, 1)
   :spawning(:home) | true => (5.5, 0.1)
-  _ | _ => none
+  _                | _    => none
 }
 
 pub fn Ripples.draw(self, edit pass: RenderPass, now: Light) {

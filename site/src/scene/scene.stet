@@ -5,6 +5,7 @@ import graphics { Frame }
 import shading { Camera2d, black, transparent }
 import ../rules/map { Place }
 import ../rules/valley { Valley }
+import ./boulders { Boulder }
 import ./fish
 import ./forest { Tree }
 import ./land { Land }
@@ -19,11 +20,11 @@ import ./timber
 import ./weather
 
 // What stays on the GPU from frame to frame. It can all be made again if the GPU is lost.
-pub type Scene { land: Land, trees: gpu.Buffer<Tree> }
+pub type Scene { land: Land, trees: gpu.Buffer<Tree>, boulders: gpu.Buffer<Boulder> }
 
 pub fn Scene.new() -> Scene {
   terrain = Land()
-  Scene { land: terrain, trees: forest.plant(terrain) }
+  Scene { land: terrain, trees: forest.plant(terrain), boulders: boulders.scatter() }
 }
 
 // What the viewer brings to the picture. `ghost_log` is where the pointer would drop a log.
@@ -46,6 +47,7 @@ pub fn Scene.draw(
     streams.draw(edit pass, valley, now)
   })
 
+  all_fish = fish.all_in(valley, bodies)
   frame.render_to_screen(black, (edit pass) => {
     pass.camera = shown
     pass.fill(pixel => {
@@ -53,11 +55,13 @@ pub fn Scene.draw(
       surface.flood(@land.ground_at(at).color(at, now), water.sample(pixel.uv), at, now)
     })
 
+    boulders.draw(edit pass, @boulders, now)
     forest.draw(edit pass, @trees, now)
     weather.draw(edit pass, now)
     nests.draw(edit pass, valley.lives, now)
     rings.draw(edit pass, now)
+    fish.draw(edit pass, all_fish.filter(one => not one.is_in_air()), now)
     timber.draw(edit pass, valley.river, viewpoint.ghost_log, now)
-    fish.draw(edit pass, valley, bodies, now)
+    fish.draw(edit pass, all_fish.filter(one => one.is_in_air()), now)
   })
 }

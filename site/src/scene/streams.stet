@@ -9,7 +9,7 @@ import ../rules/scent { Scent }
 import ../rules/valley { Valley, ticks_per_row }
 import ./course { Station }
 import ./dyes { Tint }
-import ./light { Light }
+import ./light { Light, rough_noise }
 import ./surface
 
 pub const current = F32(ticks_per_second) / ticks_per_row
@@ -121,7 +121,7 @@ fn Spot.color(self, now: Light) -> Rgba {
 
   side = smoothstep(-0.7, 0.7, @at.y + eddy * 0.5 - @flow.seam * @flow.half_width)
   dye = @flow.left.mix(@flow.right, side).marbled(swirled)
-  thickness = mix(0.085 + 0.62 * dyes.billows(swirled).powi(2), 0.12, @flow.calm * 0.7)
+  thickness = mix(0.06 + 0.66 * dyes.billows(swirled).powi(2), 0.12, @flow.calm * 0.7)
   water = surface.clear_water + dye * thickness
 
   color = water.mix(rgb(0.75, 0.85, 0.9), @whiteness(now))
@@ -130,6 +130,6 @@ fn Spot.color(self, now: Light) -> Rgba {
 
 fn Spot.whiteness(self, now: Light) -> F32 {
   rushing = @at + vec2(now.seconds * current * 1.6, 0)
-  spray = noise(rushing * vec2(0.45, 2.2)) * 0.55 + noise(rushing * vec2(1.7, 4.5)) * 0.45
-  smoothstep(0.6, 1.1, spray + @flow.foam * 0.3) * saturate(@flow.foam * 3) * 0.85
+  spray = noise(rushing * vec2(0.4, 2)) * 0.45 + rough_noise(rushing.rotate(vec2(1.6, 1.3))) * 0.55
+  smoothstep(0.62, 1, spray + @flow.foam * 0.3) * saturate(@flow.foam * 3) * 0.85
 }

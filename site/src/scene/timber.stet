@@ -11,7 +11,7 @@ import ./course { Station }
 import ./light { Light, sunward }
 
 // A gate is drawn a little way down its channel, where that has parted from the stream.
-const gate_row = 6
+const gate_row = 7
 
 data Beam { from: Vec2, to: Vec2, radius: F32, opacity: F32 = 1 }
 
@@ -56,14 +56,14 @@ fn log_beams(place: Place, opacity: F32, now: Light) -> List<Beam> {
 
 // Two leaves meet in the middle of a shut gate, and lie back along the banks of an open one.
 fn gate_beams(gate: Gate, is_open: Bool) -> List<Beam> {
-  station = gate_station(gate)
+  (station, half_width) = (gate_station(gate), course.bed_half_width(gate.channel))
   banks: [F32; 2] = [-1, 1]
   banks.flat_map(bank => {
-    hinge = station.beside(bank * 2.1)
+    hinge = station.beside(bank * (half_width + 0.4))
     tip = if is_open { hinge - station.upstream * 2.2 } else { station.at + station.upstream * 0.6 }
     [
       Beam { from: hinge, to: tip, radius: 0.42 },
-      Beam { from: station.beside(bank * 1.8), to: station.beside(bank * 3), radius: 0.62 },
+      Beam { from: hinge, to: station.beside(bank * (half_width + 1.5)), radius: 0.62 },
     ]
   })
 }
