@@ -1,7 +1,13 @@
 @import "stet/look";
 @palette { color: #e8b96a; gray: cool }
 
-:root { --font-size: 14px; --glass: rgb(9 18 26 / 0.82); --edge: rgb(255 255 255 / 0.14); }
+:root {
+  --font-size: 14px;
+  --font-heading: "Iowan Old Style", Palatino, Georgia, serif;
+  --glass: rgb(9 18 26 / 0.85);
+  --edge: rgb(255 255 255 / 0.14);
+  --halo: 0 1px 3px black, 0 0 10px black;
+}
 
 html, body { margin: 0; height: 100%; overflow: hidden; background: #0b141c; }
 main { position: fixed; inset: 0; display: grid; grid-template: minmax(0, 1fr) auto / minmax(0, 1fr); }
@@ -13,3 +19,44 @@ canvas.over-water { cursor: pointer; }
 
 .gate { position: absolute; translate: -50% -50%; border: 1px solid #e8b96a99; border-radius: 1rem; color: #ffe3b0; background: var(--glass); }
 .gate:hover, .gate.open { color: #1a1205; background: #e8b96a; }
+.spring-name { position: absolute; translate: 0 -50%; font: italic 1.05rem var(--font-heading); color: #f2ecdd; text-shadow: var(--halo); pointer-events: none; }
+
+.heading { position: absolute; top: 0; left: 0; width: min(32rem, 100%); padding: 1.2rem 7rem 5rem 1.5rem; color: #f2ecdd; text-shadow: var(--halo); pointer-events: none; background: radial-gradient(farthest-side at 0 0, rgb(6 13 20 / 0.85) 45%, transparent); }
+.heading h1 { margin: 0; font: italic 2.2rem/1.15 var(--font-heading); }
+.heading p { margin: 0.4rem 0 0.2rem; }
+.heading button { pointer-events: auto; }
+.guide { display: block; }
+.guide dt { font-weight: 600; color: #ffe3b0; }
+.guide dd { margin: 0 0 0.8rem; }
+
+/* The ledger's height is fixed, so that the picture doesn't jump when a run is founded. */
+.ledger { display: flex; gap: 1.5rem; align-items: center; height: 5rem; padding: 0 1rem; border-top: 1px solid var(--edge); background: #0b141c; font-variant-numeric: tabular-nums; }
+.ledger p { margin: 0; font-size: 0.8rem; color: var(--muted-foreground); white-space: nowrap; }
+.runs { flex: 1; display: flex; flex-wrap: wrap; gap: 0.25rem; max-height: 4.4rem; margin: 0; padding: 2px; overflow: auto; list-style: none; }
+.runs li { display: flex; align-items: center; gap: 0.4rem; white-space: nowrap; }
+.runs b { min-width: 2ch; }
+.runs .gone { opacity: 0.45; }
+.swatch { display: inline-flex; flex: none; width: 1.7rem; height: 0.8rem; flex-direction: row-reverse; clip-path: polygon(0 8%, 22% 40%, 42% 10%, 65% 0, 86% 16%, 100% 50%, 86% 84%, 65% 100%, 42% 90%, 22% 60%, 0 92%, 6% 50%); }
+.swatch span { flex: 1; }
+
+.endings { width: 22rem; }
+.endings p span { margin-left: 0.4rem; }
+.tally { display: grid; grid-template-columns: repeat(50, 1fr); gap: 2px; height: 1rem; margin-bottom: 0.4rem; }
+.tally span { border-radius: 2px; background: currentColor; }
+.ended-home { color: #86b3ae; }
+.ended-worn_out { color: #f0b45a; }
+.ended-lost { color: #ff7f7f; }
+.clock { display: grid; gap: 0.2rem; justify-items: center; }
+.toasts { --toasts-inset: auto 1rem 6rem auto; }
+
+@media (max-width: 800px) {
+  .heading { padding: 0.8rem 2rem 3rem 1rem; }
+  .heading h1 { font-size: 1.6rem; }
+  .ledger { display: grid; grid-template-columns: minmax(0, 1fr) auto; gap: 0 0.8rem; height: 7.5rem; padding: 0.3rem 0.7rem; }
+  .runs { grid-column: 1 / -1; flex-wrap: nowrap; }
+  .endings { width: auto; }
+  .endings p { font-size: 0.7rem; white-space: normal; }
+  .endings p span { display: inline-block; }
+}
+
+@media (max-height: 520px) { .heading p { display: none; } }

@@ -1,9 +1,53 @@
+import widgets/dialog { Dialog }
 import widgets/toasts
+import ./ledger { Ledger }
 import ./stage { Stage }
 
 view Page() {
   <main class="dark">
-    <div class="stage"><Stage/></div>
+    <div class="stage">
+      <Stage/>
+      <Heading/>
+    </div>
+    <Ledger/>
     <toasts.ToastList/>
   </main>
+}
+
+view Heading() {
+  var shows_guide = false
+
+  <header class="heading">
+    <h1>"The Smell of Home"</h1>
+    <p>
+      "Each salmon wears the scent that it's looking for. Touch the river to drop a log, or open a gate to send a scent astray."
+    </p>
+    <button class="link" on.click={@shows_guide = true}>"Things to try"</button>
+  </header>
+  if @shows_guide { <Guide on.close={@shows_guide = false}/> }
+}
+
+view Guide(on.close) {
+  <Dialog aria-label="Things to try" on.close={on.close()}>
+    <h2>"Things to try"</h2>
+    <dl class="guide">
+      <dt>"Calm the rapids"</dt>
+      <dd>
+        "White water burns a salmon's fat. A log just above it leaves a slack pool, which is worth the leap. Touch a log to lift it out."
+      </dd>
+      <dt>"Muddle a fork"</dt>
+      <dd>
+        "Below a fork each bank smells of its own arm, and fish cast between them. A log there churns the two together, so they have to guess."
+      </dd>
+      <dt>"Found a new run"</dt>
+      <dd>
+        "Open a gate to make a blend that's never been smelled. A fish that wears out in it spawns there, and its young come back striped."
+      </dd>
+      <dt>"Take a home away"</dt>
+      <dd>"Shut that gate again, and the striped fish search for water that no longer exists."</dd>
+      <dt>"Look closer"</dt>
+      <dd>"Scroll or pinch to zoom, and drag to move about."</dd>
+    </dl>
+    <button class="primary" on.click={on.close()}>"Back to the river"</button>
+  </Dialog>
 }

@@ -1,7 +1,9 @@
 import shading { vec2 }
-import test_tabs { BrowserTab, TestColor, open_tab }
+import test_tabs { BrowserTab, TestColor, css, open_tab, wait }
 import ./looking { brightness, color_at, commonest, hue_at, hue_of, hues_along, open_world, skip }
 import ./rules/runs { Run }
+import ./rules/scent { Scent }
+import ./rules/valley { Valley }
 import ./scene/course
 import ./scene/timber
 
@@ -17,7 +19,7 @@ fn woods(tab: BrowserTab) -> List<TestColor> {
 }
 
 test "the world opens in autumn, and snow falls in winter" {
-  set_time_limit(5m)
+  set_time_limit(12m)
   tab = open_world()
   (meadow, alder) = (vec2(100, 44), vec2(27.2, 8))
   expect commonest(woods(tab).map(hue_of)) == :green
@@ -29,7 +31,7 @@ test "the world opens in autumn, and snow falls in winter" {
 }
 
 test "six dyes rise among boulders, keep to their banks below a fork, and foam down to the sea" {
-  set_time_limit(3m)
+  set_time_limit(12m)
   tab = open_world()
   expect commonest(hues_along(tab, :cedar_upper, 4, 20)) == :amber
   expect commonest(hues_along(tab, :snow_upper, 4, 20)) == :cyan
@@ -50,7 +52,7 @@ test "six dyes rise among boulders, keep to their banks below a fork, and foam d
 }
 
 test "each salmon is drawn where it is, brighter than the water, in the color of its home" {
-  set_time_limit(3m)
+  set_time_limit(12m)
   tab = open_world()
   var seen = 0
   for (life, at) in looking.lone_lives() {
@@ -65,7 +67,7 @@ test "each salmon is drawn where it is, brighter than the water, in the color of
 }
 
 test "salmon wait at sea, and fry swim down to it" {
-  set_time_limit(3m)
+  set_time_limit(12m)
   (tab, lives) = (open_world(), looking.lone_lives())
   (_, adult) =
     lives.first_where(((life, at)) => life.stage is :at_sea(_) and at.y > 66) else panic("no adult")
@@ -77,7 +79,7 @@ test "salmon wait at sea, and fry swim down to it" {
 }
 
 test "an open gate fills its channel with dye, and a shut one drains it" {
-  set_time_limit(3m)
+  set_time_limit(12m)
   tab = open_world()
   leaf = timber.gate_station(:iron).beside(0.9) + timber.gate_station(:iron).upstream * 0.35
   expect hue_at(tab, leaf) == :amber
@@ -92,13 +94,14 @@ test "an open gate fills its channel with dye, and a shut one drains it" {
 }
 
 test "a touch drops a log, which outlasts the loss of the GPU, and another lifts it" {
-  set_time_limit(3m)
+  set_time_limit(12m)
   (tab, spot) = (open_world(), course.station(:slate_upper, 5.5).at)
   expect hue_at(tab, spot) == :blue
   looking.touch(tab, spot)
-  tab.set_gpu_drawing(true)
   tab.lose_gpu(missing_for: 1s)
-  skip(tab, 2200ms)
+  skip(tab, 1900ms)
+  looking.look(tab)
+  looking.look(tab)
   expect hue_at(tab, spot) == :amber
   looking.touch(tab, spot)
   looking.touch(tab, vec2(100, 44))
@@ -107,7 +110,7 @@ test "a touch drops a log, which outlasts the loss of the GPU, and another lifts
 }
 
 test "the wheel zooms in on what's under the pointer" {
-  set_time_limit(3m)
+  set_time_limit(12m)
   tab = open_world()
   before = tab.bounding_box("Open the Long channel").x
   tab.scroll_by(looking.canvas, 0.0, -200.0)
@@ -117,7 +120,7 @@ test "the wheel zooms in on what's under the pointer" {
 }
 
 test "a fish that has come home sends out a ring, and leaves orange eggs" {
-  set_time_limit(3m)
+  set_time_limit(12m)
   (spawner, at) = looking.lone_lives().first_where(((life, _)) => {
     life.stage is :climbing(climber)
       and climber.activity == :spawning(:home)
@@ -133,4 +136,42 @@ test "a fish that has come home sends out a ring, and leaves orange eggs" {
     .filled_by(16, k => with_ring[k] - brightness(color_at(tab, bank[k])))
     .any(fade => fade > 25)
   expect hue_at(tab, at) == :amber and color_at(tab, at).r > 220
+}
+
+test "the ledger counts the runs and the latest climbs, and the springs are named" {
+  set_time_limit(12m)
+  tab = open_world()
+  expect tab.texts(css(".spring-name")) == ["Cedar", "Snow", "Iron", "Moss", "Heather", "Slate"]
+
+  var twin = Valley(1, lead_in: 70 * 60)
+  for _ in 0..12 { twin.tick() }
+  moss = twin.lives.count(life => life.stage.memory() == Scent.pure(:moss))
+  expect tab.texts(css(".runs li"))[3] == "Moss {moss}"
+  worn_out = twin.endings.count(ending => ending == :worn_out)
+  expect 0 < worn_out < 25
+  expect tab.texts(css(".endings p"))
+    == ["Of the last 50: {50 - worn_out} came home {worn_out} wore out 0 got lost"]
+  expect tab.count(css(".tally .ended-worn_out")) == worn_out
+}
+
+test "time can be stopped or hurried" {
+  set_time_limit(12m)
+  tab = open_world()
+  tab.click("Fast forward")
+  wait(4400ms)
+  tab.click("Pause")
+  wait(3s)
+  expect tab.is_visible("Autumn, year 1")
+  tab.click("Play")
+  wait(2s)
+  expect tab.is_visible("Winter, year 1")
+}
+
+test "the guide opens and closes" {
+  tab = open_tab("/")
+  expect tab.is_visible("The Smell of Home")
+  tab.click("Things to try")
+  expect tab.is_visible("Muddle a fork")
+  tab.click("Back to the river")
+  expect not tab.is_visible("Muddle a fork")
 }

@@ -1,10 +1,11 @@
-// The canvas, with the gates' buttons standing on it.
+// The canvas, with the springs' names and the gates' buttons standing on it.
 import browser
 import gpu
 import graphics
 import shading { Vec2, vec2 }
 import extra/gestures
-import ./rules/map { Gate }
+import ./rules/map { Gate, Reach }
+import ./scene/course
 import ./scene/scene { Scene }
 import ./scene/timber
 import ./world
@@ -67,9 +68,18 @@ pub view Stage() {
     }
   ></canvas>
   if @has_gpu == true {
+    <SpringNames/>
     for gate in Gate.all { <GateButton gate={gate}/> }
   }
   if @has_gpu == false { <p class="alert no-gpu">"This page needs WebGPU."</p> }
+}
+
+view SpringNames() {
+  for reach in Reach.all {
+    :spring(dye) = reach.head() else continue
+    at = world.camera.to_pixel(course.station(reach, 0).at + vec2(3.2, 0))
+    <span class="spring-name" style.left="{at.x}px" style.top="{at.y}px">{dye.label}</span>
+  }
 }
 
 // Where a gate's button stands in relation to it, so that it hides no water.

@@ -15,9 +15,16 @@ import ./scene/swimmers { Swimmers }
 // By this time, there are salmon at every stage of life.
 const lead_in = 70 * ticks_per_second
 
+pub table Pace | label: Str | speed: F64 {
+  paused | "Pause" | 0.0
+  usual | "Play" | 1.0
+  fast | "Fast forward" | 4.0
+}
+
 pub var valley = Valley(1, lead_in: lead_in)
 pub var bodies = Swimmers(@valley)
 pub var rings = Ripples()
+pub var pace = Pace.usual
 pub var camera = Camera()
 
 var pointer: Vec2? = none
@@ -41,7 +48,7 @@ fn ghost_log(waters: River, pointed_at: Place?) -> Place? {
 
 pub fn pass_time(milliseconds: F64) {
   // A hidden tab gets no frames, so the gap is limited.
-  @ticks_owed += min(milliseconds, 100.0) / 1000.0 * ticks_per_second
+  @ticks_owed += min(milliseconds, 100.0) / 1000.0 * ticks_per_second * @pace.speed
   while @ticks_owed >= 1.0 {
     @valley.tick()
     @bodies.follow(@valley)
@@ -53,6 +60,8 @@ pub fn pass_time(milliseconds: F64) {
 pub fn resize(width: Int, height: Int) {
   @camera.frame = vec2(F32(max(width, 1)), F32(max(height, 1)))
 }
+
+pub fn set_pace(chosen: Pace) { @pace = chosen }
 
 pub fn steer(motion: Motion) { @camera.steer(motion) }
 

@@ -1,0 +1,65 @@
+// The bar below the river: how the runs are doing, and the controls for time.
+import icons { Icon }
+import ./rules/calendar
+import ./rules/climb { Ending }
+import ./rules/runs
+import ./swatch { Swatch }
+import ./world { Pace }
+
+pub view Ledger() {
+  <footer class="ledger">
+    <Runs/>
+    <Endings/>
+    <TimeControls/>
+  </footer>
+}
+
+view Runs() {
+  live census = runs.census(world.valley.lives)
+
+  <ul class="runs" aria-label="Runs">
+    for count in @census key count.run.title() {
+      <li class.gone={count.fish == 0}><Swatch shown={count.run.dyes}/>"{count.run.title()} "<b>"{count.fish}"</b></li>
+    }
+  </ul>
+}
+
+table words_for(ending: Ending) -> Str {
+  :home => "came home"
+  :worn_out => "wore out"
+  :lost => "got lost"
+}
+
+view Endings() {
+  live latest = world.valley.endings
+  live counts = Ending.all.map(ending => @latest.count(other => other == ending))
+
+  <div class="endings">
+    <div class="tally" aria-hidden="true">
+      for index, ending in @latest key index { <span class="ended-{ending.name}"></span> }
+    </div>
+    <p>
+      "Of the last {@latest.size}: "
+      for ending in Ending.all {
+        <span class="ended-{ending.name}">"{@counts[Int(ending)]} {words_for(ending)} "</span>
+      }
+    </p>
+  </div>
+}
+
+view TimeControls() {
+  <div class="clock">
+    <p>"{calendar.season_at(world.valley.now).label}, year {calendar.year_at(world.valley.now)}"</p>
+    <div class="segmented" role="group" aria-label="Pace">
+      <PaceButton pace={:paused}><Icon name={icons.pause}/></PaceButton>
+      <PaceButton pace={:usual}><Icon name={icons.play}/></PaceButton>
+      <PaceButton pace={:fast}><Icon name={icons.fast_forward}/></PaceButton>
+    </div>
+  </div>
+}
+
+view PaceButton(pace: Pace, children: view()) {
+  <button class="small" aria-label={pace.label} aria-pressed={world.pace == pace} on.click={world.set_pace(pace)}>
+    children()
+  </button>
+}
