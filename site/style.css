@@ -29,13 +29,22 @@ canvas.over-water { cursor: pointer; }
 .guide dt { font-weight: 600; color: #ffe3b0; }
 .guide dd { margin: 0 0 0.8rem; }
 
+.story { position: absolute; top: 0.8rem; left: 0.8rem; width: min(23rem, 100% - 1.6rem); padding: 0.6rem 1rem 0.9rem; border: 1px solid var(--edge); border-radius: 0.7rem; background: var(--glass); }
+.story header { display: flex; justify-content: space-between; align-items: center; }
+.story h2 { margin: 0; font: italic 1.3rem var(--font-heading); }
+.story .doing { margin: 0.2rem 0 0.5rem; color: #ffe3b0; }
+.story dl { display: grid; grid-template-columns: 5.2rem 1fr; gap: 0.2rem 0.4rem; margin: 0; }
+.story dd { display: flex; align-items: center; gap: 0.5rem; margin: 0; font-variant-numeric: tabular-nums; }
+.gauge > span { width: 75%; height: 0.45rem; border-radius: 1rem; background: var(--edge); }
+.gauge span span { display: block; height: 100%; border-radius: inherit; background: #e8b96a; }
+
 /* The ledger's height is fixed, so that the picture doesn't jump when a run is founded. */
 .ledger { display: flex; gap: 1.5rem; align-items: center; height: 5rem; padding: 0 1rem; border-top: 1px solid var(--edge); background: #0b141c; font-variant-numeric: tabular-nums; }
 .ledger p { margin: 0; font-size: 0.8rem; color: var(--muted-foreground); white-space: nowrap; }
 .runs { flex: 1; display: flex; flex-wrap: wrap; gap: 0.25rem; max-height: 4.4rem; margin: 0; padding: 2px; overflow: auto; list-style: none; }
-.runs li { display: flex; align-items: center; gap: 0.4rem; white-space: nowrap; }
+.runs li { margin: 0; }
+.runs button { gap: 0.4rem; white-space: nowrap; }
 .runs b { min-width: 2ch; }
-.runs .gone { opacity: 0.45; }
 .swatch { display: inline-flex; flex: none; width: 1.7rem; height: 0.8rem; flex-direction: row-reverse; clip-path: polygon(0 8%, 22% 40%, 42% 10%, 65% 0, 86% 16%, 100% 50%, 86% 84%, 65% 100%, 42% 90%, 22% 60%, 0 92%, 6% 50%); }
 .swatch span { flex: 1; }
 

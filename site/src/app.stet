@@ -2,12 +2,14 @@ import widgets/dialog { Dialog }
 import widgets/toasts
 import ./ledger { Ledger }
 import ./stage { Stage }
+import ./story { Story }
+import ./world
 
 view Page() {
   <main class="dark">
     <div class="stage">
       <Stage/>
-      <Heading/>
+      if world.followed is some(life) { <Story life={life}/> } else { <Heading/> }
     </div>
     <Ledger/>
     <toasts.ToastList/>
@@ -20,7 +22,7 @@ view Heading() {
   <header class="heading">
     <h1>"The Smell of Home"</h1>
     <p>
-      "Each salmon wears the scent that it's looking for. Touch the river to drop a log, or open a gate to send a scent astray."
+      "Each salmon wears the scent that it's looking for. Touch the river to drop a log, open a gate to send a scent astray, or pick a fish below to follow."
     </p>
     <button class="link" on.click={@shows_guide = true}>"Things to try"</button>
   </header>
@@ -46,7 +48,9 @@ view Guide(on.close) {
       <dt>"Take a home away"</dt>
       <dd>"Shut that gate again, and the striped fish search for water that no longer exists."</dd>
       <dt>"Look closer"</dt>
-      <dd>"Scroll or pinch to zoom, and drag to move about."</dd>
+      <dd>
+        "Scroll or pinch to zoom. Pick a run at the bottom to follow one family, and see only the dyes that it remembers."
+      </dd>
     </dl>
     <button class="primary" on.click={on.close()}>"Back to the river"</button>
   </Dialog>

@@ -1,5 +1,5 @@
 import shading { vec2 }
-import test_tabs { BrowserTab, TestColor, css, open_tab, wait }
+import test_tabs { BrowserTab, TestColor, becomes_true, css, open_tab, wait }
 import ./looking { brightness, color_at, commonest, hue_at, hue_of, hues_along, open_world, skip }
 import ./rules/runs { Run }
 import ./rules/scent { Scent }
@@ -174,4 +174,40 @@ test "the guide opens and closes" {
   expect tab.is_visible("Muddle a fork")
   tab.click("Back to the river")
   expect not tab.is_visible("Muddle a fork")
+}
+
+test "a fish that's followed has a ring, a card and a close-up, and other dyes fade" {
+  set_time_limit(12m)
+  tab = open_world()
+  tab.click("Follow a fish from Snow")
+  expect tab.texts(css(".memory")) == ["100% Snow"]
+  expect tab.is_visible("Generation 1") and tab.is_visible("She swims upstream.")
+  [fat_at_mouth] = gauges(tab) else panic("there should be one gauge")
+
+  expect becomes_true(10s, () => tab.has_text(css(".doing"), "casts from bank to bank"))
+  expect becomes_true(10s, () => tab.has_text(css(".doing"), "She takes the left arm."))
+  [fat, left, right] = gauges(tab) else panic("there should be three gauges")
+  expect fat < fat_at_mouth and left > right
+
+  // While time stands still, the camera comes to rest with the fish in the middle.
+  tab.click("Pause")
+  skip(tab, 3s)
+  box = tab.bounding_box(looking.canvas)
+  (x, y, unit) = (box.width / 2.0, box.height / 2.0, box.height / 42.0)
+  ring = tab.color_at(looking.canvas, x, y - 2.4 * unit)
+  expect hue_of(ring) == :gray and brightness(ring) > 220
+  across = List.filled_by(
+    12,
+    k => hue_of(tab.color_at(looking.canvas, x + 12.0 * unit, y + F64(k + 4) * unit)),
+  )
+  expect across.has(:cyan) and across.count(hue => hue is :pink | :blue) <= 2
+
+  tab.click("Stop following")
+  skip(tab, 3s)
+  expect tab.is_visible("The Smell of Home")
+  expect commonest(hues_along(tab, :heather_upper, 4, 12)) == :pink
+}
+
+fn gauges(tab: BrowserTab) -> List<Int> {
+  tab.texts(css(".gauge")).filter_map(text => text.to_int())
 }

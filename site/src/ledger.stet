@@ -19,15 +19,24 @@ view Runs() {
 
   <ul class="runs" aria-label="Runs">
     for count in @census key count.run.title() {
-      <li class.gone={count.fish == 0}><Swatch shown={count.run.dyes}/>"{count.run.title()} "<b>"{count.fish}"</b></li>
+      <li>
+        <button
+          class="small"
+          aria-label="Follow a fish from {count.run.title()}"
+          disabled={count.fish == 0}
+          on.click={world.follow(count.run)}
+        >
+          <Swatch shown={count.run.dyes}/>"{count.run.title()} "<b>"{count.fish}"</b>
+        </button>
+      </li>
     }
   </ul>
 }
 
 table words_for(ending: Ending) -> Str {
-  :home => "came home"
+  :home     => "came home"
   :worn_out => "wore out"
-  :lost => "got lost"
+  :lost     => "got lost"
 }
 
 view Endings() {
@@ -59,7 +68,12 @@ view TimeControls() {
 }
 
 view PaceButton(pace: Pace, children: view()) {
-  <button class="small" aria-label={pace.label} aria-pressed={world.pace == pace} on.click={world.set_pace(pace)}>
+  <button
+    class="small"
+    aria-label={pace.label}
+    aria-pressed={world.pace == pace}
+    on.click={world.set_pace(pace)}
+  >
     children()
   </button>
 }

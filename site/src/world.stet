@@ -5,6 +5,7 @@ import widgets/toasts
 import ./rules/calendar { ticks_per_second }
 import ./rules/map { Gate, Place }
 import ./rules/river { River }
+import ./rules/runs { Run }
 import ./rules/valley { Valley }
 import ./scene/camera { Camera }
 import ./scene/course
@@ -15,10 +16,10 @@ import ./scene/swimmers { Swimmers }
 // By this time, there are salmon at every stage of life.
 const lead_in = 70 * ticks_per_second
 
-pub table Pace | label: Str | speed: F64 {
-  paused | "Pause" | 0.0
-  usual | "Play" | 1.0
-  fast | "Fast forward" | 4.0
+pub table Pace | label: Str     | speed: F64 {
+  paused       | "Pause"        | 0.0
+  usual        | "Play"         | 1.0
+  fast         | "Fast forward" | 4.0
 }
 
 pub var valley = Valley(1, lead_in: lead_in)
@@ -29,6 +30,13 @@ pub var camera = Camera()
 
 var pointer: Vec2? = none
 var ticks_owed = 0.25
+var followed_id: Int? = none
+
+// The camera moves by itself until the viewer takes hold of it.
+var is_steered = false
+
+pub live followed = if @followed_id is some(id) { @valley.find(id) } else { none }
+live followed_body = if @followed is some(life) { @bodies.body_of(life) } else { none }
 
 pub live hovered = if @pointer is some(pixel) {
   course.place_near(@camera.to_map(pixel))
@@ -39,6 +47,7 @@ pub live hovered = if @pointer is some(pixel) {
 pub live viewpoint = Viewpoint {
   shown: @camera.shown(),
   ghost_log: ghost_log(@valley.river, @hovered),
+  followed: @followed_body,
 }
 
 fn ghost_log(waters: River, pointed_at: Place?) -> Place? {
@@ -48,14 +57,36 @@ fn ghost_log(waters: River, pointed_at: Place?) -> Place? {
 
 pub fn pass_time(milliseconds: F64) {
   // A hidden tab gets no frames, so the gap is limited.
-  @ticks_owed += min(milliseconds, 100.0) / 1000.0 * ticks_per_second * @pace.speed
+  seconds = min(milliseconds, 100.0) / 1000.0
+  @ticks_owed += seconds * ticks_per_second * @pace.speed
   while @ticks_owed >= 1.0 {
     @valley.tick()
     @bodies.follow(@valley)
     @rings.follow(@valley.lives, @bodies)
     @ticks_owed -= 1.0
   }
+
+  if @followed_id is not none and @followed is none {
+    toasts.show("None of her young lived to come back.")
+    stop_following()
+  }
+
+  if not @is_steered { aim_camera(seconds) }
 }
+
+fn aim_camera(seconds: F64) {
+  if @followed_body is some(body) {
+    @camera.glide_close_to(body.at, seconds)
+  } else {
+    @camera.glide_to_overview(seconds)
+  }
+}
+
+pub fn follow(run: Run) {
+  (@followed_id, @is_steered) = (run.next_to_climb(@valley.lives)?.id, false)
+}
+
+pub fn stop_following() { (@followed_id, @is_steered) = (none, false) }
 
 pub fn resize(width: Int, height: Int) {
   @camera.frame = vec2(F32(max(width, 1)), F32(max(height, 1)))
@@ -63,7 +94,10 @@ pub fn resize(width: Int, height: Int) {
 
 pub fn set_pace(chosen: Pace) { @pace = chosen }
 
-pub fn steer(motion: Motion) { @camera.steer(motion) }
+pub fn steer(motion: Motion) {
+  @is_steered = true
+  @camera.steer(motion)
+}
 
 pub fn hover(pixel: Vec2?) { @pointer = pixel }
 

@@ -31,3 +31,12 @@ pub fn census(lives: [Life]) -> List<Count> {
     .map((run, fish) => Count { run, fish })
     .sorted_by(count => (count.run.dyes.size, count.run.dyes.map(dye => Int(dye))))
 }
+
+// The member of a run that's nearest to the start of its climb.
+pub fn Run.next_to_climb(self, lives: [Life]) -> Life? {
+  lives.filter(life => @includes(life)).min_by(life => match life.stage {
+    :climbing(climber) if climber.place.reach == :estuary => (0, -climber.place.row)
+    :at_sea(_) => (1, life.ticks - life.ticks_done)
+    else => (2, 0)
+  })
+}

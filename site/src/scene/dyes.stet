@@ -14,6 +14,8 @@ pub table hex_of(dye: Dye) -> u32 {
 
 pub const colors: [Rgb; dye_count] = all_colors()
 
+const unnoticed = srgb(0x66717a)
+
 fn all_colors() -> [Rgb; dye_count] {
   var all = [black; dye_count]
   for dye in Dye.all { all[Int(dye)] = srgb(hex_of(dye)) }
@@ -22,6 +24,8 @@ fn all_colors() -> [Rgb; dye_count] {
 
 // A scent for a shader: the shares, from 0 to 1, of the three northern dyes and the three southern.
 pub data Tint { north: Vec3 = Vec3.zero(), south: Vec3 = Vec3.zero() }
+
+pub const all_dyes = Tint { north: vec3(1, 1, 1), south: vec3(1, 1, 1) }
 
 pub fn Tint.of(scent: Scent) -> Tint {
   [a, b, c, d, e, f] = scent.shares
@@ -37,13 +41,14 @@ inline fn Tint.shares(self) -> [F32; dye_count] {
 }
 
 // Six colors that were simply averaged would make gray. So the dyes are drawn as threads that wind
-// round each other, and each takes up about its own share of the water. They lie along x.
-pub fn Tint.marbled(self, at: Vec2) -> Rgb {
+// round each other, and each takes up about its own share of the water. They lie along x. A dye
+// that isn't part of the `sought` scent is left almost clear.
+pub fn Tint.marbled(self, at: Vec2, sought: Tint) -> Rgb {
   var sum = black, total: F32 = 0.0001
   for dye in 0..dye_count {
     thread = noise(at * vec2(0.1, 1.15) + vec2(17.3, 41.7) * F32(dye + 1))
     weight = @shares()[dye].powi(3) * exp(thread * 14)
-    sum += colors[dye] * weight
+    sum += unnoticed.mix(colors[dye], smoothstep(0, 0.1, sought.shares()[dye])) * weight
     total += weight
   }
 

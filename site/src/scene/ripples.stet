@@ -55,3 +55,16 @@ fn Ring.color(self, offset: Vec2, now: Light) -> Rgba {
   around = offset.y.atan2(offset.x + 0.0001) / tau + 0.5
   @tint.banded(around).mix(white, @whiteness).with_alpha((crests + glow) * (1 - @age).powi(2) * 0.8)
 }
+
+// A ring that stays round the fish that the viewer is following.
+pub fn draw_marker(edit pass: RenderPass, at: Vec2, now: Light) {
+  pass.draw_quads(
+    gpu.Buffer.of([at]),
+    :alpha,
+    center => Quad.square(center, 3),
+    (pixel, center) => {
+      off_ring = abs((pixel.position_2d() - center).length() - 2.4)
+      white.with_alpha(now.coverage(off_ring - now.pixel) * 0.9)
+    },
+  )
+}

@@ -6,6 +6,7 @@ import shading { Camera2d, black, transparent }
 import ../rules/map { Place }
 import ../rules/valley { Valley }
 import ./boulders { Boulder }
+import ./dyes
 import ./fish
 import ./forest { Tree }
 import ./land { Land }
@@ -15,7 +16,7 @@ import ./ripples { Ripples }
 import ./sea
 import ./streams
 import ./surface
-import ./swimmers { Swimmers }
+import ./swimmers { Body, Swimmers }
 import ./timber
 import ./weather
 
@@ -28,7 +29,7 @@ pub fn Scene.new() -> Scene {
 }
 
 // What the viewer brings to the picture. `ghost_log` is where the pointer would drop a log.
-pub data Viewpoint { shown: Camera2d, ghost_log: Place? }
+pub data Viewpoint { shown: Camera2d, ghost_log: Place?, followed: Body? }
 
 pub fn Scene.draw(
   self,
@@ -41,10 +42,11 @@ pub fn Scene.draw(
   shown = viewpoint.shown
   var frame = Frame.new(canvas)
   now = Light(valley.now, shown.size.y / F32(frame.height))
+  sought = viewpoint.followed?.tint else dyes.all_dyes
   water = frame.render_to_texture(frame.width, frame.height, transparent, (edit pass) => {
     pass.camera = shown
-    sea.draw(edit pass, valley.river, now)
-    streams.draw(edit pass, valley, now)
+    sea.draw(edit pass, valley.river, sought, now)
+    streams.draw(edit pass, valley, sought, now)
   })
 
   all_fish = fish.all_in(valley, bodies)
@@ -63,5 +65,6 @@ pub fn Scene.draw(
     fish.draw(edit pass, all_fish.filter(one => not one.is_in_air()), now)
     timber.draw(edit pass, valley.river, viewpoint.ghost_log, now)
     fish.draw(edit pass, all_fish.filter(one => one.is_in_air()), now)
+    if viewpoint.followed is some(body) { ripples.draw_marker(edit pass, body.at, now) }
   })
 }

@@ -10,14 +10,14 @@ import ./land
 import ./light { Light, rough_noise }
 import ./surface
 
-pub fn draw(edit pass: RenderPass, waters: River, now: Light) {
+pub fn draw(edit pass: RenderPass, waters: River, sought: Tint, now: Light) {
   outflow = waters.at(map.mouth)
   (left, right) = (Tint.of(Scent.of(outflow.left)), Tint.of(Scent.of(outflow.right)))
   pass.fill_with_alpha(:sum, pixel => {
     at = pixel.position_2d()
     depth = land.offshore(at)
     if depth < -4 { return transparent }
-    surface.contribution(open_water(at, depth, now) + plume(at, left, right, now), depth, 1)
+    surface.contribution(open_water(at, depth, now) + plume(at, left, right, sought, now), depth, 1)
   })
 }
 
@@ -31,12 +31,12 @@ fn open_water(at: Vec2, depth: F32, now: Light) -> Rgb {
 }
 
 // The threads spread like spokes from a point a little way up the estuary.
-fn plume(at: Vec2, left: Tint, right: Tint, now: Light) -> Rgb {
+fn plume(at: Vec2, left: Tint, right: Tint, sought: Tint, now: Light) -> Rgb {
   eddy = noise(at * 0.2 + vec2(now.seconds * 0.25, 0)) - 0.5
   out = at - course.river_mouth - vec2(11, 0)
   across = out.y.atan2(-out.x) * 7 + eddy * out.length() * 0.11
   swirled = vec2((now.seconds * 2.2 - out.length()) * 1.4, across)
   thickness = smoothstep(8, 3, abs(across)) * smoothstep(34, 4, out.length()).powi(2)
-  left.mix(right, smoothstep(-1, 1, across)).marbled(swirled)
+  left.mix(right, smoothstep(-1, 1, across)).marbled(swirled, sought)
     * (thickness * (0.05 + 0.9 * dyes.billows(swirled).powi(2)))
 }

@@ -92,7 +92,7 @@ fn ribs_of(reach: Reach, world: Valley) -> List<Rib> {
 // A point on a ribbon. `at.x` is the distance from the sea, and `at.y` is toward the right bank.
 data Spot { at: Vec2, flow: Flow, presence: F32 }
 
-pub fn draw(edit pass: RenderPass, world: Valley, now: Light) {
+pub fn draw(edit pass: RenderPass, world: Valley, sought: Tint, now: Light) {
   ribs = gpu.Buffer.of(Reach.all.flat_map(reach => ribs_of(reach, world)))
   camera = pass.camera
   pass.draw(
@@ -107,11 +107,11 @@ pub fn draw(edit pass: RenderPass, world: Valley, now: Light) {
       spot = Spot { at: vec2(rib.from_sea, across), flow: rib.flow, presence: rib.presence }
       (camera.project(rib.station.beside(across)), spot)
     },
-    (_, spot, _) => spot.color(now),
+    (_, spot, _) => spot.color(sought, now),
   )
 }
 
-fn Spot.color(self, now: Light) -> Rgba {
+fn Spot.color(self, sought: Tint, now: Light) -> Rgba {
   // The pattern is carried downstream, and eddies that lag behind it bend its threads.
   carried = @at + vec2(now.seconds * current, 0)
   lagging = @at + vec2(now.seconds * current * 0.55, 0)
@@ -120,7 +120,7 @@ fn Spot.color(self, now: Light) -> Rgba {
   swirled = carried + vec2(0, eddy * (1 - @flow.calm * 0.25))
 
   side = smoothstep(-0.7, 0.7, @at.y + eddy * 0.5 - @flow.seam * @flow.half_width)
-  dye = @flow.left.mix(@flow.right, side).marbled(swirled)
+  dye = @flow.left.mix(@flow.right, side).marbled(swirled, sought)
   thickness = mix(0.06 + 0.66 * dyes.billows(swirled).powi(2), 0.12, @flow.calm * 0.7)
   water = surface.clear_water + dye * thickness
 
