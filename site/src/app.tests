@@ -1,6 +1,7 @@
 import shading { vec2 }
 import test_tabs { BrowserTab, TestColor, becomes_true, css, open_tab, wait }
 import ./looking { brightness, color_at, commonest, hue_at, hue_of, hues_along, open_world, skip }
+import ./rules/map { Reach }
 import ./rules/runs { Run }
 import ./rules/scent { Scent }
 import ./rules/valley { Valley }
@@ -210,4 +211,26 @@ test "a fish that's followed has a ring, a card and a close-up, and other dyes f
 
 fn gauges(tab: BrowserTab) -> List<Int> {
   tab.texts(css(".gauge")).filter_map(text => text.to_int())
+}
+
+test "the viewer is told when the logs run out, and when a gate has founded a run" {
+  set_time_limit(12m)
+  tab = open_world()
+  for channel in [Reach.snow_channel, Reach.heather_channel] {
+    for row in 12..36 by 4 {
+      looking.touch(tab, course.station(channel, F32(row) + 0.5).at)
+    }
+  }
+
+  expect tab.count(css(".toast")) == 0
+  looking.touch(tab, course.station(:long_channel, 20).at)
+  expect tab.is_visible("All 12 logs are in the river. Touch one to lift it out.")
+
+  tab.click("Open the Iron channel")
+  tab.click("Fast forward")
+  expect becomes_true(
+    30s,
+    () => tab.is_visible("A new run has hatched. To them, home is Iron + Moss."),
+  )
+  expect tab.is_enabled("Follow a fish from Iron + Moss")
 }

@@ -4,6 +4,7 @@ import extra/gestures { Motion }
 import widgets/toasts
 import ./rules/calendar { ticks_per_second }
 import ./rules/map { Gate, Place }
+import ./rules/news { News, Watch }
 import ./rules/river { River }
 import ./rules/runs { Run }
 import ./rules/valley { Valley }
@@ -30,6 +31,7 @@ pub var camera = Camera()
 
 var pointer: Vec2? = none
 var ticks_owed = 0.25
+var watch = Watch(runs.census(@valley.lives), @valley.now)
 var followed_id: Int? = none
 
 // The camera moves by itself until the viewer takes hold of it.
@@ -60,9 +62,7 @@ pub fn pass_time(milliseconds: F64) {
   seconds = min(milliseconds, 100.0) / 1000.0
   @ticks_owed += seconds * ticks_per_second * @pace.speed
   while @ticks_owed >= 1.0 {
-    @valley.tick()
-    @bodies.follow(@valley)
-    @rings.follow(@valley.lives, @bodies)
+    tick()
     @ticks_owed -= 1.0
   }
 
@@ -72,6 +72,21 @@ pub fn pass_time(milliseconds: F64) {
   }
 
   if not @is_steered { aim_camera(seconds) }
+}
+
+fn tick() {
+  @valley.tick()
+  @bodies.follow(@valley)
+  @rings.follow(@valley.lives, @bodies)
+  if @valley.now % ticks_per_second != 0 { return }
+  for item in @watch.update(runs.census(@valley.lives), @valley.now) { toasts.show(headline(item)) }
+}
+
+fn headline(item: News) -> Text {
+  match item {
+    :founded(run) => "A new run has hatched. To them, home is {run.title()}."
+    :died_out(run) => "No fish remembers {run.title()} any more."
+  }
 }
 
 fn aim_camera(seconds: F64) {

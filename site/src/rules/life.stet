@@ -7,6 +7,8 @@ import ./salmon { Fry, Salmon }
 import ./scent { Scent }
 import ./water { dye_count }
 
+pub const ticks_to_hatch = 720
+
 // The young of one nest travel together, so a single Fry stands for them all. They're called smolts
 // once they reach salt water.
 pub type Stage =
@@ -111,7 +113,7 @@ fn Life.length_of_move(self) -> Int {
       :falling_back => 8
       :spawning(_) => 200
     }
-    :eggs(_) => 720
+    :eggs(_) => ticks_to_hatch
     :fry(_, _) => 9
     else => 180
   }
