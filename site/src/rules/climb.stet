@@ -78,6 +78,16 @@ fn Climber.begin_move(edit self, waters: River, edit rng: Rng) {
     @search.casts == 0 and @search.left == 0 and @search.right == 0
   }
 
+  // A fish with no fat left settles where it is, unless the water is leaving it.
+  claim if old @salmon.fat == 0 { @activity is :spawning(_) | :falling_back }
+
+  // It's only counted as home in water that it knows, and only as lost at a spring.
+  claim if @activity is :spawning(ending) {
+    @place == old @place
+      and (ending == :home) == @salmon.recognizes(waters.at(@place).whole())
+      and (ending != :lost or (@place.row == 0 and @place.reach.head() is :spring(_)))
+  }
+
   here = waters.at(@place)
   is_home = @salmon.recognizes(here.whole())
   if is_home { @rows_to_wander = max(@rows_to_wander - 1, 0) }

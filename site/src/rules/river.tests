@@ -69,3 +69,23 @@ test "there are only twelve logs" {
   expect river.toggle_log(Reach.long_channel.foot()) fails NoLogsLeft {}
   expect river.logs.size == 12
 }
+
+fn drops_in(river: River, dye: Dye) -> Int {
+  river.bands.sum(rows => rows.sum(band => band.drops_of(dye)))
+}
+
+test "the river gains only what the springs give, and loses only what reaches the sea" (
+  meddlings: List<(Gate, Place)>,
+  dye: Dye,
+) {
+  var river = River()
+  for (gate, place) in meddlings {
+    river.toggle(gate)
+    river.toggle_log(place) catch NoLogsLeft(_) {}
+    for _ in 0..5 {
+      expected = drops_in(river, dye) + 10_000 - river.at(map.mouth).drops_of(dye)
+      river.flow()
+      expect drops_in(river, dye) == expected
+    }
+  }
+}

@@ -12,7 +12,11 @@ pub type Salmon { pub readonly home: Scent, pub readonly fat: Size }
 
 pub fn Fry.hatch(nest_water: Water) -> Fry { Fry { home: Scent.of(nest_water) } }
 
-pub fn Fry.grown(self, fat: Size) -> Salmon { Salmon { home: @home, fat } }
+pub fn Fry.grown(self, fat: Size) -> Salmon {
+  claim result.home == @home
+
+  Salmon { home: @home, fat }
+}
 
 pub fn Salmon.recognizes(self, around: Water) -> Bool {
   @home.likeness(Scent.of(around)) >= home_likeness

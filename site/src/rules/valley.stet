@@ -57,12 +57,10 @@ pub fn Valley.tick(edit self) {
   @now += 1
   if @now % ticks_per_row == 0 { @river.flow() }
 
-  for edit life in @lives {
-    if ending_of(life) is some(ending) { @endings.push(ending) }
-    life.tick(@river, edit @rng)
-  }
-
+  @endings.append(@lives.filter_map(ending_of))
   @endings.remove_range(0, max(@endings.size - endings_kept, 0))
+  for edit life in @lives { life.tick(@river, edit @rng) }
+
   finished = @lives.filter(is_finished)
   @lives.retain(life => not is_finished(life))
   for brood in finished { @grow_up(brood) }
