@@ -53,7 +53,7 @@ pub fn Stage.next(self, waters: River, edit rng: Rng) -> Stage {
       moved.advance(waters, edit rng)
       :climbing(moved)
     }
-    :eggs(place) | :fry(_, place) if waters.at(place).is_dry() => :stranded
+    :eggs(_) | :fry(_, _) if @is_left_dry(waters) => :stranded
     :eggs(place) => :fry(Fry.hatch(waters.at(place).whole()), place)
     :fry(young, place) => if place.downstream() is some(below) {
       :fry(young, below)
@@ -62,6 +62,11 @@ pub fn Stage.next(self, waters: River, edit rng: Rng) -> Stage {
     }
     :smolts(_) | :stranded => self
   }
+}
+
+// Adults don't count, since they fall back to the water.
+fn Stage.is_left_dry(self, waters: River) -> Bool {
+  self is :eggs(place) | :fry(_, place) and waters.at(place).is_dry()
 }
 
 // Eggs remember nothing yet.
@@ -95,7 +100,8 @@ pub fn Life.tick(edit self, waters: River, edit rng: Rng) {
     after.salmon.fat <= before.salmon.fat
   }
 
-  if @is_due() {
+  // The young don't outlast a dry spell, however soon the water is back.
+  if @is_due() or @stage.is_left_dry(waters) {
     @stage = @stage.next(waters, edit rng)
     (@ticks, @ticks_done) = (@length_of_move(), 0)
   }

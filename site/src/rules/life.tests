@@ -28,3 +28,30 @@ test "eggs in a dry channel never hatch" {
   var rng = random.new(1)
   expect Stage.eggs(Reach.snow_channel.foot()).next(River(), edit rng) == :stranded
 }
+
+test "fry in a dry channel die, and those in a running one swim on" {
+  var waters = River(), rng = random.new(1)
+  young = Fry.hatch(Water.pure(:snow, 1))
+  fry = Stage.fry(young, Reach.snow_channel.foot())
+  expect fry.next(waters, edit rng) == :stranded
+  waters.toggle(:snow)
+  waters.settle()
+  expect fry.next(waters, edit rng) == :fry(young, Reach.cedar_lower.top())
+}
+
+test "eggs that are left dry die, even if the water is back before they would have hatched" {
+  var waters = River(), rng = random.new(1)
+  waters.toggle(:snow)
+  waters.settle()
+  nest = Reach.snow_channel.top()
+  var life = Life { id: 1, generation: 1, stage: :eggs(nest), ticks: ticks_to_hatch }
+
+  waters.toggle(:snow)
+  waters.flow()
+  life.tick(waters, edit rng)
+  waters.toggle(:snow)
+  waters.flow()
+  expect not waters.at(nest).is_dry()
+  live_until(edit life, waters, stage => stage is not :eggs(_))
+  expect life.stage == :stranded
+}
