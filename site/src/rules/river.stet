@@ -96,7 +96,7 @@ pub fn lodging_place(place: Place) -> Place {
   if is_in_pool { Place { reach: place.reach, row: 1 } } else { place }
 }
 
-// Lifts out the log that's near a place, or else drops one there.
+// Lifts out the nearest log within two rows of a place, or else drops one there.
 pub fn River.toggle_log(edit self, touched: Place) {
   if @log_touched_at(touched) is some(found) {
     @logs.retain(log => log != found)
@@ -112,7 +112,8 @@ pub fn River.log_touched_at(self, place: Place) -> Place? {
 }
 
 fn River.log_near(self, place: Place) -> Place? {
-  @logs.first_where(log => log.reach == place.reach and (log.row - place.row).abs() <= 2)
+  near = @logs.filter(log => log.reach == place.reach and (log.row - place.row).abs() <= 2)
+  near.min_by(log => (log.row - place.row).abs())
 }
 
 // ## The effort of the climb

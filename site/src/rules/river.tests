@@ -63,6 +63,14 @@ test "a second touch lifts the log that the first one dropped" (place: Place) {
   expect river.logs == []
 }
 
+test "a touch between two logs lifts the nearer, whichever was dropped first" {
+  (dropped, (touched, kept)) = (each([10, 13], [13, 10]), each((11, 13), (12, 10)))
+  var river = River()
+  for row in dropped { river.toggle_log(Place { reach: :estuary, row }) }
+  river.toggle_log(Place { reach: :estuary, row: touched })
+  expect river.logs == [Place { reach: :estuary, row: kept }]
+}
+
 test "there are only twelve logs" {
   var river = River()
   for reach in Reach.all[..12] { river.toggle_log(reach.foot()) }
