@@ -1,5 +1,6 @@
 // A salmon's way upstream, one move at a time.
 import random { Rng }
+import ./climb_laws { Move, may_move }
 import ./map { Place }
 import ./nose { Search }
 import ./river { River }
@@ -7,7 +8,7 @@ import ./salmon { Salmon }
 import ./scent { Scent }
 import ./water { Side }
 
-const cast_cost = 12
+pub const cast_cost = 12
 
 // Why a fish stopped. A lost one has climbed all the way to a spring that isn't its own.
 pub type Ending = home | worn_out | lost
@@ -24,6 +25,7 @@ pub type Climber {
   casting_row: Size,
   rows_to_wander: Size,
 }
+  claim @casting_row < river.pool_rows
 
 pub fn Climber.new(salmon: Salmon, edit rng: Rng) -> Climber {
   Climber {
@@ -38,14 +40,12 @@ fn fresh_search(edit rng: Rng) -> Search {
   Search(if rng.chance(0.5) { :left } else { :right })
 }
 
-spec fn Climber.has_climbed_from(self, start: Place) -> Bool {
-  @place != start and @activity != :falling_back
-}
-
 // Finishes one move, and begins the next.
 pub fn Climber.advance(edit self, waters: River, edit rng: Rng) {
-  // Fat only falls, and the memory never changes.
-  claim @salmon.fat <= old @salmon.fat and @salmon.home == old @salmon.home
+  claim may_move(old self, self, waters, old rng)
+
+  // A fish with no fat left settles where it is, unless the water is leaving it.
+  claim if old @salmon.fat == 0 { @activity is :spawning(_) | :falling_back }
 
   // A cast ends with a whiff of the water along the bank that the fish has reached.
   if @activity == :casting {
@@ -56,37 +56,7 @@ pub fn Climber.advance(edit self, waters: River, edit rng: Rng) {
 }
 
 fn Climber.begin_move(edit self, waters: River, edit rng: Rng) {
-  // No headway is free, and none is made over dry ground.
-  claim if @has_climbed_from(old @place) {
-    @salmon.fat == old @salmon.fat - waters.effort_at(@place)
-      and @salmon.fat < old @salmon.fat
-      and not waters.at(@place).is_dry()
-  }
-
-  claim if @activity == :falling_back { @place == ((old @place).downstream() else old @place) }
-
-  // Where both arms of a fork are running, a fish only goes up the one that its nose has chosen.
-  claim if @has_climbed_from(old @place) and @place.reach != old @place.reach {
-    if waters.running_arms(old @place.reach) is some((left, right)) {
-      (old @search).verdict() is some(side)
-        and @place.reach == (if side == :left { left } else { right })
-    }
-  }
-
-  // What it smelled at one fork is forgotten before the next.
-  claim if @place.reach != old @place.reach {
-    @search.casts == 0 and @search.left == 0 and @search.right == 0
-  }
-
-  // A fish with no fat left settles where it is, unless the water is leaving it.
-  claim if old @salmon.fat == 0 { @activity is :spawning(_) | :falling_back }
-
-  // It's only counted as home in water that it knows, and only as lost at a spring.
-  claim if @activity is :spawning(ending) {
-    @place == old @place
-      and (ending == :home) == @salmon.recognizes(waters.at(@place).whole())
-      and (ending != :lost or (@place.row == 0 and @place.reach.head() is :spring(_)))
-  }
+  claim Move { before: old self, after: self, waters, smelled: old @search }.is_lawful()
 
   here = waters.at(@place)
   is_home = @salmon.recognizes(here.whole())

@@ -84,3 +84,11 @@ test "a fish in a channel that's shut backs out of it, and carries on" {
   expect climber.activity == :spawning(:home)
   expect climber.place.reach is :cedar_upper | :cedar_lower
 }
+
+test "a fish swims on for as long as it can pay for the next row" {
+  (fat, rows, left_over) = each((0, 0, 0), (9, 0, 9), (10, 1, 0), (39, 3, 9), (40, 4, 0))
+  var rng = random.new(1)
+  climber = finish(set_out(Water.pure(:snow, 1), fat, edit rng), River(), edit rng)
+  expect climber.activity == :spawning(:worn_out)
+  expect (map.mouth.row - climber.place.row, Int(climber.salmon.fat)) == (rows, left_over)
+}
