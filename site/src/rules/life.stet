@@ -1,6 +1,7 @@
 // The circle of a salmon's life: the sea, the climb, the nest, and the way back down.
 import random { Rng }
 import ./climb { Climber }
+import ./life_laws { may_age, may_become }
 import ./map { Place }
 import ./river { River }
 import ./salmon { Fry, Salmon }
@@ -20,30 +21,7 @@ pub type Stage =
   | stranded
 
 pub fn Stage.next(self, waters: River, edit rng: Rng) -> Stage {
-  // A climb begins at the mouth, and from there on the fish's fat only falls.
-  claim if result is :climbing(after) {
-    match self {
-      :at_sea(salmon) => after.salmon == salmon and after.place == map.mouth
-      :climbing(before) =>
-        after.salmon.fat <= before.salmon.fat and after.salmon.home == before.salmon.home
-      else => false
-    }
-  }
-
-  // No climber goes back to sea to feed, and it lays its eggs where it stopped.
-  claim if self is :climbing(climber) { result is :climbing(_) or result == :eggs(climber.place) }
-
-  // Eggs that are under water hatch, and the young remember just what's flowing over them then.
-  claim if self is :eggs(nest) and not waters.at(nest).is_dry() {
-    result is :fry(young, place) and place == nest and every dye in 0..dye_count {
-      young.home.shares[dye]
-        == (waters.at(nest).left.drops[dye] + waters.at(nest).right.drops[dye]) * 100
-          / waters.at(nest).volume()
-    }
-  }
-
-  // None of the water that they pass through afterward changes that.
-  claim if self is :fry(young, _) and result is :fry(later, _) | :smolts(later) { later == young }
+  claim may_become(self, result, waters, old rng)
 
   match self {
     :at_sea(salmon) => :climbing(Climber(salmon, edit rng))
@@ -96,6 +74,10 @@ pub fn Life.new(id: Int, generation: Int, salmon: Salmon, ticks_at_sea: Int) -> 
 pub fn Life.is_due(self) -> Bool { @ticks_done >= @ticks }
 
 pub fn Life.tick(edit self, waters: River, edit rng: Rng) {
+  claim may_age(old self, self, waters, old rng)
+
+  // Whatever those laws allow, no memory ever changes and no climber gains fat.
+  claim if (old @stage).memory() is some(was) and @stage.memory() is some(home) { home == was }
   claim if old @stage is :climbing(before) and @stage is :climbing(after) {
     after.salmon.fat <= before.salmon.fat
   }
