@@ -10,6 +10,8 @@ import ./scent { Scent }
 // `dice` is the generator as it stood before the move, which settles the drops that a whiff
 // catches.
 pub spec fn may_move(before: Climber, after: Climber, waters: River, dice: Rng) -> Bool {
+  opaque
+
   Move { before, after, waters, smelled: smelled_by(before, waters, dice) }.is_lawful()
 }
 

@@ -1,7 +1,7 @@
 // The circle of a salmon's life: the sea, the climb, the nest, and the way back down.
 import random { Rng }
 import ./climb { Climber }
-import ./life_laws { may_age, may_become }
+import ./life_laws { is_unharmed, may_age, may_become }
 import ./map { Place }
 import ./river { River }
 import ./salmon { Fry, Salmon }
@@ -74,13 +74,8 @@ pub fn Life.new(id: Int, generation: Int, salmon: Salmon, ticks_at_sea: Int) -> 
 pub fn Life.is_due(self) -> Bool { @ticks_done >= @ticks }
 
 pub fn Life.tick(edit self, waters: River, edit rng: Rng) {
-  claim may_age(old self, self, waters, old rng)
-
-  // Whatever those laws allow, no memory ever changes and no climber gains fat.
-  claim if (old @stage).memory() is some(was) and @stage.memory() is some(home) { home == was }
-  claim if old @stage is :climbing(before) and @stage is :climbing(after) {
-    after.salmon.fat <= before.salmon.fat
-  }
+  claim may_age(old self, self, waters)
+  claim is_unharmed(old @stage, @stage)
 
   // The young don't outlast a dry spell, however soon the water is back.
   if @is_due() or @stage.is_left_dry(waters) {

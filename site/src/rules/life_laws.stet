@@ -7,11 +7,30 @@ import ./river { River }
 import ./scent { Scent }
 import ./water { Band, dye_count }
 
+// What must never happen, even if a law below is wrong. No memory changes, no climber gains fat,
+// and none goes back to sea to feed.
+pub spec fn is_unharmed(before: Stage, after: Stage) -> Bool {
+  if before.memory() is some(was) and after.memory() is some(home) and home != was { return false }
+  :climbing(climber) = before else return true
+  after is :eggs(_) or (after is :climbing(moved) and moved.salmon.fat <= climber.salmon.fat)
+}
+
+// An adult at sea has just the memory of the smolts that it came from.
+pub spec fn may_grow_up(brood: Life, adult: Life) -> Bool {
+  brood.stage is :smolts(young)
+    and adult.stage is :at_sea(salmon)
+    and salmon.home == young.home
+    and adult.generation == brood.generation + 1
+}
+
 // One tick. A life moves on when its time is up, or its young are left dry, and at no other time.
-pub spec fn may_age(before: Life, after: Life, waters: River, dice: Rng) -> Bool {
+pub spec fn may_age(before: Life, after: Life, waters: River) -> Bool {
+  opaque
+
   if after.id != before.id or after.generation != before.generation { return false }
   if before.ticks_done >= before.ticks or has_young_aground(before.stage, waters) {
-    may_become(before.stage, after.stage, waters, dice) and after.ticks_done < after.ticks
+    after.ticks_done < after.ticks
+      and any dice: Rng { may_become(before.stage, after.stage, waters, dice) }
   } else {
     after.stage == before.stage
       and after.ticks == before.ticks

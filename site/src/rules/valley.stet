@@ -3,6 +3,7 @@ import random { Rng }
 import ./calendar { ticks_per_second }
 import ./climb { Ending }
 import ./life { Life }
+import ./life_laws { is_unharmed, may_age, may_grow_up }
 import ./river { River }
 import ./runs { Run }
 import ./salmon { Fry }
@@ -35,6 +36,19 @@ pub type Valley {
   next_id: Int = 0,
   rng: Rng,
 }
+  // No two lives share an id.
+  claim every life in @lives { life.id <= @next_id }
+  claim every later in 0..@lives.size {
+    every earlier in 0..later { @lives[earlier].id != @lives[later].id }
+  }
+  // Nothing that's done to the valley changes a fish's memory, or fattens one that's climbing.
+  claim every pub method {
+    every before in old @lives {
+      every after in @lives {
+        after.id != before.id or is_unharmed(before.stage, after.stage)
+      }
+    }
+  }
 
 // The founders hatched at the six springs, and are all at sea. The calendar starts after `lead_in`
 // ticks, which are run at once so that the viewer needn't wait for the first fish.
@@ -54,12 +68,56 @@ pub fn Valley.new(seed: Int, lead_in: Int = 0) -> Valley {
 pub fn Valley.find(self, id: Int) -> Life? { @lives.first_where(life => life.id == id) }
 
 pub fn Valley.tick(edit self) {
+  // Each life has either aged by the laws, or has just grown up.
+  claim every after in @lives {
+    any before in old @lives { may_age(before, after, @river) or may_grow_up(before, after) }
+  }
+
+  // Only smolts and the dead leave the valley.
+  claim every before in old @lives {
+    before.stage is :smolts(_) | :stranded or any after in @lives { may_age(before, after, @river) }
+  }
+
   @now += 1
   if @now % ticks_per_row == 0 { @river.flow() }
 
   @endings.append(@lives.filter_map(ending_of))
   @endings.remove_range(0, max(@endings.size - endings_kept, 0))
-  for edit life in @lives { life.tick(@river, edit @rng) }
+  age(edit @lives, @river, edit @rng)
+  @retire_finished()
+}
+
+fn age(edit lives: List<Life>, waters: River, edit rng: Rng) {
+  claim lives.size == old lives.size
+  claim every at in 0..lives.size { may_age((old lives)[at], lives[at], waters) }
+  claim every at in 0..lives.size {
+    lives[at].id == (old lives)[at].id and is_unharmed((old lives)[at].stage, lives[at].stage)
+  }
+
+  for next in 0..lives.size {
+    // These only spare the prover a long search.
+    invariant lives.size == old lives.size
+    invariant every at in next..lives.size { identical(lives[at], (old lives)[at]) }
+    invariant every at in 0..next { may_age((old lives)[at], lives[at], waters) }
+
+    lives[next].tick(waters, edit rng)
+  }
+}
+
+fn Valley.retire_finished(edit self) {
+  claim identical(@river, old @river)
+  claim every after in @lives {
+    any before in old @lives {
+      identical(after, before)
+        or (before.is_due()
+          and may_grow_up(before, after)
+          and (after.id == before.id or after.id > old @next_id))
+    }
+  }
+
+  claim every before in old @lives {
+    is_finished(before) or any after in @lives { identical(after, before) }
+  }
 
   finished = @lives.filter(is_finished)
   @lives.retain(life => not is_finished(life))
@@ -78,6 +136,13 @@ fn is_finished(life: Life) -> Bool { life.is_due() and life.stage is :smolts(_) 
 
 // The sea thins a brood by how crowded it is, so a small run recovers and a large one levels off.
 fn Valley.grow_up(edit self, brood: Life) {
+  proved require brood.id <= @next_id and every life in @lives { life.id != brood.id }
+  claim @lives.size >= old @lives.size and @next_id >= old @next_id
+  claim every at in 0..old @lives.size { identical(@lives[at], (old @lives)[at]) }
+  claim every at in old @lives.size..@lives.size {
+    may_grow_up(brood, @lives[at]) and (@lives[at].id == brood.id or @lives[at].id > old @next_id)
+  }
+
   :smolts(young) = brood.stage else return
   run = Run.of(young.home)
   crowding =
@@ -91,6 +156,8 @@ fn Valley.grow_up(edit self, brood: Life) {
 }
 
 fn Valley.add_adult(edit self, id: Int, generation: Int, young: Fry, ticks_at_sea: Int) {
+  proved require id <= @next_id and every life in @lives { life.id != id }
+
   fat = least_fat + @rng.below(most_fat - least_fat + 1)
   @lives.push(Life(id, generation, young.grown(fat), ticks_at_sea))
 }

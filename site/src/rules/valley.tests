@@ -1,4 +1,5 @@
 import ./map { Gate, Place, Reach }
+import ./scent { Scent }
 
 fn pass(edit valley: Valley, seconds: Int) {
   for _ in 0..seconds * ticks_per_second { valley.tick() }
@@ -6,6 +7,34 @@ fn pass(edit valley: Valley, seconds: Int) {
 
 fn size_of(valley: Valley, dyes: List<Dye>) -> Int {
   runs.census(valley.lives).first_where(count => count.run.dyes == dyes)?.fish else 0
+}
+
+test "each spring has 36 founders, and they leave the sea with reserves that differ" {
+  founders =
+    Valley(1).lives.filter_map(life => if life.stage is :at_sea(salmon) { salmon } else { none })
+  expect founders.size == 216
+  for dye in Dye.all {
+    expect founders.count(salmon => salmon.home == Scent.pure(dye)) == 36
+  }
+
+  reserves = founders.map(salmon => Int(salmon.fat)).sorted()
+  expect 1650 <= reserves[0] < 1700 and 2850 < reserves[215] <= 2900
+}
+
+test "young that hatched in an uneven blend come back looking for just that blend" {
+  var valley = Valley { river: River(), next_id: 1, rng: random.new(1) }
+  valley.river.toggle(:snow)
+  valley.river.settle()
+  mother = Fry.hatch(Water { drops: [60, 40, 0, 0, 0, 0] }).grown(most_fat)
+  valley.lives.push(Life(1, 1, mother, 0))
+  while valley.lives[0].generation == 1 { valley.tick() }
+
+  expect valley.lives.map(life => (life.id, life.generation)) == [(1, 2), (2, 2), (3, 2)]
+  for life in valley.lives {
+    expect life.stage.memory() == Scent { shares: [64, 35, 0, 0, 0, 0] }
+  }
+
+  expect valley.endings == [:home]
 }
 
 test "left alone, the six runs last, most fish get home, and the weak found runs of their own" {
