@@ -114,7 +114,7 @@ spec fn Move.is_way_on(self, place: Place) -> Bool {
       and place.reach == (if side == :left { left } else { right }))
 }
 
-spec fn is_just_above(upper: Place, lower: Place) -> Bool {
+pub spec fn is_just_above(upper: Place, lower: Place) -> Bool {
   if lower.row > 0 {
     return upper.reach == lower.reach and upper.row == lower.row - 1
   }

@@ -1,5 +1,6 @@
 // The river is cut into reaches, which run from one junction to the next. A reach is a number of
 // rows long, and row 0 is at its head.
+import ./climb_laws { is_just_above }
 import ./water { Dye }
 
 // What feeds a reach. `past` is the stream below a gate, and `through` is the gate's side channel.
@@ -90,6 +91,9 @@ pub fn Place.is_rapids(self) -> Bool {
 
 // The next place toward the sea. The mouth has none.
 pub fn Place.downstream(self) -> Place? {
+  claim (result is none) == (self == mouth)
+  claim if result is some(below) { is_just_above(self, below) }
+
   if @row + 1 < @reach.rows { return Place { reach: @reach, row: @row + 1 } }
   (try @reach.below()).top()
 }

@@ -29,6 +29,7 @@ pub type River {
   open_gates: Set<Gate> = Set(),
   pub readonly logs: List<Place> = [],
 }
+  claim @logs.size <= 12
 
 // A river that has run with its gates shut for long enough to fill.
 pub fn River.new() -> River {
@@ -98,6 +99,9 @@ pub fn lodging_place(place: Place) -> Place {
 
 // Lifts out the nearest log within two rows of a place, or else drops one there.
 pub fn River.toggle_log(edit self, touched: Place) {
+  claim if fails { old @logs.size == 12 and identical(self, old self) }
+  claim identical(self, River { ..old self, logs: @logs })
+
   if @log_touched_at(touched) is some(found) {
     @logs.retain(log => log != found)
     return

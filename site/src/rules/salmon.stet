@@ -1,7 +1,7 @@
 // What a fish carries with it. Other modules can't build these types or write their fields, so the
 // only way to get a memory is to hatch, and the only way to get fat is to grow up.
 import ./scent { Scent }
-import ./water { Water }
+import ./water { Water, dye_count }
 
 // Water that has this much in common with the remembered blend is taken for home.
 const home_likeness = 90
@@ -19,6 +19,11 @@ pub fn Fry.grown(self, fat: Size) -> Salmon {
 }
 
 pub fn Salmon.recognizes(self, around: Water) -> Bool {
+  // Home is water that has nine tenths in common with the memory.
+  claim result
+    == (range_list(0, dye_count).sum(dye => min(@home.shares[dye], Scent.of(around).shares[dye]))
+      >= 90)
+
   @home.likeness(Scent.of(around)) >= home_likeness
 }
 

@@ -57,11 +57,23 @@ pub fn Water.split(self, part: Int, whole: Int) -> (Water, Water) {
 // One row of a stream, from bank to bank. Below a fork its two halves smell different.
 pub data Band { left: Water = Water {}, right: Water = Water {} }
 
-pub fn Band.whole(self) -> Water { @left.joined(@right) }
+pub fn Band.whole(self) -> Water {
+  claim every dye in 0..dye_count { result.drops[dye] == @left.drops[dye] + @right.drops[dye] }
 
-pub fn Band.volume(self) -> Int { @left.volume() + @right.volume() }
+  @left.joined(@right)
+}
 
-pub fn Band.is_dry(self) -> Bool { @volume() == 0 }
+pub fn Band.volume(self) -> Int {
+  claim result == @left.drops.sum() + @right.drops.sum()
+
+  @left.volume() + @right.volume()
+}
+
+pub fn Band.is_dry(self) -> Bool {
+  claim result == every dye in 0..dye_count { @left.drops[dye] == 0 and @right.drops[dye] == 0 }
+
+  @volume() == 0
+}
 
 pub fn Band.along(self, bank: Side) -> Water {
   if bank == :left { @left } else { @right }
