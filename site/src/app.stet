@@ -1,9 +1,15 @@
+import extra/gestures
 import widgets/dialog { Dialog }
 import widgets/toasts
 import ./ledger { Ledger }
+import ./rules/river
 import ./stage { Stage }
 import ./story { Story }
 import ./world
+
+// Only a tap drops or lifts a log, so a drag or a pinch doesn't.
+claim before world.touch(_) { gestures.Pointers.lift returned true }
+claim never uses river.River.toggle_log except [world.touch]
 
 view Page() {
   <main class="dark">

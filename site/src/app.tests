@@ -213,18 +213,24 @@ fn gauges(tab: BrowserTab) -> List<Int> {
   tab.texts(css(".gauge")).filter_map(text => text.to_int())
 }
 
-test "the viewer is told when the logs run out, and when a gate has founded a run" {
-  set_time_limit(12m)
-  tab = open_world()
+const no_logs_left = "All 12 logs are in the river. Touch one to lift it out."
+
+// After this, the page complains of any attempt to drop another.
+fn use_every_log(tab: BrowserTab) {
   for channel in [Reach.snow_channel, Reach.heather_channel] {
     for row in 12..36 by 4 {
       looking.touch(tab, course.station(channel, F32(row) + 0.5).at)
     }
   }
+}
 
+test "the viewer is told when the logs run out, and when a gate has founded a run" {
+  set_time_limit(12m)
+  tab = open_world()
+  use_every_log(tab)
   expect tab.count(css(".toast")) == 0
   looking.touch(tab, course.station(:long_channel, 20).at)
-  expect tab.is_visible("All 12 logs are in the river. Touch one to lift it out.")
+  expect tab.is_visible(no_logs_left)
 
   tab.click("Open the Iron channel")
   tab.click("Fast forward")
@@ -233,4 +239,56 @@ test "the viewer is told when the logs run out, and when a gate has founded a ru
     () => tab.is_visible("A new run has hatched. To them, home is Iron + Moss."),
   )
   expect tab.is_enabled("Follow a fish from Iron + Moss")
+}
+
+// A gate's button stands on the map, so it shows how the picture has moved.
+fn landmark(tab: BrowserTab) -> (F64, F64) {
+  box = tab.bounding_box("Open the Long channel")
+  (box.x + box.width / 2.0, box.y + box.height / 2.0)
+}
+
+fn is_landmark_at(tab: BrowserTab, x: F64, y: F64) -> Bool {
+  found = landmark(tab)
+  (found.0 - x).abs() < 1.0 and (found.1 - y).abs() < 1.0
+}
+
+test "over the river, a pinch zooms and a drag pans, and only a tap tries to drop a log" {
+  set_time_limit(12m)
+  (tab, canvas) = (open_world(), looking.canvas)
+  tab.click("Pause")
+  use_every_log(tab)
+
+  // The water follows each pointer, so they're all still over it when they lift.
+  (x, y) = looking.pixel_of(tab, course.station(:south_middle, 6).at)
+  (far_x, far_y) = looking.pixel_of(tab, course.station(:south_middle, 18).at)
+  (mark_x, mark_y) = landmark(tab)
+  tab.finger_down(canvas, x, y)
+  tab.finger_down(canvas, far_x, far_y, finger: 2)
+  tab.finger_move(canvas, 2.0 * far_x - x, 2.0 * far_y - y, finger: 2)
+  tab.finger_up(finger: 2)
+  tab.finger_up()
+  (zoomed_x, zoomed_y) = (2.0 * mark_x - x, 2.0 * mark_y - y)
+  expect is_landmark_at(tab, zoomed_x, zoomed_y)
+  expect not tab.is_visible(no_logs_left)
+
+  tab.point_at(canvas, x, y)
+  tab.pointer_down()
+  tab.point_at(canvas, x + 60.0, y - 40.0)
+  tab.pointer_up()
+  expect is_landmark_at(tab, zoomed_x + 60.0, zoomed_y - 40.0)
+  expect not tab.is_visible(no_logs_left)
+
+  tab.finger_down(canvas, x + 60.0, y - 40.0)
+  tab.finger_move(canvas, x - 30.0, y - 70.0)
+  tab.finger_up()
+  expect is_landmark_at(tab, zoomed_x - 30.0, zoomed_y - 70.0)
+  expect not tab.is_visible(no_logs_left)
+
+  // A touch that's interrupted is no tap, and doesn't spoil the next one.
+  tab.finger_down(canvas, x - 30.0, y - 70.0)
+  tab.cancel_touch()
+  expect not tab.is_visible(no_logs_left)
+  tab.finger_down(canvas, x - 30.0, y - 70.0)
+  tab.finger_up()
+  expect tab.is_visible(no_logs_left)
 }
