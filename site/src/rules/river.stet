@@ -88,6 +88,9 @@ fn shift(edit rows: List<Band>, arriving: Band) {
 pub fn River.is_open(self, gate: Gate) -> Bool { @open_gates.has(gate) }
 
 pub fn River.toggle(edit self, gate: Gate) {
+  claim every other: Gate { (@is_open(other) != old @is_open(other)) == (other == gate) }
+  claim identical(self, River { ..old self, open_gates: @open_gates })
+
   if @is_open(gate) { @open_gates.swap_remove(gate) } else { @open_gates.add(gate) }
 }
 

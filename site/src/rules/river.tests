@@ -29,6 +29,18 @@ test "a gate carries its dye into the next valley until it's shut" {
   expect river == River()
 }
 
+test "each gate sends 55% of its stream down a channel that's easier than steady water" {
+  (gate, stream) =
+    each((Gate.snow, 10_000), (Gate.iron, 10_000), (Gate.long, 20_000), (Gate.heather, 10_000))
+  var river = River()
+  river.toggle(gate)
+  river.settle()
+
+  // Each bank's share of each dye is rounded down, and no gate has more than two dyes.
+  expect 0 <= stream * 55 / 100 - river.at(gate.channel.foot()).volume() < 4
+  expect river.effort_at(gate.channel.foot()) == 7
+}
+
 test "the banks below a fork smell different, until a log churns them together" {
   var river = River()
   expect (snow_at(river, :left), snow_at(river, :right)) == (90, 9)
@@ -63,12 +75,26 @@ test "a second touch lifts the log that the first one dropped" (place: Place) {
   expect river.logs == []
 }
 
-test "a touch between two logs lifts the nearer, whichever was dropped first" {
-  (dropped, (touched, kept)) = (each([10, 13], [13, 10]), each((11, 13), (12, 10)))
+fn logs_after(reach: Reach, touched_rows: [Int]) -> List<Int> {
   var river = River()
-  for row in dropped { river.toggle_log(Place { reach: :estuary, row }) }
-  river.toggle_log(Place { reach: :estuary, row: touched })
-  expect river.logs == [Place { reach: :estuary, row: kept }]
+  for row in touched_rows { river.toggle_log(Place { reach, row }) }
+  river.logs.map(log => log.row)
+}
+
+test "a log stays where it's dropped, but for one in a fork's pool, which lodges at its head" {
+  expect logs_after(:north_upper, [each(0..8)]) == [1]
+  expect logs_after(:north_upper, [8]) == [8]
+  expect logs_after(:snow_lower, [0, 4]) == [0, 4]
+}
+
+test "a touch lifts a log from two rows away, and drops another from three" {
+  expect logs_after(:estuary, [20, each(18..=22)]) == []
+  expect logs_after(:estuary, [20, 17, 23]) == [20, 17, 23]
+}
+
+test "a touch between two logs lifts the nearer, whichever was dropped first" {
+  expect logs_after(:estuary, each([10, 13, 11], [13, 10, 11])) == [13]
+  expect logs_after(:estuary, each([10, 13, 12], [13, 10, 12])) == [10]
 }
 
 test "there are only twelve logs" {
