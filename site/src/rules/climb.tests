@@ -92,3 +92,53 @@ test "a fish swims on for as long as it can pay for the next row" {
   expect climber.activity == :spawning(:worn_out)
   expect (map.mouth.row - climber.place.row, Int(climber.salmon.fat)) == (rows, left_over)
 }
+
+test "at a fork, about half the fish try each bank first, for 12 fat, and below where a log lodges" {
+  var waters = River(), rng = random.new(1), leftward = 0
+  for _ in 0..100 {
+    var climber = set_out(Water.pure(:snow, 1), plenty, edit rng)
+    while climber.activity != :casting { climber.advance(waters, edit rng) }
+    expect climber.place.reach == :estuary
+    expect climber.place.row > river.lodging_place(climber.place).row
+    expect plenty - climber.salmon.fat == (map.mouth.row - climber.place.row) * 10 + 12
+    if climber.search.next_bank == :left { leftward += 1 }
+  }
+
+  expect 35 <= leftward <= 65
+}
+
+test "fish spread their nests through their home water, and keep out of its rapids" {
+  untouched = River()
+  nests =
+    run(untouched, untouched.at(Reach.north_upper.top()).whole(), plenty).map(fish => fish.place)
+  expect not nests.any(nest => nest.is_rapids())
+  expect Set.of(nests).size >= 20
+}
+
+// The viewer works a gate and touches the river, and then the water moves on by some rows.
+data Meddling { gate: Gate, touched: Place, rows: Int } where 0 <= rows <= 40
+
+test "whatever the viewer did, a climb comes to an end" (
+  meddlings: List<Meddling>,
+  dye: Dye,
+  seed: u32,
+) {
+  var waters = River(), rng = random.new(seed)
+  var climber = set_out(Water.pure(dye, 1), plenty, edit rng)
+  for meddling in meddlings {
+    waters.toggle(meddling.gate)
+    waters.toggle_log(meddling.touched) catch river.NoLogsLeft(_) {}
+    swim_against(edit climber, edit waters, meddling.rows, edit rng)
+  }
+
+  swim_against(edit climber, edit waters, 600, edit rng)
+  expect climber.activity is :spawning(_)
+}
+
+fn swim_against(edit climber: Climber, edit waters: River, moves: Int, edit rng: Rng) {
+  for _ in 0..moves {
+    if climber.activity is :spawning(_) { return }
+    waters.flow()
+    climber.advance(waters, edit rng)
+  }
+}
