@@ -21,12 +21,17 @@ test "each spring has 36 founders, and they leave the sea with reserves that dif
   expect 1650 <= reserves[0] < 1700 and 2850 < reserves[215] <= 2900
 }
 
-test "young that hatched in an uneven blend come back looking for just that blend" {
+// A valley with the Snow channel running, and one fish that's about to climb.
+fn lone_fish(home: Water, fat: Size) -> Valley {
   var valley = Valley { river: River(), next_id: 1, rng: random.new(1) }
   valley.river.toggle(:snow)
   valley.river.settle()
-  mother = Fry.hatch(Water { drops: [60, 40, 0, 0, 0, 0] }).grown(most_fat)
-  valley.lives.push(Life(1, 1, mother, 0))
+  valley.lives.push(Life(1, 1, Fry.hatch(home).grown(fat), 0))
+  valley
+}
+
+test "young that hatched in an uneven blend come back looking for just that blend" {
+  var valley = lone_fish(Water { drops: [60, 40, 0, 0, 0, 0] }, most_fat)
   while valley.lives[0].generation == 1 { valley.tick() }
 
   expect valley.lives.map(life => (life.id, life.generation)) == [(1, 2), (2, 2), (3, 2)]
@@ -35,6 +40,23 @@ test "young that hatched in an uneven blend come back looking for just that blen
   }
 
   expect valley.endings == [:home]
+}
+
+test "a family that nests in a channel is gone soon after its gate is shut" {
+  is_shut = each(false, true)
+  var valley = lone_fish(Water { drops: [20, 80, 0, 0, 0, 0] }, 1650)
+  while valley.lives[0].stage is not :eggs(_) { valley.tick() }
+  expect valley.lives[0].stage is :eggs(nest) and nest.reach == :snow_channel
+  if is_shut { valley.river.toggle(:snow) }
+  pass(edit valley, 11)
+  expect (valley.find(1) is none) == is_shut
+}
+
+test "the newest ending pushes out the oldest" {
+  var valley = lone_fish(Water.pure(:snow, 1), 0)
+  valley.endings = [Ending.lost] + List.filled(49, Ending.home)
+  pass(edit valley, 5)
+  expect valley.endings == List.filled(49, Ending.home) + [Ending.worn_out]
 }
 
 test "left alone, the six runs last, most fish get home, and the weak found runs of their own" {
