@@ -8,8 +8,8 @@ Six springs each dye their water, and the dyes wind together on the way to the s
 
 ## What you can do
 
-- **Touch the river to drop a log,** and touch the log to lift it out. There are twelve. A log costs a leap but leaves slack water below it, so it helps just above rapids and hinders elsewhere. Below a fork it churns the two scents together, and the fish have to guess.
-- **Open a gate** to send 55% of a stream down a side channel. That makes a new fork and a new blend, eases the stream that it drains, and hardens the one that it swells. When you shut it, adults fall back out of the channel, and any eggs or fry that are left dry die.
+- **Touch the river to drop a log,** and touch the log to lift it out. A touch between two close logs lifts the nearer. There are twelve. A log costs a leap but leaves slack water below it, so it helps just above rapids and hinders elsewhere. Below a fork it churns the two scents together, and the fish have to guess.
+- **Open a gate** to send 55% of a stream down a side channel. That makes a new fork and a new blend, eases the stream that it drains, and hardens the one that it swells. When you shut it, adults fall back out of the channel, and any eggs or fry that are left dry die, however soon the water is back.
 - **Pick a run** in the bar to follow one family through its generations. You see the fish's fat and what it smelled at each bank, and the river shows only the dyes that it remembers.
 - **Scroll, pinch or drag** to look around, and pause or hurry time. Nothing is saved, so a reload starts afresh.
 
@@ -17,24 +17,35 @@ A run is all the fish that remember the same dyes. Strays found new runs, and an
 
 ## The rules that it keeps
 
-These are proved:
+These are proved of every fish, in every tick of the valley, whatever its logs and gates:
 
-- **Fat only falls on the way upstream.** It's a whole number, never below zero. No move of a climb adds to it, and each row that a fish gains takes some. A climb begins at the mouth, and no climber goes back to sea. A fish with no fat left spawns where it is, or is carried downstream.
-- **A fish chooses by what it sampled.** Where both arms of a fork have water, it only enters the one that its nose chose. The nose tries the banks in turn, equally often, and never picks the one that smelled less like home. It has decided by the eighth cast, and forgets those whiffs before the next fork.
-- **The young remember the water that they hatched in,** as each dye's share in whole percent. The way down, growing up and the climb each leave that memory as it is.
+- **Fat only falls on the way upstream.** It's a whole number, never below zero. A climb begins at the mouth and goes a row at a time. Each row gained and each cast takes some fat, nothing else does, and no climber goes back to sea.
+- **A fish chooses by what it sampled there.** It casts only in the pool below a fork, and each cast ends with one whiff from its own row and the bank that it has reached. Where both arms have water, it only enters the one that its nose chose. The nose tries the banks in turn, equally often, and never picks the one that smelled less like home. It has decided by the eighth cast, and forgets those whiffs before the next fork.
+- **Only a fish that runs short settles for strange water,** unless it has climbed all the way to a spring. It has run short when it can't pay for its next row or cast. It lays its eggs where it stopped.
+- **The young remember the water that they hatched in,** as each dye's share in whole percent. The way down, growing up, the sea and the climb each leave that memory as it is.
+- **Eggs and fry die in the tick when they're left dry,** and in no other way. A climber that's left dry falls back at its next move, unless it's already spawning.
+- **No fish comes from nowhere.** After the founders, each adult grew from a brood that had reached the sea. Only such broods and the dead leave the valley, and no two lives share an id.
+
+These are proved too:
+
 - **No dye is made or lost** where streams meet, where a gate divides one, or where the banks' waters mix.
+- **There are never more than twelve logs,** and working one gate leaves the others alone.
+- **Only a tap drops or lifts a log,** in any of the page's handlers.
 
-These are only tested:
+The proofs stop short of these, which are only tested:
 
-- A whiff is a fair sample of the bank that the fish has reached, and well-fed fish all get home in an untouched river. (That the choice can't use the map is plain from nose.stet, which doesn't import it.)
-- The valley moves its fish by the proved steps, so none gains fat whatever the viewer does.
-- The whole river gains only what the springs give, and loses only what reaches the sea.
-- What logs and gates do to the scent and the effort, and how runs last, begin and die out.
-- The picture and the page's words. The tests look for the dyes, rapids, fish, fry, eggs, rings, logs, gates, trees and snow on a software GPU. Its speed on a real one hasn't been measured.
+- A whiff is a fair sample of the water that it's drawn from, and a coin picks the first bank, which is what settles a tie. (That the nose can't use the map is plain from nose.stet, which doesn't import it.)
+- The laws take the map and the river as they find them. So it's tested that every reach drains to the sea, that the whole river gains only what the springs give and loses only what reaches the sea, and what logs and gates do to the scent. What a row or a cast costs is tested too, and only proved to be more than nothing.
+- Every climb ends. Well-fed fish all get home in an untouched river, and spread their nests there.
+- What the founders remember, how much fat a fish leaves the sea with, and that a brood can survive there. So too how runs last, begin, die out and are counted.
+- Which log a touch lifts, and where a new one lodges. A drag pans and a pinch zooms, and extra/gestures takes neither for a tap.
+- The page's clock, its words and the picture. The tests look for the dyes, rapids, fish, fry, eggs, rings, logs, gates, trees and snow on a software GPU. Its speed on a real one hasn't been measured.
+
+A proof says nothing about a call that panics. Indexes, overflow and the ranges of types are checked at run time, wherever the compiler can't prove them safe.
 
 ## The code
 
-- site/src/rules has the world, whose state is all whole numbers. Read water, river, nose, climb, life and valley, in that order.
+- site/src/rules has the world, whose state is all whole numbers. Read water, river, nose, climb, life and valley, in that order. climb_laws.stet and life_laws.stet state the rules about fish, and `Valley.tick` claims them.
 - site/src/scene draws it, starting from scene.stet. There are no images, since shaders cut out every shape.
 - site/src has the page: world.stet holds its state, and the other files are views.
 
