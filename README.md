@@ -30,7 +30,7 @@ These are proved too:
 
 - **No dye is made or lost** where streams meet, where a gate divides one, or where the banks' waters mix.
 - **There are never more than twelve logs,** and working one gate leaves the others alone.
-- **Only a tap drops or lifts a log,** in any of the page's handlers.
+- **The page only asks the river to drop or lift a log after a tap,** whichever handler asks.
 
 The proofs stop short of these, which are only tested:
 
