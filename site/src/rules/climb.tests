@@ -85,6 +85,23 @@ test "a fish in a channel that's shut backs out of it, and carries on" {
   expect climber.place.reach is :cedar_upper | :cedar_lower
 }
 
+test "a pool's log churns the whiffs of a fish that has fallen back into it from a channel" {
+  var waters = River(), rng = random.new(1)
+  waters.toggle(:snow)
+  waters.toggle_log(Reach.cedar_lower.top())
+  waters.settle()
+  var climber = set_out(Water.pure(:snow, 1), plenty, edit rng)
+  climber.place = Reach.snow_channel.top()
+
+  // The fish outruns the drought, so both arms still have water when it gets to the fork.
+  waters.toggle(:snow)
+  waters.flow()
+  while climber.activity != :casting { climber.advance(waters, edit rng) }
+
+  expect climber.place.reach == :cedar_lower
+  expect Scent.of(waters.at(climber.place).left) == Scent.of(waters.at(climber.place).right)
+}
+
 test "a fish swims on for as long as it can pay for the next row" {
   (fat, rows, left_over) = each((0, 0, 0), (9, 0, 9), (10, 1, 0), (39, 3, 9), (40, 4, 0))
   var rng = random.new(1)
