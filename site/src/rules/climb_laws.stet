@@ -4,7 +4,7 @@ import random { Rng }
 import ./climb { Climber, cast_cost }
 import ./map { Place }
 import ./nose { Search }
-import ./river { River, pool_rows }
+import ./river { River, lodging_place, pool_rows }
 import ./scent { Scent }
 
 // `dice` is the generator as it stood before the move, which settles the drops that a whiff
@@ -33,6 +33,7 @@ pub spec fn Move.is_lawful(self) -> Bool {
     and @pays_its_way()
     and @smells_only_where_it_is()
     and @follows_its_nose()
+    and @casts_where_a_log_would_churn()
     and @falls_back_only_from_dry_ground()
     and @settles_for_a_reason()
 }
@@ -68,6 +69,15 @@ spec fn Move.follows_its_nose(self) -> Bool {
     :casting => @after.place == @before.place and @is_undecided()
     :falling_back => @after.place == (@before.place.downstream() else @before.place)
     :spawning(_) => @after.place == @before.place
+  }
+}
+
+// However a fish came to be casting, no log that's dropped in its pool lodges downstream of it.
+spec fn Move.casts_where_a_log_would_churn(self) -> Bool {
+  @after.activity != :casting or every touched: Place {
+    if touched.reach == @after.place.reach and touched.row < pool_rows {
+      lodging_place(touched).reach == touched.reach and lodging_place(touched).row <= @after.place.row
+    }
   }
 }
 

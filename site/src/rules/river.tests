@@ -49,6 +49,23 @@ test "the banks below a fork smell different, until a log churns them together" 
   expect (snow_at(river, :left), snow_at(river, :right)) == (50, 50)
 }
 
+test "at every fork, a log in the pool leaves the banks alike in all of the pool's rows" {
+  reach = each(Reach.all.filter(reach => reach.head() is :fork(_, _)))
+  var river = River()
+  for gate in Gate.all { river.toggle(gate) }
+  river.toggle_log(Place { reach, row: 4 })
+  river.settle()
+  for row in 0..pool_rows {
+    band = river.at(Place { reach, row })
+    (left, right) = (Scent.of(band.left), Scent.of(band.right))
+
+    // Each bank's shares are rounded down.
+    for dye in 0..water.dye_count {
+      expect (Int(left.shares[dye]) - right.shares[dye]).abs() <= 1
+    }
+  }
+}
+
 test "a log eases the rapids below it, but is only an obstacle in steady water" {
   var river = River()
   expect effort_through(river, :north_middle) == 18 * 10 + 6 * 60
