@@ -97,7 +97,7 @@ pub fn River.toggle(edit self, gate: Gate) {
 // A log that's dropped in the pool below a fork lodges at its head, above all the casting fish.
 pub fn lodging_place(place: Place) -> Place {
   is_in_pool = place.reach.head() is :fork(_, _) and place.row < pool_rows
-  if is_in_pool { Place { reach: place.reach, row: 1 } } else { place }
+  if is_in_pool { place.reach.top() } else { place }
 }
 
 // Lifts out the nearest log within two rows of a place, or else drops one there.

@@ -99,7 +99,7 @@ fn logs_after(reach: Reach, touched_rows: [Int]) -> List<Int> {
 }
 
 test "a log stays where it's dropped, but for one in a fork's pool, which lodges at its head" {
-  expect logs_after(:north_upper, [each(0..8)]) == [1]
+  expect logs_after(:north_upper, [each(0..8)]) == [0]
   expect logs_after(:north_upper, [8]) == [8]
   expect logs_after(:snow_lower, [0, 4]) == [0, 4]
 }
