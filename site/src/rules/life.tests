@@ -15,6 +15,14 @@ test "a strong fish's young remember its own stream, and a weak one's remember a
   expect life.stage.memory()?.shares.map(share => Int(share)) == remembered.list()
 }
 
+test "a log that's dropped at the river's mouth costs a leap like any other" {
+  var waters = River(), life = snow_fish(2000)
+  waters.toggle_log(map.mouth)
+  live_until(edit life, waters, stage => stage is :climbing(climber) and climber.place.row == 20)
+  :climbing(climber) = life.stage else panic("it should be climbing")
+  expect climber.salmon.fat == 2000 - 150 - 9 * 10
+}
+
 test "the young remember the water that they hatch in, and not the water that they were laid in" {
   var waters = River(), rng = random.new(1)
   eggs = Stage.eggs(Reach.cedar_lower.foot())
