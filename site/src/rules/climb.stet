@@ -47,6 +47,9 @@ pub fn Climber.advance(edit self, waters: River, edit rng: Rng) {
   // A fish with no fat left settles where it is, unless the water is leaving it.
   claim if old @salmon.fat == 0 { @activity is :spawning(_) | :falling_back }
 
+  // It leaps into a row that has a log, and swims into any other.
+  claim if @activity is :swimming | :leaping { (@activity == :leaping) == waters.logs.has(@place) }
+
   // A cast ends with a whiff of the water along the bank that the fish has reached.
   if @activity == :casting {
     @search.sniff(@salmon.home, Scent.whiff(waters.at(@place).along(@search.next_bank), edit rng))

@@ -76,7 +76,8 @@ spec fn Move.follows_its_nose(self) -> Bool {
 spec fn Move.casts_where_a_log_would_churn(self) -> Bool {
   @after.activity != :casting or every touched: Place {
     if touched.reach == @after.place.reach and touched.row < pool_rows {
-      lodging_place(touched).reach == touched.reach and lodging_place(touched).row <= @after.place.row
+      lodging_place(touched).reach == touched.reach
+        and lodging_place(touched).row <= @after.place.row
     }
   }
 }

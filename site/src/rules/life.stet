@@ -23,6 +23,11 @@ pub type Stage =
 pub fn Stage.next(self, waters: River, edit rng: Rng) -> Stage {
   claim may_become(self, result, waters, old rng)
 
+  // No fish swims through a log, whether it comes from the sea or from the row below.
+  claim if result is :climbing(fish) and fish.activity == :swimming {
+    not waters.logs.has(fish.place)
+  }
+
   match self {
     :at_sea(salmon) => :climbing(Climber(salmon, edit rng))
     :climbing(climber) if climber.activity is :spawning(_) => :eggs(climber.place)

@@ -146,6 +146,9 @@ pub fn River.going_at(self, place: Place) -> Going {
 pub fn River.effort_at(self, place: Place) -> Size {
   claim result >= 1
 
+  // However low the stream runs, a log costs at least half of a usual leap.
+  claim if @logs.has(place) { result >= 75 }
+
   usual = usual_volumes[Int(place.reach)]
   max(@going_at(place).usual_cost * (usual + @at(place).volume()) / (2 * usual), 1)
 }
