@@ -30,6 +30,7 @@ pub type River {
   pub readonly logs: List<Place> = [],
 }
   claim @logs.size <= 12
+  claim every log in @logs { log != map.mouth }
 
 // A river that has run with its gates shut for long enough to fill.
 pub fn River.new() -> River {
@@ -95,7 +96,9 @@ pub fn River.toggle(edit self, gate: Gate) {
 }
 
 // A log that's dropped in the pool below a fork lodges at its head, above all the casting fish.
+// The fish set out from the mouth, so one that's dropped there lodges a row ahead of them.
 pub fn lodging_place(place: Place) -> Place {
+  if place == map.mouth { return Place { reach: place.reach, row: place.row - 1 } }
   is_in_pool = place.reach.head() is :fork(_, _) and place.row < pool_rows
   if is_in_pool { place.reach.top() } else { place }
 }
