@@ -9,3 +9,13 @@ test "the pointer shows no log to drop once all twelve are in the river" {
 
   expect ghost_log(waters, Reach.long_channel.foot()) is none
 }
+
+test "the pointer shows just the log that a touch would drop" (touches: List<Place>) {
+  var waters = River()
+  for reach in Reach.all[..8] { waters.toggle_log(reach.top()) }
+  for touched in touches {
+    (shown, before) = (ghost_log(waters, touched), copy waters.logs)
+    waters.toggle_log(touched) catch river.NoLogsLeft(_) {}
+    expect shown == waters.logs.first_where(log => not before.has(log))
+  }
+}
