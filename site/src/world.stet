@@ -54,6 +54,7 @@ pub live viewpoint = Viewpoint {
 
 fn ghost_log(waters: River, pointed_at: Place?) -> Place? {
   place = try pointed_at
+  if waters.logs.size == river.max_logs { return none }
   if waters.log_touched_at(place) is none { river.lodging_place(place) } else { none }
 }
 
