@@ -241,6 +241,17 @@ test "the viewer is told when the logs run out, and when a gate has founded a ru
   expect tab.is_enabled("Follow a fish from Iron + Moss")
 }
 
+test "a touch off the middle of the log below the first fork lifts it out" {
+  set_time_limit(12m)
+  tab = looking.open_unseen()
+  looking.touch(tab, course.station(:estuary, 4).at)
+  looking.touch(tab, course.station(:estuary, 0.5).beside(3))
+
+  // All twelve are to hand again.
+  use_every_log(tab)
+  expect tab.count(css(".toast")) == 0
+}
+
 // A gate's button stands on the map, so it shows how the picture has moved.
 fn landmark(tab: BrowserTab) -> (F64, F64) {
   box = tab.bounding_box("Open the Long channel")

@@ -12,13 +12,26 @@ pub const canvas = css("canvas")
 
 // The GPU is drawn in software, so it only draws when a test is about to look.
 pub fn open_world() -> BrowserTab {
+  tab = visit_with_gpu()
+  wait(100ms)
+  look(tab)
+  tab
+}
+
+// This is quicker, for a test that never looks at the picture.
+pub fn open_unseen() -> BrowserTab {
+  tab = visit_with_gpu()
+  tab.set_gpu_drawing(false)
+  wait(200ms)
+  tab
+}
+
+fn visit_with_gpu() -> BrowserTab {
   tab = open_blank_tab()
   tab.add_gpu()
   tab.resize(1056, 700)
   tab.set_frame_rate(10)
   tab.visit("/")
-  wait(100ms)
-  look(tab)
   tab
 }
 
