@@ -17,6 +17,9 @@ data Beam { from: Vec2, to: Vec2, radius: F32, opacity: F32 = 1 }
 
 pub fn gate_station(gate: Gate) -> Station { course.station(gate.channel, gate_row) }
 
+// The place that's meant by a touch at a point.
+pub fn place_touched(point: Vec2) -> Place? { course.place_near(point) }
+
 // `ghost` is where the pointer would drop a log.
 pub fn draw(edit pass: RenderPass, waters: River, ghost: Place?, now: Light) {
   var beams = Gate.all.flat_map(gate => gate_beams(gate, waters.is_open(gate)))

@@ -1,0 +1,18 @@
+// Points along the middle and both edges of a beam.
+fn points_on(beam: Beam) -> List<Vec2> {
+  edge = (beam.to - beam.from).normalize_or_zero().perpendicular() * beam.radius
+  List.filled_by(15, k => beam.from.mix(beam.to, F32(k / 3) / 4) + edge * F32(k % 3 - 1))
+}
+
+test "wherever a log lies, a touch on any part of it lifts it" {
+  var waters = River()
+  for place in course.places {
+    waters.toggle_log(place)
+    log = copy waters.logs[0]
+    for point in log_beams(log, 1, Light(place.row * 10, 1)).flat_map(points_on) {
+      expect place_touched(point) is some(touched) and waters.log_touched_at(touched) == log
+    }
+
+    waters.toggle_log(log)
+  }
+}
