@@ -41,7 +41,7 @@ pub live followed = if @followed_id is some(id) { @valley.find(id) } else { none
 live followed_body = if @followed is some(life) { @bodies.body_of(life) } else { none }
 
 pub live hovered = if @pointer is some(pixel) {
-  timber.place_touched(@camera.to_map(pixel))
+  timber.place_touched(@valley.river, @camera.to_map(pixel))
 } else {
   none
 }
@@ -118,7 +118,7 @@ pub fn steer(motion: Motion) {
 pub fn hover(pixel: Vec2?) { @pointer = pixel }
 
 pub fn touch(pixel: Vec2) {
-  place = timber.place_touched(@camera.to_map(pixel)) else return
+  place = timber.place_touched(@valley.river, @camera.to_map(pixel)) else return
   @valley.river.toggle_log(place) catch river.NoLogsLeft(_) {
     toasts.show("All {river.max_logs} logs are in the river. Touch one to lift it out.")
   }

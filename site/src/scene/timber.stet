@@ -13,18 +13,32 @@ import ./light { Light, sunward }
 // A gate is drawn a little way down its channel, where that has parted from the stream.
 const gate_row = 7
 
+// A touch may miss a log by this much, which is far more than it rocks.
+const grasp = 0.8
+
 data Beam { from: Vec2, to: Vec2, radius: F32, opacity: F32 = 1 }
 
 pub fn gate_station(gate: Gate) -> Station { course.station(gate.channel, gate_row) }
 
-// The place that's meant by a touch at a point.
-pub fn place_touched(point: Vec2) -> Place? { course.place_near(point) }
+// The place that's meant by a touch at a point. A log comes before the bed below it, since it may
+// lie across several rows, or reach into another stream.
+pub fn place_touched(waters: River, point: Vec2) -> Place? {
+  within_grasp = waters.logs.filter(log => distance_from_log(log, point) < grasp)
+  within_grasp.min_by(log => distance_from_log(log, point)) else course.place_near(point)
+}
+
+fn distance_from_log(log: Place, point: Vec2) -> F32 {
+  distances = log_beams(log).map(beam => beam.outside(beam.local(point)))
+  distances.min() else panic("a log has beams")
+}
 
 // `ghost` is where the pointer would drop a log.
 pub fn draw(edit pass: RenderPass, waters: River, ghost: Place?, now: Light) {
   var beams = Gate.all.flat_map(gate => gate_beams(gate, waters.is_open(gate)))
-  for place in waters.logs { beams.append(log_beams(place, 1, now)) }
-  if ghost is some(place) { beams.append(log_beams(place, 0.45, now)) }
+  for place in waters.logs { beams.append(log_beams(place, seconds: now.seconds)) }
+  if ghost is some(place) {
+    beams.append(log_beams(place, seconds: now.seconds, opacity: 0.45))
+  }
 
   buffer = gpu.Buffer.of(beams)
   pass.draw_quads(
@@ -42,10 +56,10 @@ pub fn draw(edit pass: RenderPass, waters: River, ghost: Place?, now: Light) {
 }
 
 // A log lies a little aslant, rocks in the current, and has the stubs of two branches.
-fn log_beams(place: Place, opacity: F32, now: Light) -> List<Beam> {
+fn log_beams(place: Place, seconds: F32 = 0, opacity: F32 = 1) -> List<Beam> {
   middle = course.middle_of(place)
   slant = random(Int(place.reach) * 64 + place.row) * 0.5 - 0.25
-  rocking = sin(now.seconds * 1.3 + slant * 40) * 0.012
+  rocking = sin(seconds * 1.3 + slant * 40) * 0.012
   half = middle.upstream.perpendicular().rotate(direction(slant + rocking))
     * (course.bed_half_width(place.reach) + 0.9)
   stub = middle.upstream * 1.3 + half.normalize_or_zero() * 0.8

@@ -9,10 +9,19 @@ test "wherever a log lies, a touch on any part of it lifts it" {
   for place in course.places {
     waters.toggle_log(place)
     log = copy waters.logs[0]
-    for point in log_beams(log, 1, Light(place.row * 10, 1)).flat_map(points_on) {
-      expect place_touched(point) is some(touched) and waters.log_touched_at(touched) == log
+    for point in log_beams(log, seconds: F32(place.row)).flat_map(points_on) {
+      expect place_touched(waters, point) is some(touched) and waters.log_touched_at(touched) == log
     }
 
     waters.toggle_log(log)
+  }
+}
+
+test "of two logs that lie side by side, a touch finds the one that it's on" {
+  (upper, lower) = (map.Reach.snow_upper.foot(), Place { reach: :snow_lower, row: 0 })
+  var waters = River()
+  for log in each([upper, lower], [lower, upper]) { waters.toggle_log(log) }
+  for log in [upper, lower] {
+    expect place_touched(waters, course.middle_of(log).at) == log
   }
 }
