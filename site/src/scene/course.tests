@@ -25,3 +25,11 @@ test "a point finds the row that it's in, and a point in the forest finds none" 
   expect place_near(middle_of(place).beside(1)) == place
   expect place_near(vec2(50, 10)) is none
 }
+
+test "a point near the bank of the first pool is in the pool, and not in an arm above it" {
+  expect place_near(station(:estuary, 2.5).beside(5))?.reach == :estuary
+}
+
+test "a point in the stream that flows past a gate isn't in the gate's channel" {
+  expect place_near(station(:south_middle, 1.5).beside(each(-1.0, 1.0)))?.reach == :south_middle
+}
