@@ -33,3 +33,18 @@ test "a point near the bank of the first pool is in the pool, and not in an arm 
 test "a point in the stream that flows past a gate isn't in the gate's channel" {
   expect place_near(station(:south_middle, 1.5).beside(each(-1.0, 1.0)))?.reach == :south_middle
 }
+
+test "every point of a bed finds a row that crosses it, in that stream or one at least as large" {
+  for place in places {
+    half_width = bed_half_width(place.reach)
+    for fifths in -5..=5 {
+      point = middle_of(place).beside(half_width * F32(fifths) / 5)
+      found = place_near(point) else panic("a point in a bed found no place")
+      expect bed_half_width(found.reach) >= half_width
+
+      offset = point - middle_of(found).at
+      expect offset.dot(middle_of(found).upstream).abs() < 1
+      expect offset.length() < bed_half_width(found.reach) + 1
+    }
+  }
+}
