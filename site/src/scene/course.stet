@@ -87,11 +87,26 @@ pub fn middle_of(place: Place) -> Station { station(place.reach, F32(place.row) 
 pub const places: List<Place> =
   Reach.all.flat_map(reach => List.filled_by(reach.rows, row => Place { reach, row }))
 
-// The place in the river's bed that's at a point, or just beside it.
+// A row covers this much of the bed on either side of its line, even on the outside of a bend.
+const row_cover = 0.75
+
+// A point may be this far up the bank, and still find the river.
+const bank_margin = 1.5
+
+// The place in the river's bed that's at a point, or just beside it. Where beds overlap at a
+// junction, it's in the widest.
 pub fn place_near(point: Vec2) -> Place? {
-  nearest = try places.min_by(place => (middle_of(place).at - point).length())
-  distance = (middle_of(nearest).at - point).length()
-  if distance < bed_half_width(nearest.reach) + 1.5 { nearest } else { none }
+  places.filter(place => distance_from_row(place, point) < bank_margin).min_by(place => {
+    distance = distance_from_row(place, point)
+    (max(distance, row_cover), -bed_half_width(place.reach), distance)
+  })
+}
+
+// How far a point is from the line that a row makes from bank to bank.
+fn distance_from_row(place: Place, point: Vec2) -> F32 {
+  (middle, half_width) = (middle_of(place), bed_half_width(place.reach))
+  rightward = (point - middle.at).dot(middle.upstream.perpendicular())
+  (point - middle.beside(rightward.clamp(-half_width, half_width))).length()
 }
 
 // Spaces a reach's stations evenly along its curve.
