@@ -1,6 +1,7 @@
-import random
+import random { Rng }
+import ./rules/map { Gate, Reach }
 import ./rules/salmon { Fry }
-import ./rules/water { Water }
+import ./rules/water { Dye, Water }
 
 test "the card doesn't say that a fish takes a channel that has since run dry" {
   var waters = River(), rng = random.new(1)
@@ -15,4 +16,41 @@ test "the card doesn't say that a fish takes a channel that has since run dry" {
   waters.toggle(:snow)
   waters.settle()
   expect climbing(climber, waters) == "She swims upstream."
+}
+
+fn reach_entered(take climber: Climber, waters: River, edit rng: Rng) -> Reach {
+  start = copy climber.place.reach
+  while climber.place.reach == start and climber.activity is not :spawning(_) {
+    climber.advance(waters, edit rng)
+  }
+
+  climber.place.reach
+}
+
+test "an arm that the card names is the one that she enters, with the gates open or since shut" (
+  dye: Dye,
+  seed: u32,
+) {
+  var open = River(), rng = random.new(seed), arms_named = 0
+  for gate in Gate.all { open.toggle(gate) }
+  open.settle()
+  rivers = [open, River()]
+
+  var climber = Climber(Fry.hatch(Water.pure(dye, 1)).grown(9000), edit rng)
+  while climber.activity is not :spawning(_) {
+    climber.advance(open, edit rng)
+    :fork(left, right) = climber.place.reach.head() else continue
+    for waters in rivers {
+      named = match climbing(climber, waters) {
+        "She takes the left arm." => left
+        "She takes the right arm." => right
+        else => continue
+      }
+
+      expect reach_entered(climber, waters, edit rng) == named
+      arms_named += 1
+    }
+  }
+
+  expect arms_named > 0
 }
