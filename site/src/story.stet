@@ -81,7 +81,12 @@ fn swimming(climber: Climber, waters: River) -> Text {
     return "It smells like home. She's looking for gravel."
   }
 
-  if climber.search.verdict() is some(side) { return "She takes the {side.name} arm." }
+  // An arm may have run dry since she chose it.
+  has_choice = waters.running_arms(climber.place.reach) is not none
+  if has_choice and climber.search.verdict() is some(side) {
+    return "She takes the {side.name} arm."
+  }
+
   match waters.going_at(climber.place) {
     :rapids => "She fights the rapids."
     :slack => "She slips up the slack water below a log."
