@@ -57,9 +57,12 @@ pub fn Tint.marbled(self, at: Vec2, sought: Tint) -> Rgb {
 
 // The dyes side by side, each as wide as its share, as `along` goes from 0 to 1.
 pub fn Tint.banded(self, along: F32) -> Rgb {
-  var color = black, start: F32 = 0
+  var color = black, start: F32 = 0, is_bare = true
   for dye in 0..dye_count {
-    if @shares()[dye] > 0.04 and (along >= start or start < 0.1) { color = colors[dye] }
+    if @shares()[dye] > 0.04 and (along >= start or is_bare) {
+      (color, is_bare) = (colors[dye], false)
+    }
+
     start += @shares()[dye]
   }
 
