@@ -303,3 +303,16 @@ test "over the river, a pinch zooms and a drag pans, and only a tap tries to dro
   tab.finger_up()
   expect tab.is_visible(no_logs_left)
 }
+
+test "a log can be asked for with the keyboard" {
+  set_time_limit(12m)
+  tab = looking.open_unseen()
+  use_every_log(tab)
+
+  // The Long channel is eight steps below the middle of the picture.
+  tab.focus(looking.canvas)
+  for _ in 0..8 { tab.press("shift+down") }
+  expect not tab.is_visible(no_logs_left)
+  tab.press("enter")
+  expect tab.is_visible(no_logs_left)
+}
