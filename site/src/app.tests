@@ -316,3 +316,59 @@ test "a log can be asked for with the keyboard" {
   tab.press("enter")
   expect tab.is_visible(no_logs_left)
 }
+
+fn tab_to(tab: BrowserTab, target: Str) {
+  for _ in 0..30 {
+    if tab.is_focused(target) { return }
+    tab.press("tab")
+  }
+
+  panic("Tab never reaches it")
+}
+
+fn work_by_keys(tab: BrowserTab, target: Str) {
+  tab_to(tab, target)
+  tab.press("enter")
+}
+
+test "all that a pointer can do, keys alone can do" {
+  set_time_limit(12m)
+  tab = looking.open_unseen()
+  tab_to(tab, looking.canvas)
+
+  // A step is one of the map's units. This lays twelve logs down the Heather and its channel.
+  for _ in 0..34 { tab.press("shift+down") }
+  for _ in 0..62 { tab.press("shift+right") }
+  for _ in 0..12 {
+    tab.press("enter")
+    for _ in 0..4 { tab.press("shift+left") }
+  }
+
+  // One that's lifted can be dropped further on, and then there are none left.
+  for _ in 0..4 { tab.press("shift+right") }
+  for _ in 0..3 {
+    expect not tab.is_visible(no_logs_left)
+    tab.press("enter")
+    for _ in 0..4 { tab.press("shift+left") }
+  }
+
+  expect tab.is_visible(no_logs_left)
+
+  (x, _) = landmark(tab)
+  tab.press("+")
+  (zoomed_x, _) = landmark(tab)
+  tab.press("right")
+  expect zoomed_x > x + 5.0 and landmark(tab).0 < zoomed_x - 50.0
+
+  work_by_keys(tab, "Open the Snow channel")
+  expect tab.is_visible("Shut the Snow channel")
+  work_by_keys(tab, "Things to try")
+  expect tab.is_visible("Muddle a fork")
+  tab.press("escape")
+  work_by_keys(tab, "Follow a fish from Moss")
+  expect tab.is_visible("Stop following")
+  work_by_keys(tab, "Pause")
+  expect tab.attribute("Pause", "aria-pressed") == "true"
+  work_by_keys(tab, "Stop following")
+  expect tab.is_visible("The Smell of Home")
+}
