@@ -12,6 +12,7 @@ Six springs each dye their water, and the dyes wind together on the way to the s
 - **Open a gate** to send 55% of a stream down a side channel. That makes a new fork and a new blend, eases the stream that it drains, and hardens the one that it swells. When you shut it, adults fall back out of the channel, and any eggs or fry that are left dry die, however soon the water is back.
 - **Pick a run** in the bar to follow one family through its generations. You see the fish's fat and what it smelled at each bank, and the river shows only the dyes that it remembers.
 - **Scroll, pinch or drag** to look around, and pause or hurry time. Nothing is saved, so a reload starts afresh.
+- **With a keyboard,** Tab to the river. Shift and the arrows move a ring, and Enter touches the river there. The arrows alone pan, and + and - zoom.
 
 A run is all the fish that remember the same dyes. Strays found new runs, and any run can die out. The bar counts the young of one nest as one fish, and doesn't count eggs.
 
@@ -30,7 +31,7 @@ These are proved too:
 
 - **No dye is made or lost** where streams meet, where a gate divides one, or where the banks' waters mix.
 - **There are never more than twelve logs,** and working one gate leaves the others alone.
-- **The page only asks the river to drop or lift a log after a tap,** whichever handler asks.
+- **The page only asks the river to drop or lift a log after a tap or the Enter key,** whichever handler asks.
 
 The proofs stop short of these, which are only tested:
 

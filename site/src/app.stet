@@ -7,8 +7,11 @@ import ./stage { Stage }
 import ./story { Story }
 import ./world
 
-// Only a tap drops or lifts a log, so a drag or a pinch doesn't.
-claim before world.touch(_) { gestures.Pointers.lift returned true }
+// Only a tap or the Enter key drops or lifts a log, so a drag or a pinch doesn't.
+claim before world.touch(_) {
+  gestures.Pointers.lift returned true or stage.is_log_key returned true
+}
+
 claim never uses river.River.toggle_log except [world.touch]
 
 view Page() {

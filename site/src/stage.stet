@@ -2,7 +2,7 @@
 import browser
 import gpu
 import graphics
-import shading { Vec2, vec2 }
+import shading { Vec2, saturate, vec2 }
 import extra/gestures
 import ./rules/map { Gate, Reach }
 import ./scene/course
@@ -10,9 +10,15 @@ import ./scene/scene { Scene }
 import ./scene/timber
 import ./world
 
+// A key moves the sight by this many pixels.
+const sight_step = 6
+
 var screen: HTMLCanvasElement? = none
 var has_gpu: Bool? = none
 var pointers = gestures.Pointers()
+
+// Where the keyboard points, in shares of the canvas's width and height.
+var sight = vec2(0.5, 0.5)
 
 // A browser may take its GPU away, as after a long sleep, and then have none for a while.
 task find_gpu {
@@ -49,6 +55,33 @@ fn move_pointer(event: PointerEvent) {
   world.hover(if event.touch { none } else { pixel_of(event) })
 }
 
+// A key that's held down would drop and lift the log over and over.
+pub fn is_log_key(event: KeyEvent) -> Bool {
+  claim if result { event.key == "Enter" }
+
+  event.key == "Enter" and not event.repeat
+}
+
+table direction_of(key: Str) -> Vec2? {
+  "ArrowLeft"  => vec2(-1, 0)
+  "ArrowRight" => vec2(1, 0)
+  "ArrowUp"    => vec2(0, -1)
+  "ArrowDown"  => vec2(0, 1)
+  else         => none
+}
+
+fn press_key(event: KeyEvent) {
+  frame = world.camera.frame
+  if is_log_key(event) {
+    world.touch(@sight * frame)
+  } else if event.shift and direction_of(event.key) is some(direction) {
+    @sight = (@sight + direction * sight_step / frame).map(saturate)
+    world.hover(@sight * frame)
+  } else if gestures.key(event, F64(frame.x), F64(frame.y)) is some(motion) {
+    world.steer(motion)
+  }
+}
+
 pub view Stage() {
   <canvas
     role="img"
@@ -62,16 +95,23 @@ pub view Stage() {
     on.pointercancel={@pointers.cancel(event)}
     on.pointerleave={world.hover(none)}
     on.wheel.prevent={world.steer(gestures.wheel(event, always_zooms: true))}
-    on.keydown={
-      frame = world.camera.frame.to_f64()
-      if gestures.key(event, frame.x, frame.y) is some(motion) { world.steer(motion) }
-    }
+    on.keydown={press_key(event)}
+    on.blur={world.hover(none)}
   ></canvas>
   if @has_gpu == true {
     <SpringNames/>
     for gate in Gate.all { <GateButton gate={gate}/> }
+    <Sight/>
   }
   if @has_gpu == false { <p class="alert no-gpu">"This page needs WebGPU."</p> }
+}
+
+// The style sheet shows this only while the keyboard has the canvas.
+view Sight() {
+  <span class="sight" style.left="{@sight.x * 100}%" style.top="{@sight.y * 100}%"></span>
+  <p class="keys">
+    "Shift and the arrows move the ring, and Enter drops or lifts a log there. The arrows alone pan, and + and − zoom."
+  </p>
 }
 
 view SpringNames() {
