@@ -57,6 +57,8 @@ pub fn River.running_arms(self, reach: Reach) -> (Reach, Reach)? {
 
 // Moves all the water down by a row. What was at the mouth is lost to the sea.
 pub fn River.flow(edit self) {
+  claim identical(self, River { ..old self, bands: @bands })
+
   arriving = Reach.all.map(reach => @arriving_in(reach))
   for index, edit rows in @bands { shift(edit rows, arriving[index]) }
   for log in @logs { @bands[Int(log.reach)][log.row] = @at(log).stirred(100) }
@@ -107,6 +109,12 @@ pub fn lodging_place(place: Place) -> Place {
 pub fn River.toggle_log(edit self, touched: Place) {
   claim if fails { old @logs.size == 12 and identical(self, old self) }
   claim identical(self, River { ..old self, logs: @logs })
+
+  // The other logs stay where they are.
+  claim match old @log_touched_at(touched) {
+    some(found) => succeeds and @logs == (old @logs).filter(log => log != found)
+    none => fails or @logs == old @logs + [lodging_place(touched)]
+  }
 
   if @log_touched_at(touched) is some(found) {
     @logs.retain(log => log != found)

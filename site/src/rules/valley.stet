@@ -4,6 +4,7 @@ import ./calendar { ticks_per_second }
 import ./climb { Ending }
 import ./life { Life }
 import ./life_laws { is_unharmed, may_age, may_grow_up }
+import ./map { Gate }
 import ./river { River }
 import ./runs { Run }
 import ./salmon { Fry }
@@ -77,6 +78,10 @@ pub fn Valley.tick(edit self) {
   claim every before in old @lives {
     before.stage is :smolts(_) | :stranded or any after in @lives { may_age(before, after, @river) }
   }
+
+  // Time leaves the viewer's logs and gates as they were.
+  claim @river.logs == old @river.logs
+  claim every gate: Gate { @river.is_open(gate) == old @river.is_open(gate) }
 
   @now += 1
   if @now % ticks_per_row == 0 { @river.flow() }

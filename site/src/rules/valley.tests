@@ -1,4 +1,4 @@
-import ./map { Gate, Place, Reach }
+import ./map { Place, Reach }
 import ./scent { Scent }
 
 fn pass(edit valley: Valley, seconds: Int) {
