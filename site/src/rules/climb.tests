@@ -38,6 +38,36 @@ test "fish that hatched in a blend stop where they meet it again" {
   }
 }
 
+test "however the gates are set, nine in ten well-fed fish find the water that they hatched in" {
+  var waters = River()
+  for gate in Gate.all {
+    if each(false, true) { waters.toggle(gate) }
+  }
+
+  waters.settle()
+  for reach in Reach.all.filter(reach => waters.is_running(reach)) {
+    expect count_of(run(waters, waters.at(reach.foot()).whole(), plenty), :home) >= 90
+  }
+}
+
+test "at every fork, fish that have nothing to go on take each arm about as often" {
+  var waters = River(), rng = random.new(1), entries = List.filled(Reach.all.size, 0)
+  for gate in Gate.all { waters.toggle(gate) }
+  waters.settle()
+  for _ in 0..2000 {
+    var climber = set_out(Water {}, plenty, edit rng)
+    while climber.activity is not :spawning(_) {
+      climber.advance(waters, edit rng)
+      if climber.place == climber.place.reach.foot() { entries[Int(climber.place.reach)] += 1 }
+    }
+  }
+
+  for reach in Reach.all {
+    :fork(left, right) = reach.head() else continue
+    expect 40 <= entries[Int(left)] * 100 / (entries[Int(left)] + entries[Int(right)]) <= 60
+  }
+}
+
 test "a log below a fork sends about half the fish up the wrong arm" {
   var waters = River()
   waters.toggle_log(Reach.north_upper.top())
