@@ -18,6 +18,16 @@ test "the card doesn't say that a fish takes a channel that has since run dry" {
   expect climbing(climber, waters) == "She swims upstream."
 }
 
+fn river_with(open_gates: [Gate]) -> River {
+  var waters = River()
+  for gate in open_gates { waters.toggle(gate) }
+  waters.settle()
+  waters
+}
+
+const all_open = river_with(Gate.all)
+const rivers = [all_open, river_with([])]
+
 fn reach_entered(take climber: Climber, waters: River, edit rng: Rng) -> Reach {
   start = copy climber.place.reach
   while climber.place.reach == start and climber.activity is not :spawning(_) {
@@ -31,14 +41,10 @@ test "an arm that the card names is the one that she enters, with the gates open
   dye: Dye,
   seed: u32,
 ) {
-  var open = River(), rng = random.new(seed), arms_named = 0
-  for gate in Gate.all { open.toggle(gate) }
-  open.settle()
-  rivers = [open, River()]
-
+  var rng = random.new(seed), arms_named = 0
   var climber = Climber(Fry.hatch(Water.pure(dye, 1)).grown(9000), edit rng)
   while climber.activity is not :spawning(_) {
-    climber.advance(open, edit rng)
+    climber.advance(all_open, edit rng)
     :fork(left, right) = climber.place.reach.head() else continue
     for waters in rivers {
       named = match climbing(climber, waters) {
