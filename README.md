@@ -6,9 +6,18 @@ Six springs each dye their water, and the dyes wind together on the way to the s
     stet prove
     stet test    # takes a few minutes, since the picture is drawn in software
 
+## Open questions for the owner
+
+The spec doesn't settle these. Each says what the world does today.
+
+- **Should a strong fish turn back from a wrong arm?** It climbs on to that spring and spawns there, with fat to spare, and is counted as lost. The spec only speaks of weak fish settling.
+- **Should the young remember their own bank?** They remember the blend of the whole row, even just below a fork, where a nest may be drawn in one arm's water. A fish also knows its home from the whole row, exactly, and not from a whiff.
+- **Should a log's slack water run on past a junction?** It stops there, even at a shut gate or a dry channel, where the stream looks unbroken. So a log just above one shelters fewer than its seven rows, or none.
+- **Should a gate stop fish where it's drawn?** It cuts off the water at the channel's head, seven rows higher. So for a second or two after it shuts, water and fish pass through its leaves.
+
 ## What you can do
 
-- **Touch the river to drop a log,** and touch the log to lift it out. A touch between two close logs lifts the nearer. There are twelve. A log costs a leap but leaves slack water below it, so it helps just above rapids and hinders elsewhere. Below a fork it churns the two scents together, and the fish have to guess.
+- **Touch the river to drop a log,** and touch the log to lift it out. A touch between two close logs lifts the nearer. There are twelve. A log costs a leap but leaves slack water below it, so it helps just above rapids and hinders elsewhere. In the pool below a fork it lodges at the top and churns the two scents together, and the fish have to guess. Where streams overlap at a junction, a touch goes to the widest.
 - **Open a gate** to send 55% of a stream down a side channel. That makes a new fork and a new blend, eases the stream that it drains, and hardens the one that it swells. When you shut it, adults fall back out of the channel, and any eggs or fry that are left dry die, however soon the water is back.
 - **Pick a run** in the bar to follow one family through its generations. You see the fish's fat and what it smelled at each bank, and the river shows only the dyes that it remembers.
 - **Scroll, pinch or drag** to look around, and pause or hurry time. Nothing is saved, so a reload starts afresh.
@@ -22,24 +31,26 @@ These are proved of every fish, in every tick of the valley, whatever its logs a
 
 - **Fat only falls on the way upstream.** It's a whole number, never below zero. A climb begins at the mouth and goes a row at a time. Each row gained and each cast takes some fat, nothing else does, and no climber goes back to sea.
 - **A fish chooses by what it sampled there.** It casts only in the pool below a fork, and each cast ends with one whiff from its own row and the bank that it has reached. Where both arms have water, it only enters the one that its nose chose. The nose tries the banks in turn, equally often, and never picks the one that smelled less like home. It has decided by the eighth cast, and forgets those whiffs before the next fork.
+- **No fish casts above its pool's log,** even one that has fallen back into the pool.
 - **Only a fish that runs short settles for strange water,** unless it has climbed all the way to a spring. It has run short when it can't pay for its next row or cast. It lays its eggs where it stopped.
 - **The young remember the water that they hatched in,** as each dye's share in whole percent. The way down, growing up, the sea and the climb each leave that memory as it is.
-- **Eggs and fry die in the tick when they're left dry,** and in no other way. A climber that's left dry falls back at its next move, unless it's already spawning.
+- **Eggs and fry die in the tick when they're left dry,** or in the next if they were laid dry, and in no other way. A climber that's left dry falls back at its next move, unless it's already spawning.
 - **No fish comes from nowhere.** After the founders, each adult grew from a brood that had reached the sea. Only such broods and the dead leave the valley, and no two lives share an id.
 
 These are proved too:
 
 - **No dye is made or lost** where streams meet, where a gate divides one, or where the banks' waters mix.
-- **There are never more than twelve logs,** and working one gate leaves the others alone.
+- **No fish swims up through a log.** It leaps, which costs at least 75 fat.
+- **There are never more than twelve logs.** Dropping or lifting one leaves the others alone, and so does working a gate. Time changes neither logs nor gates.
 - **The page only asks the river to drop or lift a log after a tap or the Enter key,** whichever handler asks.
 
 The proofs stop short of these, which are only tested:
 
-- A whiff is a fair sample of the water that it's drawn from, and a coin picks the first bank, which is what settles a tie. (That the nose can't use the map is plain from nose.stet, which doesn't import it.)
-- The laws take the map and the river as they find them. So it's tested that every reach drains to the sea, that the whole river gains only what the springs give and loses only what reaches the sea, and what logs and gates do to the scent. What a row or a cast costs is tested too, and only proved to be more than nothing.
-- Every climb ends. Well-fed fish all get home in an untouched river, and spread their nests there.
+- A whiff is a fair sample of the water that it's drawn from, and a coin picks the first bank, which is what settles a tie. The laws allow any throw of the dice. (That the nose can't use the map is plain from nose.stet, which doesn't import it.)
+- The laws take the map and the river as they find them. So it's tested that every reach drains to the sea, that the whole river gains only what the springs give and loses only what reaches the sea, and what logs and gates do to the scent. What a row or a cast costs is tested too, since the proofs give it no upper limit.
+- Every climb ends, and a fish stops in its home water, which the laws would let it swim through. Well-fed fish all get home in an untouched river, and spread their nests there. With no logs, nine in ten do however the gates are left.
 - What the founders remember, how much fat a fish leaves the sea with, and that a brood can survive there. So too how runs last, begin, die out and are counted.
-- Which log a touch lifts, and where a new one lodges. A drag pans and a pinch zooms, and extra/gestures takes neither for a tap.
+- Which log a touch lifts, which stream and row a new one lands in, and that the pointer's faint log shows that place. A drag pans and a pinch zooms, and extra/gestures takes neither for a tap. Keys can do all that a pointer can.
 - The page's clock, its words and the picture. The tests look for the dyes, rapids, fish, fry, eggs, rings, logs, gates, trees and snow on a software GPU. Its speed on a real one hasn't been measured.
 
 A proof says nothing about a call that panics. Indexes, overflow and the ranges of types are checked at run time, wherever the compiler can't prove them safe.
