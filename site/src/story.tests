@@ -18,16 +18,6 @@ test "the card doesn't say that a fish takes a channel that has since run dry" {
   expect climbing(climber, waters) == "She swims upstream."
 }
 
-fn river_with(open_gates: [Gate]) -> River {
-  var waters = River()
-  for gate in open_gates { waters.toggle(gate) }
-  waters.settle()
-  waters
-}
-
-const all_open = river_with(Gate.all)
-const rivers = [all_open, river_with([])]
-
 fn reach_entered(take climber: Climber, waters: River, edit rng: Rng) -> Reach {
   start = copy climber.place.reach
   while climber.place.reach == start and climber.activity is not :spawning(_) {
@@ -37,26 +27,32 @@ fn reach_entered(take climber: Climber, waters: River, edit rng: Rng) -> Reach {
   climber.place.reach
 }
 
-test "an arm that the card names is the one that she enters, with the gates open or since shut" (
-  dye: Dye,
-  seed: u32,
-) {
-  var rng = random.new(seed), arms_named = 0
-  var climber = Climber(Fry.hatch(Water.pure(dye, 1)).grown(9000), edit rng)
-  while climber.activity is not :spawning(_) {
-    climber.advance(all_open, edit rng)
-    :fork(left, right) = climber.place.reach.head() else continue
-    for waters in rivers {
-      named = match climbing(climber, waters) {
-        "She takes the left arm." => left
-        "She takes the right arm." => right
-        else => continue
-      }
+fn arm_named(climber: Climber, waters: River) -> Reach? {
+  :fork(left, right) = climber.place.reach.head() else return none
+  match climbing(climber, waters) {
+    "She takes the left arm." => left
+    "She takes the right arm." => right
+    else => none
+  }
+}
 
-      expect reach_entered(climber, waters, edit rng) == named
-      arms_named += 1
+test "an arm that the card names is the one that she enters, with the gates open or since shut" {
+  var open = River(), rng = random.new(1), arms_named = 0
+  for gate in Gate.all { open.toggle(gate) }
+  open.settle()
+  (rivers, dye) = ([open, River()], each(Dye.all))
+
+  for _ in 0..100 {
+    var climber = Climber(Fry.hatch(Water.pure(dye, 1)).grown(9000), edit rng)
+    while climber.activity is not :spawning(_) {
+      climber.advance(open, edit rng)
+      for waters in rivers {
+        named = arm_named(climber, waters) else continue
+        expect reach_entered(climber, waters, edit rng) == named
+        arms_named += 1
+      }
     }
   }
 
-  expect arms_named > 0
+  expect arms_named >= 100
 }
