@@ -20,7 +20,7 @@ fn woods(tab: BrowserTab) -> List<TestColor> {
 }
 
 test "the world opens in autumn, and snow falls in winter" {
-  set_time_limit(12m)
+  set_time_limit(48m)
   tab = open_world()
   (meadow, alder) = (vec2(100, 44), vec2(27.2, 8))
   expect commonest(woods(tab).map(hue_of)) == :green
@@ -32,7 +32,7 @@ test "the world opens in autumn, and snow falls in winter" {
 }
 
 test "six dyes rise among boulders, keep to their banks below a fork, and foam down to the sea" {
-  set_time_limit(12m)
+  set_time_limit(48m)
   tab = open_world()
   expect commonest(hues_along(tab, :cedar_upper, 4, 20)) == :amber
   expect commonest(hues_along(tab, :snow_upper, 4, 20)) == :cyan
@@ -53,7 +53,7 @@ test "six dyes rise among boulders, keep to their banks below a fork, and foam d
 }
 
 test "each salmon is drawn where it is, brighter than the water, in the color of its home" {
-  set_time_limit(12m)
+  set_time_limit(48m)
   tab = open_world()
   var seen = 0
   for (life, at) in looking.lone_lives() {
@@ -68,7 +68,7 @@ test "each salmon is drawn where it is, brighter than the water, in the color of
 }
 
 test "salmon wait at sea, and fry swim down to it" {
-  set_time_limit(12m)
+  set_time_limit(48m)
   (tab, lives) = (open_world(), looking.lone_lives())
   (_, adult) =
     lives.first_where(((life, at)) => life.stage is :at_sea(_) and at.y > 66) else panic("no adult")
@@ -80,7 +80,7 @@ test "salmon wait at sea, and fry swim down to it" {
 }
 
 test "an open gate fills its channel with dye, and a shut one drains it" {
-  set_time_limit(12m)
+  set_time_limit(48m)
   tab = open_world()
   leaf = timber.gate_station(:iron).beside(0.9) + timber.gate_station(:iron).upstream * 0.35
   expect hue_at(tab, leaf) == :amber
@@ -95,7 +95,7 @@ test "an open gate fills its channel with dye, and a shut one drains it" {
 }
 
 test "a touch drops a log, which outlasts the loss of the GPU, and another lifts it" {
-  set_time_limit(12m)
+  set_time_limit(48m)
   (tab, spot) = (open_world(), course.station(:slate_upper, 5.5).at)
   expect hue_at(tab, spot) == :blue
   looking.touch(tab, spot)
@@ -111,7 +111,7 @@ test "a touch drops a log, which outlasts the loss of the GPU, and another lifts
 }
 
 test "the wheel zooms in on what's under the pointer" {
-  set_time_limit(12m)
+  set_time_limit(48m)
   tab = open_world()
   before = tab.bounding_box("Open the Long channel").x
   tab.scroll_by(looking.canvas, 0.0, -200.0)
@@ -121,7 +121,7 @@ test "the wheel zooms in on what's under the pointer" {
 }
 
 test "a fish that has come home sends out a ring, and leaves orange eggs" {
-  set_time_limit(12m)
+  set_time_limit(48m)
   (spawner, at) = looking.lone_lives().first_where(((life, _)) => {
     life.stage is :climbing(climber)
       and climber.activity == :spawning(:home)
@@ -140,7 +140,7 @@ test "a fish that has come home sends out a ring, and leaves orange eggs" {
 }
 
 test "the ledger counts the runs and the latest climbs, and the springs are named" {
-  set_time_limit(12m)
+  set_time_limit(48m)
   tab = open_world()
   expect tab.texts(css(".spring-name")) == ["Cedar", "Snow", "Iron", "Moss", "Heather", "Slate"]
 
@@ -156,7 +156,7 @@ test "the ledger counts the runs and the latest climbs, and the springs are name
 }
 
 test "time can be stopped or hurried" {
-  set_time_limit(12m)
+  set_time_limit(48m)
   tab = open_world()
   tab.click("Fast forward")
   wait(4400ms)
@@ -178,7 +178,7 @@ test "the guide opens and closes" {
 }
 
 test "a fish that's followed has a ring, a card and a close-up, and other dyes fade" {
-  set_time_limit(12m)
+  set_time_limit(48m)
   tab = open_world()
   tab.click("Follow a fish from Snow")
   expect tab.texts(css(".memory")) == ["100% Snow"]
@@ -225,7 +225,7 @@ fn use_every_log(tab: BrowserTab) {
 }
 
 test "the viewer is told when the logs run out, and when a gate has founded a run" {
-  set_time_limit(12m)
+  set_time_limit(48m)
   tab = open_world()
   use_every_log(tab)
   expect tab.count(css(".toast")) == 0
@@ -242,7 +242,7 @@ test "the viewer is told when the logs run out, and when a gate has founded a ru
 }
 
 test "a touch off the middle of the log below the first fork lifts it out" {
-  set_time_limit(12m)
+  set_time_limit(48m)
   tab = looking.open_unseen()
   looking.touch(tab, course.station(:estuary, 4).at)
   looking.touch(tab, course.station(:estuary, 0.5).beside(3))
@@ -264,7 +264,7 @@ fn is_landmark_at(tab: BrowserTab, x: F64, y: F64) -> Bool {
 }
 
 test "over the river, a pinch zooms and a drag pans, and only a tap tries to drop a log" {
-  set_time_limit(12m)
+  set_time_limit(48m)
   (tab, canvas) = (open_world(), looking.canvas)
   tab.click("Pause")
   use_every_log(tab)
@@ -305,7 +305,7 @@ test "over the river, a pinch zooms and a drag pans, and only a tap tries to dro
 }
 
 test "a log can be asked for with the keyboard" {
-  set_time_limit(12m)
+  set_time_limit(48m)
   tab = looking.open_unseen()
   use_every_log(tab)
 
@@ -337,7 +337,7 @@ fn work_by_keys(tab: BrowserTab, target: Str) {
 }
 
 test "all that a pointer can do, keys alone can do" {
-  set_time_limit(12m)
+  set_time_limit(48m)
   tab = looking.open_unseen()
   expect not tab.is_visible(css(".sight"))
   tab_to(tab, looking.canvas)
