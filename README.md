@@ -6,14 +6,26 @@ Six springs each dye their water, and the dyes wind together on the way to the s
     stet prove
     stet test    # can take ten minutes, since the picture is drawn in software
 
-## Open questions for the owner
+## The year
 
-The spec doesn't settle these. Each says what the world does today.
+A year lasts 150 seconds, and begins at the height of autumn. Each spring gives this percentage of its usual flow at the height of a season. In between, the flow changes evenly, rounded down to a whole percent, and the change travels down with the water.
 
-- **Should a strong fish turn back from a wrong arm?** It climbs on to that spring and spawns there, with fat to spare, and is counted as lost. The spec only speaks of weak fish settling.
-- **Should the young remember their own bank?** They remember the blend of the whole row, even just below a fork, where a nest may be drawn in one arm's water. A fish also knows its home from the whole row, exactly, and not from a whiff.
-- **Should a log's slack water run on past a junction?** It stops there, even at a shut gate or a dry channel, where the stream looks unbroken. So a log just above one shelters fewer than its seven rows, or none.
-- **Should a gate stop fish where it's drawn?** It cuts off the water at the channel's head, seven rows higher. So for a second or two after it shuts, water and fish pass through its leaves.
+| | Autumn | Winter | Spring | Summer |
+|-|-|-|-|-|
+| Snow | 100 | 30 | 260 | 100 |
+| Heather | 100 | 260 | 100 | 30 |
+| Others | 100 | 80 | 100 | 60 |
+
+- **Low water.** An open gate takes its share only while the stream that reaches it has at least half its usual volume. Otherwise its channel drains as if it were shut. The gate stays open, and the channel refills by itself.
+- **Floods.** A row is in flood above 160% of its usual volume. A log there tears loose, even one that's just been dropped, and drifts with the water, keeping to the main stream at gates. Adrift, it costs no leap, shelters nothing and churns nothing.
+- **A drifting log lodges** at the top of the first fork's pool that it enters, dry arm or not, where that row has neither a flood nor a lodged log. If it reaches the sea, it's yours to drop again. Until then it counts among the twelve, and a touch or Enter lifts it.
+
+## Fish, logs and gates
+
+- **A strong fish doesn't turn back from a wrong arm.** It climbs on to that spring and spawns there, with fat to spare, and is counted as lost.
+- **The young remember the whole row,** even just below a fork, where a nest may be drawn in one arm's water. A fish also knows its home from the whole row, exactly, and not from a whiff.
+- **A log's slack water ends at a junction,** even at a shut gate or a dry channel, where the stream looks unbroken. So a log just above one shelters fewer than its seven rows, or none.
+- **A gate cuts the water at its channel's head,** seven rows above where it's drawn. So for a second or two after it shuts, water and fish pass through its leaves.
 
 ## What you can do
 
