@@ -11,6 +11,10 @@ pub table Season | label: Str {
   summer         | "Summer"
 }
 
+pub fn Season.next(self) -> Season { Season.all[(Int(self) + 1) % 4] }
+
+pub const height_of_autumn = 0
+
 pub fn year_at(tick: Int) -> Int { tick / ticks_per_year + 1 }
 
 pub fn season_at(tick: Int) -> Season {

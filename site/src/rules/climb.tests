@@ -1,3 +1,4 @@
+import ./calendar { height_of_autumn }
 import ./map { Gate, Reach }
 import ./salmon { Fry }
 import ./water { Dye, Water }
@@ -107,7 +108,7 @@ test "a fish in a channel that's shut backs out of it, and carries on" {
   climber.place = Place { reach: :snow_channel, row: each(10, 11) }
   waters.toggle(:snow)
   while climber.activity is not :spawning(_) {
-    waters.flow()
+    waters.flow(height_of_autumn)
     climber.advance(waters, edit rng)
   }
 
@@ -125,7 +126,7 @@ test "a pool's log churns the whiffs of a fish that has fallen back into it from
 
   // The fish outruns the drought, so both arms still have water when it gets to the fork.
   waters.toggle(:snow)
-  waters.flow()
+  waters.flow(height_of_autumn)
   while climber.activity != :casting { climber.advance(waters, edit rng) }
 
   expect climber.place.reach == :cedar_lower
@@ -185,7 +186,7 @@ test "whatever the viewer did, a climb comes to an end" (
 fn swim_against(edit climber: Climber, edit waters: River, moves: Int, edit rng: Rng) {
   for _ in 0..moves {
     if climber.activity is :spawning(_) { return }
-    waters.flow()
+    waters.flow(height_of_autumn)
     climber.advance(waters, edit rng)
   }
 }

@@ -1,3 +1,4 @@
+import ./calendar { height_of_autumn }
 import ./map { Reach }
 import ./water { Water }
 
@@ -32,6 +33,13 @@ test "the young remember the water that they hatch in, and not the water that th
   expect eggs.next(waters, edit rng).memory() == Scent { shares: [64, 35, 0, 0, 0, 0] }
 }
 
+test "eggs that hatch below Snow and Iron at the spring's peak remember that it was mostly Snow" {
+  var waters = River(), rng = random.new(1)
+  for row in 0..=83 * 6 { waters.flow(row * 10) }
+  young = Stage.eggs(Reach.north_upper.top()).next(waters, edit rng)
+  expect young.memory() == Scent { shares: [0, 72, 27, 0, 0, 0] }
+}
+
 test "eggs in a dry channel never hatch" {
   var rng = random.new(1)
   expect Stage.eggs(Reach.snow_channel.foot()).next(River(), edit rng) == :stranded
@@ -55,10 +63,10 @@ test "eggs that are left dry die, even if the water is back before they would ha
   var life = Life { id: 1, generation: 1, stage: :eggs(nest), ticks: ticks_to_hatch }
 
   waters.toggle(:snow)
-  waters.flow()
+  waters.flow(height_of_autumn)
   life.tick(waters, edit rng)
   waters.toggle(:snow)
-  waters.flow()
+  waters.flow(height_of_autumn)
   expect not waters.at(nest).is_dry()
   live_until(edit life, waters, stage => stage is not :eggs(_))
   expect life.stage == :stranded

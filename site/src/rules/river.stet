@@ -1,8 +1,10 @@
 // The water in every reach, and the gates and logs with which the viewer changes it.
+import ./calendar { height_of_autumn }
 import ./map { Gate, Place, Reach }
+import ./springs
 import ./water { Band, Dye, Percent, Water }
 
-// This many drops rise from each spring whenever the water moves on by a row.
+// At its usual flow, this many drops rise from a spring whenever the water moves on by a row.
 pub const spring_volume = 10_000
 
 // An open gate takes this much of its stream.
@@ -39,8 +41,9 @@ pub fn River.new() -> River {
   river
 }
 
+// Runs the river at steady autumn flows, until all of its water is new.
 pub fn River.settle(edit self) {
-  for _ in 0..longest_route { @flow() }
+  for _ in 0..longest_route { @flow(height_of_autumn) }
 }
 
 pub fn River.at(self, place: Place) -> read Band { @bands[Int(place.reach)][place.row] }
@@ -55,19 +58,20 @@ pub fn River.running_arms(self, reach: Reach) -> (Reach, Reach)? {
 
 // ## Flowing
 
-// Moves all the water down by a row. What was at the mouth is lost to the sea.
-pub fn River.flow(edit self) {
+// Moves all the water down by a row. The springs give what they do at the tick `now`, and what was
+// at the mouth is lost to the sea.
+pub fn River.flow(edit self, now: Int) {
   claim identical(self, River { ..old self, bands: @bands })
 
-  arriving = Reach.all.map(reach => @arriving_in(reach))
+  arriving = Reach.all.map(reach => @arriving_in(reach, now))
   for index, edit rows in @bands { shift(edit rows, arriving[index]) }
   for log in @logs { @bands[Int(log.reach)][log.row] = @at(log).stirred(100) }
 }
 
-fn River.arriving_in(self, reach: Reach) -> Band {
+fn River.arriving_in(self, reach: Reach, now: Int) -> Band {
   match reach.head() {
     :spring(dye) => {
-      half = Water.pure(dye, spring_volume / 2)
+      half = Water.pure(dye, spring_volume * springs.percent_at(dye, now) / 100 / 2)
       Band { left: half, right: half }
     }
     :fork(left, right) => water.meet(@at(left.foot()), @at(right.foot()))

@@ -1,3 +1,4 @@
+import ./salmon { Fry }
 import ./scent { Scent }
 
 const pool = Place { reach: :north_upper, row: 4 }
@@ -128,15 +129,46 @@ fn drops_in(river: River, dye: Dye) -> Int {
 test "the river gains only what the springs give, and loses only what reaches the sea" (
   meddlings: List<(Gate, Place)>,
   dye: Dye,
+  start: u16,
 ) {
-  var river = River()
+  var river = River(), now = Int(start)
   for (gate, place) in meddlings {
     river.toggle(gate)
     river.toggle_log(place) catch NoLogsLeft(_) {}
     for _ in 0..5 {
-      expected = drops_in(river, dye) + 10_000 - river.at(map.mouth).drops_of(dye)
-      river.flow()
+      now += 10
+      given = springs.percent_at(dye, now) * 100
+      expected = drops_in(river, dye) + given - river.at(map.mouth).drops_of(dye)
+      river.flow(now)
       expect drops_in(river, dye) == expected
     }
   }
+}
+
+// ## The seasons
+
+// Runs the river from one second of the year to another, at six rows a second.
+fn run(edit river: River, from: Int, to: Int) {
+  for row in from * 6..to * 6 { river.flow((row + 1) * 10) }
+}
+
+test "a spring's peak of 26,000 drops travels down with the water, and makes the climb harder" {
+  var river = River()
+  run(edit river, 0, each(75, 225))
+  expect river.at(Reach.snow_upper.top()).volume() == 26_000
+  expect river.at(Reach.iron_upper.top()).volume() == 10_000
+  expect river.effort_at(Reach.snow_upper.top()) == 18
+  run(edit river, 75, 79)
+  expect river.at(Reach.snow_upper.foot()).volume() == 26_000
+  expect river.at(Reach.snow_upper.top()).volume() == 24_200
+}
+
+test "the water below Snow and Iron is home to a fish of half each in autumn, but not in spring" {
+  (meeting, half_each) = (Reach.north_upper.top(), Water { drops: [0, 50, 50, 0, 0, 0] })
+  var river = River()
+  run(edit river, 0, 83)
+  expect Scent.of(river.at(meeting).whole()).shares == [0, 72, 27, 0, 0, 0]
+  expect not Fry.hatch(half_each).grown(0).recognizes(river.at(meeting).whole())
+  run(edit river, 83, 150)
+  expect Fry.hatch(half_each).grown(0).recognizes(river.at(meeting).whole())
 }

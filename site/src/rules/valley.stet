@@ -28,12 +28,14 @@ const room_for_all = 900
 
 const endings_kept = 50
 
-// `endings` tells how the latest climbs ended, from the oldest to the newest.
+// `endings` tells how the latest climbs ended, from the oldest to the newest. A valley that
+// `is_steady` keeps autumn's flows all year, which is where homing is tested.
 pub type Valley {
   pub river: River,
   pub readonly lives: List<Life> = [],
   pub readonly endings: List<Ending> = [],
   pub readonly now: Int = 0,
+  is_steady: Bool = false,
   next_id: Int = 0,
   rng: Rng,
 }
@@ -84,7 +86,9 @@ pub fn Valley.tick(edit self) {
   claim every gate: Gate { @river.is_open(gate) == old @river.is_open(gate) }
 
   @now += 1
-  if @now % ticks_per_row == 0 { @river.flow() }
+  if @now % ticks_per_row == 0 {
+    @river.flow(if @is_steady { calendar.height_of_autumn } else { @now })
+  }
 
   @endings.append(@lives.filter_map(ending_of))
   @endings.remove_range(0, max(@endings.size - endings_kept, 0))

@@ -5,6 +5,8 @@ fn pass(edit valley: Valley, seconds: Int) {
   for _ in 0..seconds * ticks_per_second { valley.tick() }
 }
 
+fn in_steady_autumn(seed: Int) -> Valley { Valley { ..Valley(seed), is_steady: true } }
+
 fn size_of(valley: Valley, dyes: List<Dye>) -> Int {
   runs.census(valley.lives).first_where(count => count.run.dyes == dyes)?.fish else 0
 }
@@ -23,7 +25,7 @@ test "each spring has 36 founders, and they leave the sea with reserves that dif
 
 // A valley with the Snow channel running, and one fish that's about to climb.
 fn lone_fish(home: Water, fat: Size) -> Valley {
-  var valley = Valley { river: River(), next_id: 1, rng: random.new(1) }
+  var valley = Valley { river: River(), is_steady: true, next_id: 1, rng: random.new(1) }
   valley.river.toggle(:snow)
   valley.river.settle()
   valley.lives.push(Life(1, 1, Fry.hatch(home).grown(fat), 0))
@@ -60,7 +62,7 @@ test "the newest ending pushes out the oldest" {
 }
 
 test "left alone, the six runs last, most fish get home, and the weak found runs of their own" {
-  var valley = Valley(each(1, 2))
+  var valley = in_steady_autumn(each(1, 2))
   pass(edit valley, 600)
   for dye in Dye.all { expect 10 <= size_of(valley, [dye]) <= 50 }
   expect size_of(valley, [:snow, :iron]) >= 10
@@ -68,8 +70,17 @@ test "left alone, the six runs last, most fish get home, and the weak found runs
   expect valley.endings.count(ending => ending == :home) >= 40
 }
 
+test "left alone for ten years of seasons, the six first runs all survive" {
+  set_time_limit(5m)
+  var valley = Valley(each(1, 2), lead_in: 70 * ticks_per_second)
+  for _ in 0..10 {
+    pass(edit valley, 150)
+    for dye in Dye.all { expect size_of(valley, [dye]) > 0 }
+  }
+}
+
 test "a log at the first fork leaves many fish lost or worn out" {
-  var valley = Valley(1)
+  var valley = in_steady_autumn(1)
   valley.river.toggle_log(Reach.estuary.top())
   pass(edit valley, 120)
   expect valley.endings.count(ending => ending == :lost) >= 5
@@ -78,14 +89,14 @@ test "a log at the first fork leaves many fish lost or worn out" {
 
 test "an open gate makes a blend that no fish knew before, and strays make it their home" {
   is_open = each(false, true)
-  var valley = Valley(1)
+  var valley = in_steady_autumn(1)
   if is_open { valley.river.toggle(:iron) }
   pass(edit valley, 300)
   expect (size_of(valley, [:iron, :moss]) > 0) == is_open
 }
 
 test "a log jam starves the runs above it, and spares the rest" {
-  var valley = Valley(1)
+  var valley = in_steady_autumn(1)
   for row in 8..38 by 3 { valley.river.toggle_log(Place { reach: :north_upper, row }) }
   pass(edit valley, 600)
   expect size_of(valley, [:snow]) + size_of(valley, [:iron]) == 0
