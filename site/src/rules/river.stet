@@ -10,6 +10,9 @@ pub const spring_volume = 10_000
 // An open gate takes this much of its stream.
 const diverted_share = 55
 
+// It takes nothing from a stream that's below this percentage of its usual volume.
+const low_water = 50
+
 // Left alone, the two halves of a stream blend by this much in each row.
 const gentle_stir = 5
 
@@ -81,7 +84,12 @@ fn River.arriving_in(self, reach: Reach, now: Int) -> Band {
 }
 
 fn River.divided_at(self, gate: Gate) -> (Band, Band) {
-  @at(gate.above.foot()).divide(if @is_open(gate) { diverted_share } else { 0 })
+  // An open gate takes its share of a stream that has at least half its usual volume, or else none.
+  spec stream = @at(gate.above.foot())
+  spec is_enough = 2 * stream.volume() >= usual_volumes[Int(gate.above)]
+  claim result == stream.divide(if @is_open(gate) and is_enough { 55 } else { 0 })
+
+  @at(gate.above.foot()).divide(if @state_of(gate) == :open { diverted_share } else { 0 })
 }
 
 fn shift(edit rows: List<Band>, arriving: Band) {
@@ -93,6 +101,15 @@ fn shift(edit rows: List<Band>, arriving: Band) {
 // ## Gates and logs
 
 pub fn River.is_open(self, gate: Gate) -> Bool { @open_gates.has(gate) }
+
+// A gate that's `too_low` is open, but its stream can't feed the channel.
+pub type GateState = shut | open | too_low
+
+pub fn River.state_of(self, gate: Gate) -> GateState {
+  if not @is_open(gate) { return :shut }
+  volume = @at(gate.above.foot()).volume()
+  if volume * 100 >= usual_volumes[Int(gate.above)] * low_water { :open } else { :too_low }
+}
 
 pub fn River.toggle(edit self, gate: Gate) {
   claim every other: Gate { (@is_open(other) != old @is_open(other)) == (other == gate) }

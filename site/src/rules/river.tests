@@ -172,3 +172,53 @@ test "the water below Snow and Iron is home to a fish of half each in autumn, bu
   run(edit river, 83, 150)
   expect Fry.hatch(half_each).grown(0).recognizes(river.at(meeting).whole())
 }
+
+// ## Low water
+
+fn fill(edit river: River, place: Place, drops: Size) {
+  river.bands[Int(place.reach)][place.row] = Band { left: Water.pure(:moss, drops) }
+}
+
+test "an open gate takes its share of exactly half its usual stream, and nothing of a drop less" {
+  (gate, half) = each((Gate.snow, 5000), (Gate.long, 10_000))
+  (drops, taken) = each((half, half * 55 / 100), (half - 1, 0))
+  var river = River()
+  river.toggle(gate)
+  fill(edit river, gate.above.foot(), drops)
+  expect river.state_of(gate) == if taken > 0 { :open } else { :too_low }
+  river.flow(0)
+  expect river.at(gate.channel.top()).volume() == taken
+}
+
+test "with all four gates open, Snow's runs dry in winter and Heather's in summer, and they refill" {
+  var river = River(), changes = List<(Gate, GateState, Int)>()
+  for gate in Gate.all { river.toggle(gate) }
+  for row in 1..=150 * 6 {
+    before = Gate.all.map(gate => river.state_of(gate))
+    snow_stream = river.at(Reach.snow_upper.foot()).volume()
+    river.flow(row * 10)
+    for gate in Gate.all {
+      state = river.state_of(gate)
+      if state != before[Int(gate)] { changes.push((gate, state, (row + 3) / 6)) }
+      expect river.at(gate.channel.top()).is_dry() == (before[Int(gate)] == :too_low)
+    }
+
+    if before[Int(Gate.snow)] == :too_low {
+      expect river.at(Reach.snow_lower.top()).volume() == snow_stream
+    }
+  }
+
+  expect changes == [
+    (:snow, :too_low, 31), (:snow, :open, 45), (:heather, :too_low, 106), (:heather, :open, 127),
+  ]
+}
+
+test "a gate that's shut in low water says so, and stays shut when the water is back" {
+  var river = River()
+  river.toggle(:snow)
+  run(edit river, 0, 40)
+  river.toggle(:snow)
+  expect river.state_of(:snow) == :shut
+  run(edit river, 40, 60)
+  expect river.state_of(:snow) == :shut and river.at(Reach.snow_channel.top()).is_dry()
+}

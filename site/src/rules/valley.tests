@@ -54,6 +54,39 @@ test "a family that nests in a channel is gone soon after its gate is shut" {
   expect (valley.find(1) is none) == is_shut
 }
 
+test "low water kills the eggs and fry in a channel as it leaves them, and the adults fall back" {
+  var valley = Valley { river: River(), now: -15 * ticks_per_second, rng: random.new(1) }
+  var young_lost = 0, moves_back = 0
+
+  // Snow fish set out twice a second, so that the channel has some at every stage of life.
+  for k in 0..60 {
+    valley.add_adult(valley.new_id(), 1, Fry.hatch(Water.pure(:snow, 1)), k * 30)
+  }
+
+  for gate in Gate.all { valley.river.toggle(gate) }
+  pass(edit valley, 45)
+  while valley.now < 45 * ticks_per_second {
+    before = copy valley.lives
+    valley.tick()
+    for life in before {
+      after = valley.find(life.id) else continue
+      if life.stage is :eggs(place) | :fry(_, place) {
+        expect (after.stage == :stranded) == valley.river.at(place).is_dry()
+        if after.stage == :stranded and place.reach == :snow_channel { young_lost += 1 }
+      }
+
+      (:climbing(then), :climbing(now)) = (life.stage, after.stage) else continue
+      if now.activity == :falling_back and now.place != then.place {
+        expect now.salmon.fat == then.salmon.fat
+        moves_back += 1
+      }
+    }
+  }
+
+  expect young_lost > 0 and moves_back > 0
+  expect valley.river.is_open(:snow)
+}
+
 test "the newest ending pushes out the oldest" {
   var valley = lone_fish(Water.pure(:snow, 1), 0)
   valley.endings = [Ending.lost] + List.filled(49, Ending.home)
