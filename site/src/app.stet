@@ -13,6 +13,7 @@ claim before world.touch(_) {
 }
 
 claim never uses river.River.toggle_log except [world.touch]
+claim never uses river.River.lift except [world.touch]
 
 view Page() {
   <main class="dark">

@@ -12,7 +12,7 @@ import ./scene/camera { Camera }
 import ./scene/ripples { Ripples }
 import ./scene/scene { Viewpoint }
 import ./scene/swimmers { Swimmers }
-import ./scene/timber
+import ./scene/timber { Target }
 
 // By this time, there are salmon at every stage of life.
 const lead_in = 70 * ticks_per_second
@@ -41,7 +41,7 @@ pub live followed = if @followed_id is some(id) { @valley.find(id) } else { none
 live followed_body = if @followed is some(life) { @bodies.body_of(life) } else { none }
 
 pub live hovered = if @pointer is some(pixel) {
-  timber.place_touched(@valley.river, @camera.to_map(pixel))
+  timber.target_at(@valley.river, @camera.to_map(pixel))
 } else {
   none
 }
@@ -52,9 +52,9 @@ pub live viewpoint = Viewpoint {
   followed: @followed_body,
 }
 
-fn ghost_log(waters: River, pointed_at: Place?) -> Place? {
-  place = try pointed_at
-  if waters.logs.size == river.max_logs { return none }
+fn ghost_log(waters: River, pointed_at: Target?) -> Place? {
+  :bed(place) = try pointed_at else return none
+  if waters.logs_in_hand() == 0 { return none }
   if waters.log_touched_at(place) is none { river.lodging_place(place) } else { none }
 }
 
@@ -118,9 +118,12 @@ pub fn steer(motion: Motion) {
 pub fn hover(pixel: Vec2?) { @pointer = pixel }
 
 pub fn touch(pixel: Vec2) {
-  place = timber.place_touched(@valley.river, @camera.to_map(pixel)) else return
-  @valley.river.toggle_log(place) catch river.NoLogsLeft(_) {
-    toasts.show("All {river.max_logs} logs are in the river. Touch one to lift it out.")
+  target = timber.target_at(@valley.river, @camera.to_map(pixel)) else return
+  match target {
+    :log(number) => @valley.river.lift(number)
+    :bed(place) => @valley.river.toggle_log(place) catch river.NoLogsLeft(_) {
+      toasts.show("All {river.max_logs} logs are in the river. Touch one to lift it out.")
+    }
   }
 }
 

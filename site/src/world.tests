@@ -3,19 +3,19 @@ import ./rules/map { Reach }
 test "the pointer shows no log to drop once all twelve are in the river" {
   var waters = River()
   for reach in Reach.all[..12] {
-    expect ghost_log(waters, Reach.long_channel.foot()) == Reach.long_channel.foot()
+    expect ghost_log(waters, :bed(Reach.long_channel.foot())) == Reach.long_channel.foot()
     waters.toggle_log(reach.foot())
   }
 
-  expect ghost_log(waters, Reach.long_channel.foot()) is none
+  expect ghost_log(waters, :bed(Reach.long_channel.foot())) is none
 }
 
 test "the pointer shows just the log that a touch would drop" (touches: List<Place>) {
   var waters = River()
   for reach in Reach.all[..8] { waters.toggle_log(reach.top()) }
   for touched in touches {
-    (shown, before) = (ghost_log(waters, touched), copy waters.logs)
+    (shown, before) = (ghost_log(waters, :bed(touched)), copy waters.logs)
     waters.toggle_log(touched) catch river.NoLogsLeft(_) {}
-    expect shown == waters.logs.first_where(log => not before.has(log))
+    expect shown == waters.logs.filter(log => not before.has(log)).first()?.place()
   }
 }

@@ -25,7 +25,7 @@ pub fn Stage.next(self, waters: River, edit rng: Rng) -> Stage {
 
   // No fish swims through a log, whether it comes from the sea or from the row below.
   claim if result is :climbing(fish) and fish.activity == :swimming {
-    not waters.logs.has(fish.place)
+    not waters.has_log_at(fish.place)
   }
 
   match self {

@@ -29,13 +29,22 @@ const longest_route = 240
 
 pub data NoLogsLeft {}
 
+pub type Log = in_hand | lodged(Place)
+
+pub fn Log.place(self) -> Place? {
+  if self is :lodged(place) { place } else { none }
+}
+
+// Each of the twelve logs keeps its number, wherever it is.
+pub type LogNumber = Int where 0 <= it < max_logs
+
 pub type River {
   bands: List<List<Band>>,
   open_gates: Set<Gate> = Set(),
-  pub readonly logs: List<Place> = [],
+  pub readonly logs: [Log; max_logs] = [:in_hand; max_logs],
 }
-  claim @logs.size <= 12
-  claim every log in @logs { log != map.mouth }
+  claim @logs.size == 12
+  claim every log in @logs { log != :lodged(map.mouth) }
 
 // A river that has run with its gates shut for long enough to fill.
 pub fn River.new() -> River {
@@ -68,7 +77,11 @@ pub fn River.flow(edit self, now: Int) {
 
   arriving = Reach.all.map(reach => @arriving_in(reach, now))
   for index, edit rows in @bands { shift(edit rows, arriving[index]) }
-  for log in @logs { @bands[Int(log.reach)][log.row] = @at(log).stirred(100) }
+  for log in @logs {
+    if log is :lodged(place) {
+      @bands[Int(place.reach)][place.row] = @at(place).stirred(100)
+    }
+  }
 }
 
 fn River.arriving_in(self, reach: Reach, now: Int) -> Band {
@@ -126,33 +139,63 @@ pub fn lodging_place(place: Place) -> Place {
   if is_in_pool { place.reach.top() } else { place }
 }
 
+pub fn River.has_log_at(self, place: Place) -> Bool {
+  claim result == any log in @logs { log == :lodged(place) }
+
+  @logs.has(:lodged(place))
+}
+
+pub fn River.logs_in_hand(self) -> Int { @logs.count(log => log == :in_hand) }
+
 // Lifts out the nearest log within two rows of a place, or else drops one there.
 pub fn River.toggle_log(edit self, touched: Place) {
-  claim if fails { old @logs.size == 12 and identical(self, old self) }
+  claim if fails { not old @logs.has(:in_hand) and identical(self, old self) }
   claim identical(self, River { ..old self, logs: @logs })
 
-  // The other logs stay where they are.
+  // Just one log is lifted or dropped, and the others stay where they are.
   claim match old @log_touched_at(touched) {
-    some(found) => succeeds and @logs == (old @logs).filter(log => log != found)
-    none => fails or @logs == old @logs + [lodging_place(touched)]
+    some(found) => succeeds and changes_only(old @logs, @logs, found, :in_hand)
+    none => fails or any spare in 0..max_logs {
+      (old @logs)[spare] == :in_hand
+        and changes_only(old @logs, @logs, spare, :lodged(lodging_place(touched)))
+    }
   }
 
   if @log_touched_at(touched) is some(found) {
-    @logs.retain(log => log != found)
+    @lift(found)
     return
   }
 
-  if @logs.size >= max_logs { fail NoLogsLeft {} }
-  @logs.push(lodging_place(touched))
+  spare = @logs.find(:in_hand) else fail NoLogsLeft {}
+  @logs[spare] = :lodged(lodging_place(touched))
 }
 
-pub fn River.log_touched_at(self, place: Place) -> Place? {
+pub fn River.lift(edit self, number: LogNumber) {
+  claim identical(self, River { ..old self, logs: @logs })
+  claim changes_only(old @logs, @logs, number, :in_hand)
+
+  @logs[number] = :in_hand
+}
+
+spec fn changes_only(before: [Log], after: [Log], number: Int, to: Log) -> Bool {
+  every other in 0..max_logs {
+    after[other] == if other == number { to } else { before[other] }
+  }
+}
+
+pub fn River.log_touched_at(self, place: Place) -> LogNumber? {
   @log_near(place) else @log_near(lodging_place(place))
 }
 
-fn River.log_near(self, place: Place) -> Place? {
-  near = @logs.filter(log => log.reach == place.reach and (log.row - place.row).abs() <= 2)
-  near.min_by(log => (log.row - place.row).abs())
+fn River.log_near(self, place: Place) -> LogNumber? {
+  var nearest: LogNumber? = none, least = 3
+  for number, log in @logs {
+    at = log.place() else continue
+    rows = (at.row - place.row).abs()
+    if at.reach == place.reach and rows < least { (nearest, least) = (number, rows) }
+  }
+
+  nearest
 }
 
 // ## The effort of the climb
@@ -166,12 +209,13 @@ pub table Going | usual_cost: Int {
 }
 
 pub fn River.going_at(self, place: Place) -> Going {
-  if @logs.has(place) { return :leap }
-  if @logs.any(log => log.reach == place.reach and 0 < place.row - log.row <= lee_rows) {
-    return :slack
-  }
-
+  if @has_log_at(place) { return :leap }
+  if @logs.any(log => log.shelters(place)) { return :slack }
   if place.is_rapids() { :rapids } else { :steady }
+}
+
+fn Log.shelters(self, place: Place) -> Bool {
+  self is :lodged(at) and at.reach == place.reach and 0 < place.row - at.row <= lee_rows
 }
 
 // The fat that it takes to swim into a row. A swollen stream costs more, and a drained one less.
@@ -179,7 +223,7 @@ pub fn River.effort_at(self, place: Place) -> Size {
   claim result >= 1
 
   // However low the stream runs, a log costs at least half of a usual leap.
-  claim if @logs.has(place) { result >= 75 }
+  claim if @has_log_at(place) { result >= 75 }
 
   usual = usual_volumes[Int(place.reach)]
   max(@going_at(place).usual_cost * (usual + @at(place).volume()) / (2 * usual), 1)

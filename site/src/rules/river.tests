@@ -88,15 +88,15 @@ test "a gate eases the stream that it drains, and hardens the one that it swells
 test "a second touch lifts the log that the first one dropped" (place: Place) {
   var river = River { bands: [] }
   river.toggle_log(place)
-  expect river.logs.size == 1
+  expect river.logs_in_hand() == 11
   river.toggle_log(place)
-  expect river.logs == []
+  expect river.logs_in_hand() == 12
 }
 
 fn logs_after(reach: Reach, touched_rows: [Int]) -> List<Int> {
   var river = River()
   for row in touched_rows { river.toggle_log(Place { reach, row }) }
-  river.logs.map(log => log.row)
+  river.logs.filter_map(log => log.place()?.row)
 }
 
 test "a log stays where it's dropped, but for one in a fork's pool, which lodges at its head" {
@@ -119,7 +119,7 @@ test "there are only twelve logs" {
   var river = River()
   for reach in Reach.all[..12] { river.toggle_log(reach.foot()) }
   expect river.toggle_log(Reach.long_channel.foot()) fails NoLogsLeft {}
-  expect river.logs.size == 12
+  expect river.logs_in_hand() == 0
 }
 
 fn drops_in(river: River, dye: Dye) -> Int {

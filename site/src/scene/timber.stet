@@ -6,7 +6,7 @@ import shading {
   vec2,
 }
 import ../rules/map { Gate, Place }
-import ../rules/river { River }
+import ../rules/river { LogNumber, River }
 import ./course { Station }
 import ./light { Light, sunward }
 
@@ -20,11 +20,18 @@ data Beam { from: Vec2, to: Vec2, radius: F32, opacity: F32 = 1 }
 
 pub fn gate_station(gate: Gate) -> Station { course.station(gate.channel, gate_row) }
 
-// The place that's meant by a touch at a point. A log comes before the bed below it, since it may
-// lie across several rows, or reach into another stream.
-pub fn place_touched(waters: River, point: Vec2) -> Place? {
-  within_grasp = waters.logs.filter(log => distance_from_log(log, point) < grasp)
-  within_grasp.min_by(log => distance_from_log(log, point)) else course.place_near(point)
+pub type Target = log(LogNumber) | bed(Place)
+
+// What's meant by a touch at a point. A log comes before the bed below it, since it may lie across
+// several rows, or reach into another stream.
+pub fn target_at(waters: River, point: Vec2) -> Target? {
+  var nearest: Target? = none, least: F32 = grasp
+  for number, log in waters.logs {
+    distance = distance_from_log(log.place() else continue, point)
+    if distance < least { (nearest, least) = (Target.log(number), distance) }
+  }
+
+  nearest else Target.bed(try course.place_near(point))
 }
 
 fn distance_from_log(log: Place, point: Vec2) -> F32 {
@@ -35,7 +42,10 @@ fn distance_from_log(log: Place, point: Vec2) -> F32 {
 // `ghost` is where the pointer would drop a log.
 pub fn draw(edit pass: RenderPass, waters: River, ghost: Place?, now: Light) {
   var beams = Gate.all.flat_map(gate => gate_beams(gate, waters.is_open(gate)))
-  for place in waters.logs { beams.append(log_beams(place, seconds: now.seconds)) }
+  for place in waters.logs.filter_map(log => log.place()) {
+    beams.append(log_beams(place, seconds: now.seconds))
+  }
+
   if ghost is some(place) {
     beams.append(log_beams(place, seconds: now.seconds, opacity: 0.45))
   }

@@ -8,9 +8,9 @@ test "wherever a log lies, a touch on any part of it lifts it" {
   var waters = River()
   for place in course.places {
     waters.toggle_log(place)
-    log = copy waters.logs[0]
+    log = waters.logs[0].place() else panic("no log was dropped")
     for point in log_beams(log, seconds: F32(place.row)).flat_map(points_on) {
-      expect place_touched(waters, point) is some(touched) and waters.log_touched_at(touched) == log
+      expect target_at(waters, point) == :log(0)
     }
 
     waters.toggle_log(log)
@@ -22,6 +22,7 @@ test "of two logs that lie side by side, a touch finds the one that it's on" {
   var waters = River()
   for log in each([upper, lower], [lower, upper]) { waters.toggle_log(log) }
   for log in [upper, lower] {
-    expect place_touched(waters, course.middle_of(log).at) == log
+    expect target_at(waters, course.middle_of(log).at) is some(:log(number))
+      and waters.logs[number] == :lodged(log)
   }
 }
