@@ -48,7 +48,9 @@ pub fn Climber.advance(edit self, waters: River, edit rng: Rng) {
   claim if old @salmon.fat == 0 { @activity is :spawning(_) | :falling_back }
 
   // It leaps into a row that has a log, and swims into any other.
-  claim if @activity is :swimming | :leaping { (@activity == :leaping) == waters.has_log_at(@place) }
+  claim if @activity is :swimming | :leaping {
+    (@activity == :leaping) == waters.has_log_at(@place)
+  }
 
   // A cast ends with a whiff of the water along the bank that the fish has reached.
   if @activity == :casting {

@@ -170,23 +170,32 @@ test "whatever the viewer did, a climb comes to an end" (
   meddlings: List<Meddling>,
   dye: Dye,
   seed: u32,
+  start: u16?,
 ) {
-  var waters = River(), rng = random.new(seed)
+  // With no `start`, the flows are those of a steady autumn.
+  var waters = River(), rng = random.new(seed), now = start.map(tick => Int(tick))
   var climber = set_out(Water.pure(dye, 1), plenty, edit rng)
   for meddling in meddlings {
     waters.toggle(meddling.gate)
     waters.toggle_log(meddling.touched) catch river.NoLogsLeft(_) {}
-    swim_against(edit climber, edit waters, meddling.rows, edit rng)
+    swim_against(edit climber, edit waters, edit now, meddling.rows, edit rng)
   }
 
-  swim_against(edit climber, edit waters, 600, edit rng)
+  swim_against(edit climber, edit waters, edit now, 600, edit rng)
   expect climber.activity is :spawning(_)
 }
 
-fn swim_against(edit climber: Climber, edit waters: River, moves: Int, edit rng: Rng) {
+fn swim_against(
+  edit climber: Climber,
+  edit waters: River,
+  edit now: Int?,
+  moves: Int,
+  edit rng: Rng,
+) {
   for _ in 0..moves {
     if climber.activity is :spawning(_) { return }
-    waters.flow(height_of_autumn)
+    now = now.map(tick => tick + 10)
+    waters.flow(now else height_of_autumn)
     climber.advance(waters, edit rng)
   }
 }

@@ -34,6 +34,7 @@ pub spec fn Move.is_lawful(self) -> Bool {
     and @smells_only_where_it_is()
     and @follows_its_nose()
     and @casts_where_a_log_would_churn()
+    and @casts_above_no_log()
     and @falls_back_only_from_dry_ground()
     and @settles_for_a_reason()
 }
@@ -78,6 +79,15 @@ spec fn Move.casts_where_a_log_would_churn(self) -> Bool {
     if touched.reach == @after.place.reach and touched.row < pool_rows {
       lodging_place(touched).reach == touched.reach
         and lodging_place(touched).row <= @after.place.row
+    }
+  }
+}
+
+// Nor has any log lodged there by itself.
+spec fn Move.casts_above_no_log(self) -> Bool {
+  @after.activity != :casting or every log in @waters.logs {
+    if log is :lodged(at) and at.reach == @after.place.reach and at.row < pool_rows {
+      at.row <= @after.place.row
     }
   }
 }

@@ -24,6 +24,19 @@ test "a log that's dropped at the river's mouth costs a leap like any other" {
   expect climber.salmon.fat == 2000 - 150 - 9 * 10
 }
 
+test "a fish leaps a log that has lodged by itself" {
+  var waters = River(), life = snow_fish(9000)
+  waters.toggle_log(Reach.north_upper.foot())
+  for row in 0..=150 * 6 { waters.flow(row * 10) }
+  live_until(
+    edit life,
+    waters,
+    stage => stage is :climbing(fish) and fish.activity is :leaping | :spawning(_),
+  )
+  expect life.stage is :climbing(fish)
+    and (fish.activity, fish.place) == (:leaping, Reach.north_middle.top())
+}
+
 test "the young remember the water that they hatch in, and not the water that they were laid in" {
   var waters = River(), rng = random.new(1)
   eggs = Stage.eggs(Reach.cedar_lower.foot())

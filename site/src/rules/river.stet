@@ -1,5 +1,6 @@
 // The water in every reach, and the gates and logs with which the viewer changes it.
 import ./calendar { height_of_autumn }
+import ./log_laws { is_accounted_for, is_flooded, may_carry }
 import ./map { Gate, Place, Reach }
 import ./springs
 import ./water { Band, Dye, Percent, Water }
@@ -12,6 +13,9 @@ const diverted_share = 55
 
 // It takes nothing from a stream that's below this percentage of its usual volume.
 const low_water = 50
+
+// A row is in flood above this percentage of its usual volume.
+const high_water = 160
 
 // Left alone, the two halves of a stream blend by this much in each row.
 const gentle_stir = 5
@@ -29,10 +33,10 @@ const longest_route = 240
 
 pub data NoLogsLeft {}
 
-pub type Log = in_hand | lodged(Place)
+pub type Log = in_hand | lodged(Place) | adrift(Place)
 
 pub fn Log.place(self) -> Place? {
-  if self is :lodged(place) { place } else { none }
+  if self is :lodged(place) | :adrift(place) { place } else { none }
 }
 
 // Each of the twelve logs keeps its number, wherever it is.
@@ -44,7 +48,15 @@ pub type River {
   pub readonly logs: [Log; max_logs] = [:in_hand; max_logs],
 }
   claim @logs.size == 12
-  claim every log in @logs { log != :lodged(map.mouth) }
+  // No log lodges at the mouth, or anywhere in a pool but at its top, or in a row with another.
+  claim every log in @logs {
+    if log is :lodged(place) { place == lodging_place(place) }
+  }
+  claim every later in 0..max_logs {
+    every earlier in 0..later {
+      @logs[later] is not :lodged(_) or @logs[earlier] != @logs[later]
+    }
+  }
 
 // A river that has run with its gates shut for long enough to fill.
 pub fn River.new() -> River {
@@ -62,6 +74,12 @@ pub fn River.at(self, place: Place) -> read Band { @bands[Int(place.reach)][plac
 
 pub fn River.is_running(self, reach: Reach) -> Bool { not @at(reach.foot()).is_dry() }
 
+pub fn River.is_in_flood(self, place: Place) -> Bool {
+  claim result == is_flooded(self, place)
+
+  @at(place).volume() * 100 > usual_volumes[Int(place.reach)] * high_water
+}
+
 // The left and right arms of the fork at the head of a reach, if both have water to offer.
 pub fn River.running_arms(self, reach: Reach) -> (Reach, Reach)? {
   :fork(left, right) = reach.head() else return none
@@ -70,18 +88,38 @@ pub fn River.running_arms(self, reach: Reach) -> (Reach, Reach)? {
 
 // ## Flowing
 
-// Moves all the water down by a row. The springs give what they do at the tick `now`, and what was
-// at the mouth is lost to the sea.
+// Moves all the water down by a row, with any logs that it carries. The springs give what they do
+// at the tick `now`, and what was at the mouth is lost to the sea.
 pub fn River.flow(edit self, now: Int) {
-  claim identical(self, River { ..old self, bands: @bands })
+  claim identical(@open_gates, old @open_gates)
+  claim every number in 0..max_logs { may_carry((old @logs)[number], number, self) }
+  claim every number in 0..max_logs { is_accounted_for((old @logs)[number], @logs[number], self) }
 
   arriving = Reach.all.map(reach => @arriving_in(reach, now))
   for index, edit rows in @bands { shift(edit rows, arriving[index]) }
+  for number in 0..max_logs { @logs[number] = @carried(@logs[number]) }
   for log in @logs {
     if log is :lodged(place) {
       @bands[Int(place.reach)][place.row] = @at(place).stirred(100)
     }
   }
+}
+
+// A drifting log keeps to the main stream, and lodges at the top of the first pool that has room.
+fn River.carried(self, log: Log) -> Log {
+  match log {
+    :in_hand => log
+    :lodged(place) => @log_left_at(place)
+    :adrift(place) => {
+      below = place.downstream() else return :in_hand
+      is_top_of_pool = below.row == 0 and below.reach.head() is :fork(_, _)
+      if is_top_of_pool and not @has_log_at(below) { @log_left_at(below) } else { :adrift(below) }
+    }
+  }
+}
+
+fn River.log_left_at(self, place: Place) -> Log {
+  if @is_in_flood(place) { :adrift(place) } else { :lodged(place) }
 }
 
 fn River.arriving_in(self, reach: Reach, now: Int) -> Band {
@@ -145,19 +183,25 @@ pub fn River.has_log_at(self, place: Place) -> Bool {
   @logs.has(:lodged(place))
 }
 
-pub fn River.logs_in_hand(self) -> Int { @logs.count(log => log == :in_hand) }
+pub fn River.logs_in_hand(self) -> Int {
+  claim result + @logs.count(log => log is :lodged(_)) + @logs.count(log => log is :adrift(_)) == 12
+
+  @logs.count(log => log == :in_hand)
+}
 
 // Lifts out the nearest log within two rows of a place, or else drops one there.
 pub fn River.toggle_log(edit self, touched: Place) {
   claim if fails { not old @logs.has(:in_hand) and identical(self, old self) }
   claim identical(self, River { ..old self, logs: @logs })
 
-  // Just one log is lifted or dropped, and the others stay where they are.
+  // Just one log is lifted or dropped, and the others stay where they are. A flood takes it at
+  // once.
+  spec spot = lodging_place(touched)
+  spec dropped = if is_flooded(old self, spot) { Log.adrift(spot) } else { Log.lodged(spot) }
   claim match old @log_touched_at(touched) {
     some(found) => succeeds and changes_only(old @logs, @logs, found, :in_hand)
     none => fails or any spare in 0..max_logs {
-      (old @logs)[spare] == :in_hand
-        and changes_only(old @logs, @logs, spare, :lodged(lodging_place(touched)))
+      (old @logs)[spare] == :in_hand and changes_only(old @logs, @logs, spare, dropped)
     }
   }
 
@@ -167,7 +211,7 @@ pub fn River.toggle_log(edit self, touched: Place) {
   }
 
   spare = @logs.find(:in_hand) else fail NoLogsLeft {}
-  @logs[spare] = :lodged(lodging_place(touched))
+  @logs[spare] = @log_left_at(lodging_place(touched))
 }
 
 pub fn River.lift(edit self, number: LogNumber) {
@@ -184,15 +228,17 @@ spec fn changes_only(before: [Log], after: [Log], number: Int, to: Log) -> Bool 
 }
 
 pub fn River.log_touched_at(self, place: Place) -> LogNumber? {
-  @log_near(place) else @log_near(lodging_place(place))
+  @log_near(place, _ => true) else @log_near(lodging_place(place), log => log is :lodged(_))
 }
 
-fn River.log_near(self, place: Place) -> LogNumber? {
+fn River.log_near(self, place: Place, is_wanted: fn(Log) -> Bool) -> LogNumber? {
   var nearest: LogNumber? = none, least = 3
   for number, log in @logs {
     at = log.place() else continue
     rows = (at.row - place.row).abs()
-    if at.reach == place.reach and rows < least { (nearest, least) = (number, rows) }
+    if is_wanted(log) and at.reach == place.reach and rows < least {
+      (nearest, least) = (number, rows)
+    }
   }
 
   nearest

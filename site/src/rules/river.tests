@@ -86,7 +86,7 @@ test "a gate eases the stream that it drains, and hardens the one that it swells
 }
 
 test "a second touch lifts the log that the first one dropped" (place: Place) {
-  var river = River { bands: [] }
+  var river = River { bands: Reach.all.map(reach => List.filled(reach.rows, Band {})) }
   river.toggle_log(place)
   expect river.logs_in_hand() == 11
   river.toggle_log(place)
@@ -221,4 +221,125 @@ test "a gate that's shut in low water says so, and stays shut when the water is 
   expect river.state_of(:snow) == :shut
   run(edit river, 40, 60)
   expect river.state_of(:snow) == :shut and river.at(Reach.snow_channel.top()).is_dry()
+}
+
+// ## Floods
+
+// What has become of a log, to the nearest second.
+data Event { number: Int, seconds: Int, log: Log }
+
+// Each time that a log tears loose, lodges or reaches the sea.
+fn events_until(edit river: River, seconds: Int) -> List<Event> {
+  var events = List<Event>()
+  for row in 1..=seconds * 6 {
+    before = copy river.logs
+    river.flow(row * 10)
+    for number, log in river.logs {
+      if log != before[number] and not (log is :adrift(_) and before[number] is :adrift(_)) {
+        events.push(Event { number, seconds: (row + 3) / 6, log })
+      }
+    }
+  }
+
+  events
+}
+
+const above_north_rapids = Place { reach: :north_upper, row: 18 }
+const cedar_pool = Reach.north_middle.top()
+
+test "the spring flood carries a log to the pool where Cedar joins, where it's leapt and churns" {
+  var river = River()
+  river.toggle_log(above_north_rapids)
+  expect events_until(edit river, 300) == [
+    Event { number: 0, seconds: 80, log: :adrift(above_north_rapids) },
+    Event { number: 0, seconds: 84, log: :lodged(cedar_pool) },
+  ]
+
+  expect river.going_at(cedar_pool) == :leap and river.going_at(above_north_rapids) == :steady
+  (left, right) = (Scent.of(river.at(cedar_pool).left), Scent.of(river.at(cedar_pool).right))
+  expect left.likeness(right) >= 97
+}
+
+test "the Snow gate spares a log below it, and floods one below its channel" {
+  below_channel = Place { reach: :cedar_lower, row: 12 }
+  var river = River()
+  river.toggle(:snow)
+  for place in [above_north_rapids, below_channel] { river.toggle_log(place) }
+  expect events_until(edit river, 150) == [
+    Event { number: 1, seconds: 66, log: :adrift(below_channel) },
+    Event { number: 1, seconds: 67, log: :lodged(cedar_pool) },
+  ]
+}
+
+test "of three logs that drift together, one lodges in each pool, and the third reaches the sea" {
+  places = [8, 14, 20].map(row => Place { reach: :south_middle, row })
+  var river = River()
+  for place in places { river.toggle_log(place) }
+  expect events_until(edit river, 150) == [
+    Event { number: 0, seconds: 45, log: :adrift(places[0]) },
+    Event { number: 1, seconds: 46, log: :adrift(places[1]) },
+    Event { number: 2, seconds: 47, log: :adrift(places[2]) },
+    Event { number: 0, seconds: 48, log: :lodged(Reach.south_lower.top()) },
+    Event { number: 1, seconds: 55, log: :lodged(Reach.estuary.top()) },
+    Event { number: 2, seconds: 60, log: :in_hand },
+  ]
+
+  expect river.logs_in_hand() == 10
+}
+
+test "a log stays in a row at exactly 160%, and tears loose at a drop more, even if just dropped" {
+  (place, above) = (Place { reach: :snow_upper, row: 9 }, Place { reach: :snow_upper, row: 8 })
+  (drops, expected) = each((16_000, Log.lodged(place)), (16_001, Log.adrift(place)))
+  var river = River()
+  river.toggle_log(place)
+  fill(edit river, above, drops)
+  river.flow(0)
+  expect river.logs[0] == expected
+  river.lift(0)
+  river.toggle_log(place)
+  expect river.logs[0] == expected
+}
+
+test "a drifting log keeps to the main stream at an open gate, and lodges where an arm is dry" {
+  (from, pool_top) = each(
+    (Reach.snow_upper.foot(), Reach.north_upper.top()),
+    (Reach.cedar_upper.foot(), Reach.cedar_lower.top()),
+  )
+  var river = River()
+  if from.reach == :snow_upper { river.toggle(:snow) }
+  river.logs[0] = :adrift(from)
+  expect events_until(edit river, 10).map(event => event.log) == [:lodged(pool_top)]
+}
+
+test "a drifting log passes a pool that's in flood, and one that has a log, which it leaves be" {
+  var river = River()
+  river.toggle_log(cedar_pool)
+  river.logs[1] = :adrift(Reach.snow_lower.foot())
+  fill(edit river, Reach.snow_lower.foot(), 22_001)
+  expect events_until(edit river, 15).map(event => (event.number, event.log))
+    == [(1, :lodged(Reach.north_lower.top()))]
+}
+
+test "a drifting log costs no leap, shelters nothing and churns nothing" {
+  var river = River(), untouched = River()
+  river.logs[0] = :adrift(Reach.north_upper.top())
+  for _ in 0..30 {
+    river.flow(0)
+    untouched.flow(0)
+    expect river.bands == untouched.bands
+    expect effort_through(river, :north_upper) == effort_through(untouched, :north_upper)
+  }
+}
+
+test "a drifting log counts among the twelve until a touch lifts it" {
+  var river = River()
+  for reach in Reach.all[..11] { river.toggle_log(reach.foot()) }
+  river.logs[11] = :adrift(Reach.north_upper.top())
+
+  // Only a lodged log is lifted from anywhere in its pool.
+  expect river.toggle_log(pool) fails NoLogsLeft {}
+  river.toggle_log(Reach.north_upper.top())
+  expect river.logs[11] == :in_hand
+  river.toggle_log(pool)
+  expect river.logs[11] == :lodged(Reach.north_upper.top())
 }

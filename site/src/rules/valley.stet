@@ -4,6 +4,7 @@ import ./calendar { ticks_per_second }
 import ./climb { Ending }
 import ./life { Life }
 import ./life_laws { is_unharmed, may_age, may_grow_up }
+import ./log_laws { is_accounted_for, may_carry }
 import ./map { Gate }
 import ./river { River }
 import ./runs { Run }
@@ -81,8 +82,17 @@ pub fn Valley.tick(edit self) {
     before.stage is :smolts(_) | :stranded or any after in @lives { may_age(before, after, @river) }
   }
 
-  // Time leaves the viewer's logs and gates as they were.
-  claim @river.logs == old @river.logs
+  // Logs move only when the water does, and by its laws. Time never works a gate.
+  claim every number in 0..river.max_logs {
+    is_accounted_for((old @river.logs)[number], @river.logs[number], @river)
+  }
+
+  claim if @now % ticks_per_row == 0 {
+    every number in 0..river.max_logs { may_carry((old @river.logs)[number], number, @river) }
+  } else {
+    @river.logs == old @river.logs
+  }
+
   claim every gate: Gate { @river.is_open(gate) == old @river.is_open(gate) }
 
   @now += 1
