@@ -44,7 +44,7 @@ task play {
     world.resize(canvas.client_width, canvas.client_height)
     world.pass_time(now - last_frame)
     last_frame = now
-    scene.draw(canvas, world.valley, world.bodies, world.rings, world.viewpoint)
+    scene.draw(canvas, world.valley, world.bodies, world.logs, world.rings, world.viewpoint)
   }
 }
 

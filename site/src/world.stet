@@ -9,6 +9,7 @@ import ./rules/river { River }
 import ./rules/runs { Run }
 import ./rules/valley { Valley }
 import ./scene/camera { Camera }
+import ./scene/driftwood { Driftwood }
 import ./scene/ripples { Ripples }
 import ./scene/scene { Viewpoint }
 import ./scene/swimmers { Swimmers }
@@ -25,6 +26,7 @@ pub table Pace | label: Str     | speed: F64 {
 
 pub var valley = Valley(1, lead_in: lead_in)
 pub var bodies = Swimmers(@valley)
+pub var logs = Driftwood()
 pub var rings = Ripples()
 pub var pace = Pace.usual
 pub var camera = Camera()
@@ -41,7 +43,7 @@ pub live followed = if @followed_id is some(id) { @valley.find(id) } else { none
 live followed_body = if @followed is some(life) { @bodies.body_of(life) } else { none }
 
 pub live hovered = if @pointer is some(pixel) {
-  timber.target_at(@valley.river, @camera.to_map(pixel))
+  timber.target_at(@logs, @camera.to_map(pixel))
 } else {
   none
 }
@@ -78,6 +80,7 @@ pub fn pass_time(milliseconds: F64) {
 fn tick() {
   @valley.tick()
   @bodies.follow(@valley)
+  @logs.follow(@valley)
   @rings.follow(@valley.lives, @bodies)
   if @valley.now % ticks_per_second != 0 { return }
   for item in @watch.update(runs.census(@valley.lives), @valley.now) { toasts.show(headline(item)) }
@@ -118,13 +121,15 @@ pub fn steer(motion: Motion) {
 pub fn hover(pixel: Vec2?) { @pointer = pixel }
 
 pub fn touch(pixel: Vec2) {
-  target = timber.target_at(@valley.river, @camera.to_map(pixel)) else return
+  target = timber.target_at(@logs, @camera.to_map(pixel)) else return
   match target {
     :log(number) => @valley.river.lift(number)
     :bed(place) => @valley.river.toggle_log(place) catch river.NoLogsLeft(_) {
       toasts.show("All {river.max_logs} logs are in the river. Touch one to lift it out.")
     }
   }
+
+  @logs.notice(@valley.river)
 }
 
 pub fn toggle(gate: Gate) { @valley.river.toggle(gate) }

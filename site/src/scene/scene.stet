@@ -6,6 +6,7 @@ import shading { Camera2d, black, transparent }
 import ../rules/map { Place }
 import ../rules/valley { Valley }
 import ./boulders { Boulder }
+import ./driftwood { Driftwood }
 import ./dyes
 import ./fish
 import ./forest { Tree }
@@ -36,6 +37,7 @@ pub fn Scene.draw(
   canvas: HTMLCanvasElement,
   valley: Valley,
   bodies: Swimmers,
+  logs: Driftwood,
   rings: Ripples,
   viewpoint: Viewpoint,
 ) {
@@ -63,7 +65,7 @@ pub fn Scene.draw(
     nests.draw(edit pass, valley.lives, now)
     rings.draw(edit pass, now)
     fish.draw(edit pass, all_fish.filter(one => not one.is_in_air()), now)
-    timber.draw(edit pass, valley.river, viewpoint.ghost_log, now)
+    timber.draw(edit pass, valley.river, logs, viewpoint.ghost_log, now)
     fish.draw(edit pass, all_fish.filter(one => one.is_in_air()), now)
     if viewpoint.followed is some(body) { ripples.draw_marker(edit pass, body.at, now) }
   })

@@ -2,12 +2,12 @@
 import gpu
 import graphics { RenderPass }
 import shading {
-  Quad, Rgba, Vec2, abs, black, direction, noise, random, rgb, saturate, sin, smoothstep, sqrt,
-  vec2,
+  Quad, Rgba, Vec2, abs, black, direction, noise, rgb, saturate, sin, smoothstep, sqrt, vec2,
 }
 import ../rules/map { Gate, Place }
 import ../rules/river { LogNumber, River }
 import ./course { Station }
+import ./driftwood { Driftwood, Pose }
 import ./light { Light, sunward }
 
 // A gate is drawn a little way down its channel, where that has parted from the stream.
@@ -24,30 +24,30 @@ pub type Target = log(LogNumber) | bed(Place)
 
 // What's meant by a touch at a point. A log comes before the bed below it, since it may lie across
 // several rows, or reach into another stream.
-pub fn target_at(waters: River, point: Vec2) -> Target? {
+pub fn target_at(logs: Driftwood, point: Vec2) -> Target? {
   var nearest: Target? = none, least: F32 = grasp
-  for number, log in waters.logs {
-    distance = distance_from_log(log.place() else continue, point)
+  for number, pose in logs.poses {
+    distance = distance_from_log(pose else continue, point)
     if distance < least { (nearest, least) = (Target.log(number), distance) }
   }
 
   nearest else Target.bed(try course.place_near(point))
 }
 
-fn distance_from_log(log: Place, point: Vec2) -> F32 {
+fn distance_from_log(log: Pose, point: Vec2) -> F32 {
   distances = log_beams(log).map(beam => beam.outside(beam.local(point)))
   distances.min() else panic("a log has beams")
 }
 
 // `ghost` is where the pointer would drop a log.
-pub fn draw(edit pass: RenderPass, waters: River, ghost: Place?, now: Light) {
+pub fn draw(edit pass: RenderPass, waters: River, logs: Driftwood, ghost: Place?, now: Light) {
   var beams = Gate.all.flat_map(gate => gate_beams(gate, waters.is_open(gate)))
-  for place in waters.logs.filter_map(log => log.place()) {
-    beams.append(log_beams(place, seconds: now.seconds))
+  for pose in logs.poses {
+    beams.append(log_beams(pose else continue, seconds: now.seconds))
   }
 
   if ghost is some(place) {
-    beams.append(log_beams(place, seconds: now.seconds, opacity: 0.45))
+    beams.append(log_beams(Pose { ..Pose.lodged(place), opacity: 0.45 }, seconds: now.seconds))
   }
 
   buffer = gpu.Buffer.of(beams)
@@ -65,13 +65,11 @@ pub fn draw(edit pass: RenderPass, waters: River, ghost: Place?, now: Light) {
   )
 }
 
-// A log lies a little aslant, rocks in the current, and has the stubs of two branches.
-fn log_beams(place: Place, seconds: F32 = 0, opacity: F32 = 1) -> List<Beam> {
-  middle = course.middle_of(place)
-  slant = random(Int(place.reach) * 64 + place.row) * 0.5 - 0.25
+// A log rocks in the current, and has the stubs of two branches.
+fn log_beams(pose: Pose, seconds: F32 = 0) -> List<Beam> {
+  Pose { middle, slant, half_length, opacity } = pose
   rocking = sin(seconds * 1.3 + slant * 40) * 0.012
-  half = middle.upstream.perpendicular().rotate(direction(slant + rocking))
-    * (course.bed_half_width(place.reach) + 0.9)
+  half = middle.upstream.perpendicular().rotate(direction(slant + rocking)) * half_length
   stub = middle.upstream * 1.3 + half.normalize_or_zero() * 0.8
   (upper, lower) = (middle.at + half * 0.45, middle.at - half * 0.5)
   [

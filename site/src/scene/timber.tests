@@ -1,3 +1,11 @@
+import ../rules/valley { Valley }
+
+fn drawn(waters: River) -> Driftwood {
+  var logs = Driftwood()
+  logs.notice(waters)
+  logs
+}
+
 // Points along the middle and both edges of a beam.
 fn points_on(beam: Beam) -> List<Vec2> {
   edge = (beam.to - beam.from).normalize_or_zero().perpendicular() * beam.radius
@@ -9,8 +17,9 @@ test "wherever a log lies, a touch on any part of it lifts it" {
   for place in course.places {
     waters.toggle_log(place)
     log = waters.logs[0].place() else panic("no log was dropped")
-    for point in log_beams(log, seconds: F32(place.row)).flat_map(points_on) {
-      expect target_at(waters, point) == :log(0)
+    logs = drawn(waters)
+    for point in log_beams(Pose.lodged(log), seconds: F32(place.row)).flat_map(points_on) {
+      expect target_at(logs, point) == :log(0)
     }
 
     waters.toggle_log(log)
@@ -22,7 +31,22 @@ test "of two logs that lie side by side, a touch finds the one that it's on" {
   var waters = River()
   for log in each([upper, lower], [lower, upper]) { waters.toggle_log(log) }
   for log in [upper, lower] {
-    expect target_at(waters, course.middle_of(log).at) is some(:log(number))
+    expect target_at(drawn(waters), course.middle_of(log).at) is some(:log(number))
       and waters.logs[number] == :lodged(log)
+  }
+}
+
+test "of logs that drift together, a touch finds the one that it's on" {
+  var world = Valley(1), logs = Driftwood()
+  for row in [8, 14, 20] { world.river.toggle_log(Place { reach: :south_middle, row }) }
+  while world.now < 2870 {
+    world.tick()
+    logs.follow(world)
+  }
+
+  for number in 0..3 {
+    expect world.river.logs[number] is :adrift(_)
+    pose = logs.poses[number] else panic("a drifting log has no pose")
+    expect target_at(logs, pose.middle.at) == :log(number)
   }
 }
