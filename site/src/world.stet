@@ -4,7 +4,7 @@ import extra/gestures { Motion }
 import widgets/toasts
 import ./rules/calendar { ticks_per_second }
 import ./rules/map { Gate, Place }
-import ./rules/news { News, Watch }
+import ./rules/news { FloodWatch, News, Watch }
 import ./rules/river { River }
 import ./rules/runs { Run }
 import ./rules/valley { Valley }
@@ -34,6 +34,7 @@ pub var camera = Camera()
 var pointer: Vec2? = none
 var ticks_owed = 0.25
 var watch = Watch(runs.census(@valley.lives), @valley.now)
+var flood_watch = FloodWatch()
 var followed_id: Int? = none
 
 // The camera moves by itself until the viewer takes hold of it.
@@ -82,14 +83,20 @@ fn tick() {
   @bodies.follow(@valley)
   @logs.follow(@valley)
   @rings.follow(@valley.lives, @bodies)
+  announce_floods()
   if @valley.now % ticks_per_second != 0 { return }
   for item in @watch.update(runs.census(@valley.lives), @valley.now) { toasts.show(headline(item)) }
+}
+
+fn announce_floods() {
+  for item in @flood_watch.update(@valley.river, @valley.now) { toasts.show(headline(item)) }
 }
 
 fn headline(item: News) -> Text {
   match item {
     :founded(run) => "A new run has hatched. To them, home is {run.title()}."
     :died_out(run) => "No fish remembers {run.title()} any more."
+    :torn_loose(spring) => "The {spring.label} flood is tearing logs loose."
   }
 }
 
@@ -130,6 +137,7 @@ pub fn touch(pixel: Vec2) {
   }
 
   @logs.notice(@valley.river)
+  announce_floods()
 }
 
 pub fn toggle(gate: Gate) { @valley.river.toggle(gate) }
