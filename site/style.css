@@ -23,8 +23,11 @@ canvas:focus-visible ~ .sight, canvas:focus-visible ~ .keys { display: block; }
 .keys { bottom: 0.8rem; left: 0.8rem; max-width: min(24rem, 100% - 1.6rem); margin: 0; padding: 0.4rem 0.8rem; border-radius: 0.7rem; background: var(--glass); }
 
 .gate { position: absolute; translate: -50% -50%; border: 1px solid #e8b96a99; border-radius: 1rem; color: #ffe3b0; background: var(--glass); }
-.gate:hover, .gate.open { color: #1a1205; background: #e8b96a; }
-.spring-name { position: absolute; translate: 0 -50%; font: italic 1.05rem var(--font-heading); color: #f2ecdd; text-shadow: var(--halo); pointer-events: none; }
+.gate:hover { border-color: #ffe3b0; }
+.gate.open { color: #1a1205; background: #e8b96a; }
+.gate.too_low { border: 1px dashed #1a1205; color: #1a1205; background: #c4c0b4; }
+.spring-name { position: absolute; translate: 0 -50%; font: italic 1.05rem var(--font-heading); color: #f2ecdd; text-shadow: var(--halo); pointer-events: none; white-space: nowrap; }
+.spring-name small { display: block; font: 600 0.8rem/1 var(--font-sans); font-variant-numeric: tabular-nums; color: inherit; }
 
 .heading { position: absolute; top: 0; left: 0; width: min(32rem, 100%); padding: 1.2rem 7rem 5rem 1.5rem; color: #f2ecdd; text-shadow: var(--halo); pointer-events: none; background: radial-gradient(farthest-side at 0 0, rgb(6 13 20 / 0.85) 45%, transparent); }
 .heading h1 { margin: 0; font: italic 2.2rem/1.15 var(--font-heading); }

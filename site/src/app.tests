@@ -84,12 +84,12 @@ test "an open gate fills its channel with dye, and a shut one drains it" {
   tab = open_world()
   leaf = timber.gate_station(:iron).beside(0.9) + timber.gate_station(:iron).upstream * 0.35
   expect hue_at(tab, leaf) == :amber
-  tab.click("Open the Iron channel")
+  tab.click("Iron channel: Shut")
   skip(tab, 5s)
   expect commonest(hues_along(tab, :iron_channel, 10, 18)) == :red
   expect hue_at(tab, leaf) == :red
   expect commonest(hues_along(tab, :snow_channel, 10, 18)) == :gray
-  tab.click("Shut the Iron channel")
+  tab.click("Iron channel: Open")
   skip(tab, 5s)
   expect commonest(hues_along(tab, :iron_channel, 10, 18)) == :gray
 }
@@ -113,10 +113,10 @@ test "a touch drops a log, which outlasts the loss of the GPU, and another lifts
 test "the wheel zooms in on what's under the pointer" {
   set_time_limit(48m)
   tab = open_world()
-  before = tab.bounding_box("Open the Long channel").x
+  before = tab.bounding_box("Long channel: Shut").x
   tab.scroll_by(looking.canvas, 0.0, -200.0)
   looking.look(tab)
-  expect tab.bounding_box("Open the Long channel").x > before + 10.0
+  expect tab.bounding_box("Long channel: Shut").x > before + 10.0
   expect commonest(hues_along(tab, :heather_upper, 4, 12)) != :pink
 }
 
@@ -142,7 +142,8 @@ test "a fish that has come home sends out a ring, and leaves orange eggs" {
 test "the ledger counts the runs and the latest climbs, and the springs are named" {
   set_time_limit(48m)
   tab = open_world()
-  expect tab.texts(css(".spring-name")) == ["Cedar", "Snow", "Iron", "Moss", "Heather", "Slate"]
+  expect tab.texts(css(".spring-name"))
+    == ["Cedar 99%", "Snow 99%", "Iron 99%", "Moss 99%", "Heather 100%", "Slate 99%"]
 
   var twin = Valley(1, lead_in: 70 * 60)
   for _ in 0..12 { twin.tick() }
@@ -232,7 +233,7 @@ test "the viewer is told when the logs run out, and when a gate has founded a ru
   looking.touch(tab, course.station(:long_channel, 20).at)
   expect tab.is_visible(no_logs_left)
 
-  tab.click("Open the Iron channel")
+  tab.click("Iron channel: Shut")
   tab.click("Fast forward")
   expect becomes_true(
     30s,
@@ -254,7 +255,7 @@ test "a touch off the middle of the log below the first fork lifts it out" {
 
 // A gate's button stands on the map, so it shows how the picture has moved.
 fn landmark(tab: BrowserTab) -> (F64, F64) {
-  box = tab.bounding_box("Open the Long channel")
+  box = tab.bounding_box("Long channel: Shut")
   (box.x + box.width / 2.0, box.y + box.height / 2.0)
 }
 
@@ -370,8 +371,8 @@ test "all that a pointer can do, keys alone can do" {
   tab.press("right")
   expect zoomed_x > x + 5.0 and landmark(tab).0 < zoomed_x - 50.0
 
-  work_by_keys(tab, "Open the Snow channel")
-  expect tab.is_visible("Shut the Snow channel")
+  work_by_keys(tab, "Snow channel: Shut")
+  expect tab.is_visible("Snow channel: Open")
   work_by_keys(tab, "Things to try")
   expect tab.is_visible("Muddle a fork")
   tab.press("escape")

@@ -35,6 +35,13 @@ fn visit_with_gpu() -> BrowserTab {
   tab
 }
 
+// Lets this many of the world's seconds go by at fast forward, and pauses. It's a multiple of 0.4.
+pub fn hurry(tab: BrowserTab, time: Duration) {
+  tab.click("Fast forward")
+  wait(time / 4)
+  tab.click("Pause")
+}
+
 pub fn look(tab: BrowserTab) {
   tab.set_gpu_drawing(true)
   wait(100ms)

@@ -5,6 +5,8 @@ import graphics
 import shading { Vec2, saturate, vec2 }
 import extra/gestures
 import ./rules/map { Gate, Reach }
+import ./rules/river { GateState }
+import ./rules/springs
 import ./scene/course
 import ./scene/scene { Scene }
 import ./scene/timber
@@ -118,7 +120,9 @@ view SpringNames() {
   for reach in Reach.all {
     :spring(dye) = reach.head() else continue
     at = world.camera.to_pixel(course.station(reach, 0).at + vec2(3.2, 0))
-    <span class="spring-name" style.left="{at.x}px" style.top="{at.y}px">{dye.label}</span>
+    <span class="spring-name {dye.name}" style.left="{at.x}px" style.top="{at.y}px">
+      "{dye.label} "<small>"{springs.percent_at(dye, world.valley.now)}%"</small>
+    </span>
   }
 }
 
@@ -130,18 +134,25 @@ table button_offset(gate: Gate) -> Vec2 {
   :heather => vec2(0, 6.2)
 }
 
+table words_for(state: GateState) -> Str {
+  :shut    => "Shut"
+  :open    => "Open"
+  :too_low => "Open, too low"
+}
+
 view GateButton(gate: Gate) {
   live at = world.camera.to_pixel(timber.gate_station(gate).at + button_offset(gate))
-  live verb = if world.valley.river.is_open(gate) { "Shut" } else { "Open" }
+  live state = world.valley.river.state_of(gate)
+  live verb = if @state == :shut { "Open" } else { "Shut" }
 
   <button
-    class="gate small"
-    class.open={world.valley.river.is_open(gate)}
+    class="gate small {gate.name} {@state.name}"
     style.left="{@at.x}px"
     style.top="{@at.y}px"
-    aria-label="{@verb} the {gate.label}"
+    aria-label="{gate.label}: {words_for(@state)}"
+    title="{@verb} the {gate.label}"
     on.click={world.toggle(gate)}
   >
-    {@verb}
+    {words_for(@state)}
   </button>
 }
