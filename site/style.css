@@ -27,6 +27,7 @@ canvas:focus-visible ~ .sight, canvas:focus-visible ~ .keys { display: block; }
 .gate.open { color: #1a1205; background: #e8b96a; }
 .gate.too_low { border: 1px dashed #1a1205; color: #1a1205; background: #c4c0b4; }
 .spring-name { position: absolute; translate: 0 -50%; font: italic 1.05rem var(--font-heading); color: #f2ecdd; text-shadow: var(--halo); pointer-events: none; white-space: nowrap; }
+.spring-name.iron { translate: -60% -125%; }
 .spring-name small { display: block; font: 600 0.8rem/1 var(--font-sans); font-variant-numeric: tabular-nums; color: inherit; }
 
 .heading { position: absolute; top: 0; left: 0; width: min(32rem, 100%); padding: 1.2rem 7rem 5rem 1.5rem; color: #f2ecdd; text-shadow: var(--halo); pointer-events: none; background: radial-gradient(farthest-side at 0 0, rgb(6 13 20 / 0.85) 45%, transparent); }
@@ -46,34 +47,66 @@ canvas:focus-visible ~ .sight, canvas:focus-visible ~ .keys { display: block; }
 .gauge > span { width: 75%; height: 0.45rem; border-radius: 1rem; background: var(--edge); }
 .gauge span span { display: block; height: 100%; border-radius: inherit; background: #e8b96a; }
 
-/* The ledger's height is fixed, so that the picture doesn't jump when a run is founded. */
-.ledger { display: flex; gap: 1.5rem; align-items: center; height: 5rem; padding: 0 1rem; border-top: 1px solid var(--edge); background: #0b141c; font-variant-numeric: tabular-nums; }
+/* The ledger's height is fixed, so that the picture doesn't jump when a run is founded. The runs
+   have its whole width, and just two rows of its height. Any more are scrolled to. */
+.ledger { display: grid; grid-template: auto 1fr / minmax(0, 22rem) 1fr minmax(0, 22rem) auto; gap: 0 1.5rem; align-items: center; height: 8rem; padding: 0.3rem 1rem 0.2rem; border-top: 1px solid var(--edge); background: #0b141c; font-variant-numeric: tabular-nums; }
 .ledger p { margin: 0; font-size: 0.8rem; color: var(--muted-foreground); white-space: nowrap; }
-.runs { flex: 1; display: flex; flex-wrap: wrap; gap: 0.25rem; max-height: 4.4rem; margin: 0; padding: 2px; overflow: auto; list-style: none; }
-.runs li { margin: 0; }
-.runs button { gap: 0.4rem; white-space: nowrap; }
+.runs { grid-column: 1 / -1; display: flex; flex-wrap: wrap; align-content: start; gap: 4px; height: calc(2 * 1.75rem + 8px); margin: 0; padding: 2px; overflow: auto; list-style: none; }
+.runs li { display: flex; margin: 0; }
+.runs button { height: 1.75rem; min-height: 0; gap: 0.4rem; white-space: nowrap; }
 .runs b { min-width: 2ch; }
 .swatch { display: inline-flex; flex: none; width: 1.7rem; height: 0.8rem; flex-direction: row-reverse; clip-path: polygon(0 8%, 22% 40%, 42% 10%, 65% 0, 86% 16%, 100% 50%, 86% 84%, 65% 100%, 42% 90%, 22% 60%, 0 92%, 6% 50%); }
 .swatch span { flex: 1; }
 
-.endings { width: 22rem; }
 .endings p span { margin-left: 0.4rem; }
 .tally { display: grid; grid-template-columns: repeat(50, 1fr); gap: 2px; height: 1rem; margin-bottom: 0.4rem; }
 .tally span { border-radius: 2px; background: currentColor; }
 .ended-home { color: #86b3ae; }
 .ended-worn_out { color: #f0b45a; }
 .ended-lost { color: #ff7f7f; }
-.clock { display: grid; gap: 0.2rem; justify-items: center; }
-.toasts { --toasts-inset: auto 1rem 6rem auto; }
+.woodpile { display: flex; gap: 3px; height: 1rem; margin-bottom: 0.4rem; }
+.woodpile span { width: 5px; border-radius: 2px; background: var(--edge); }
+.woodpile .in-hand { background: #b9824a; }
+.year { display: grid; grid-template-columns: 6.6rem 1fr; gap: 0.3rem 0.4rem; align-items: center; }
+.year .season { color: #f2ecdd; }
+.year .forecast { grid-column: 1 / -1; }
+
+/* A year begins and ends at the height of autumn. */
+.track { position: relative; height: 0.45rem; border-radius: 1rem; background: linear-gradient(90deg, #c98a3c 12.5%, #a9c4e0 0 37.5%, #74b45e 0 62.5%, #d9cb6a 0 87.5%, #c98a3c 0); }
+.track span { position: absolute; top: 50%; width: 0.8rem; height: 0.8rem; translate: -50% -50%; border: 2px solid #0b141c; border-radius: 50%; background: white; }
+.toasts { --toasts-inset: auto 1rem 9rem auto; }
 
 @media (max-width: 800px) {
   .heading { padding: 0.8rem 2rem 3rem 1rem; }
   .heading h1 { font-size: 1.6rem; }
-  .ledger { display: grid; grid-template-columns: minmax(0, 1fr) auto; gap: 0 0.8rem; height: 7.5rem; padding: 0.3rem 0.7rem; }
-  .runs { grid-column: 1 / -1; flex-wrap: nowrap; }
-  .endings { width: auto; }
+  .ledger { grid-template: auto 1fr auto / minmax(0, 1fr) auto; gap: 0 0.8rem; height: 9.5rem; padding: 0.3rem 0.7rem; }
+  .runs { flex-wrap: nowrap; height: auto; }
+  .toasts { --toasts-inset: auto 1rem 10.5rem auto; }
   .endings p { font-size: 0.7rem; white-space: normal; }
   .endings p span { display: inline-block; }
 }
 
-@media (max-height: 520px) { .heading p { display: none; } }
+/* On a phone the labels are large beside the river, so each is moved to clear ground. */
+@media (max-width: 800px), (max-height: 520px) {
+  .spring-name { font-size: 0.8rem; line-height: 1.1; }
+  .spring-name small { display: inline; font-size: 0.7rem; }
+  .spring-name.cedar { translate: calc(-100% - 0.9rem) -65%; }
+  .spring-name.snow { translate: -65% -150%; }
+  .spring-name.iron { translate: -88% -150%; }
+  .spring-name.moss { translate: -80% 50%; }
+  .spring-name.heather { translate: -75% -190%; }
+  .spring-name.slate { translate: calc(-100% - 0.9rem) -25%; }
+  .gate { width: 3rem; height: auto; min-height: 1.5rem; padding: 0; border-radius: 0.75rem; font-size: 0.7rem; line-height: 1; white-space: normal; }
+  .gate.too_low { padding-bottom: 2px; }
+  .gate.snow, .gate.long { translate: -50% -75%; }
+  .gate.iron { translate: -20% -50%; }
+  .gate.heather { translate: -50% -25%; }
+}
+
+@media (max-height: 520px) {
+  .heading p { display: none; }
+  .ledger { grid-template: auto 1fr / minmax(0, 1fr) auto minmax(0, 1fr) auto; gap: 0 0.8rem; height: 5.6rem; }
+  .runs { flex-wrap: nowrap; height: auto; }
+  .ledger p { overflow: hidden; font-size: 0.7rem; white-space: nowrap; }
+  .toasts { --toasts-inset: auto 1rem 6rem auto; }
+}

@@ -1,7 +1,9 @@
-// The bar below the river: how the runs are doing, and the controls for time.
+// The bar below the river: how the runs are doing, the logs in hand, and the year with its
+// controls.
 import icons { Icon }
-import ./rules/calendar
+import ./rules/calendar { Season }
 import ./rules/climb { Ending }
+import ./rules/river
 import ./rules/runs
 import ./swatch { Swatch }
 import ./world { Pace }
@@ -10,6 +12,8 @@ pub view Ledger() {
   <footer class="ledger">
     <Runs/>
     <Endings/>
+    <LogsInHand/>
+    <Year/>
     <TimeControls/>
   </footer>
 }
@@ -56,14 +60,42 @@ view Endings() {
   </div>
 }
 
-view TimeControls() {
-  <div class="clock">
-    <p>"{calendar.season_at(world.valley.now).label}, year {calendar.year_at(world.valley.now)}"</p>
-    <div class="segmented" role="group" aria-label="Pace">
-      <PaceButton pace={:paused}><Icon name={icons.pause}/></PaceButton>
-      <PaceButton pace={:usual}><Icon name={icons.play}/></PaceButton>
-      <PaceButton pace={:fast}><Icon name={icons.fast_forward}/></PaceButton>
+view LogsInHand() {
+  live in_hand = world.valley.river.logs_in_hand()
+
+  <div class="logs">
+    <div class="woodpile" aria-hidden="true">
+      for number in 0..river.max_logs { <span class.in-hand={number < @in_hand}></span> }
     </div>
+    <p>"{@in_hand.with_noun("log", "logs")} in hand"</p>
+  </div>
+}
+
+table forecast(season: Season) -> Str {
+  :autumn => "Autumn brings back the usual flows"
+  :winter => "Winter floods Heather and lowers Snow"
+  :spring => "Spring floods Snow"
+  :summer => "Summer lowers the streams, Heather most"
+}
+
+view Year() {
+  live season = calendar.season_at(world.valley.now)
+  live gone = calendar.percent_of_year(world.valley.now)
+
+  <div class="year">
+    <p class="season">"{@season.label}, year {calendar.year_at(world.valley.now)}"</p>
+    <div class="track" role="progressbar" aria-label="The year so far" aria-valuenow={@gone}>
+      <span style.left="{@gone}%"></span>
+    </div>
+    <p class="forecast">"Next: {forecast(@season.next())}"</p>
+  </div>
+}
+
+view TimeControls() {
+  <div class="segmented" role="group" aria-label="Pace">
+    <PaceButton pace={:paused}><Icon name={icons.pause}/></PaceButton>
+    <PaceButton pace={:usual}><Icon name={icons.play}/></PaceButton>
+    <PaceButton pace={:fast}><Icon name={icons.fast_forward}/></PaceButton>
   </div>
 }
 

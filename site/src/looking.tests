@@ -1,6 +1,6 @@
 // Helpers for tests that open the page and look at its picture.
 import shading { Vec2 }
-import test_tabs { BrowserTab, TestColor, css, open_blank_tab, wait }
+import test_tabs { BoundingBox, BrowserTab, TestColor, css, open_blank_tab, wait }
 import ./rules/life { Life }
 import ./rules/map { Reach }
 import ./rules/valley { Valley }
@@ -29,7 +29,7 @@ pub fn open_unseen() -> BrowserTab {
 fn visit_with_gpu() -> BrowserTab {
   tab = open_blank_tab()
   tab.add_gpu()
-  tab.resize(1056, 700)
+  tab.resize(1056, 748)
   tab.set_frame_rate(10)
   tab.visit("/")
   tab
@@ -58,6 +58,13 @@ pub fn pixel_of(tab: BrowserTab, point: Vec2) -> (F64, F64) {
   box = tab.bounding_box(canvas)
   scale = min(box.width / 176.0, box.height / 100.0)
   (box.width / 2.0 + F64(point.x - 88) * scale, box.height / 2.0 + F64(point.y - 50) * scale)
+}
+
+pub fn is_inside(inner: BoundingBox, outer: BoundingBox) -> Bool {
+  outer.x <= inner.x
+    and outer.y <= inner.y
+    and inner.x + inner.width <= outer.x + outer.width
+    and inner.y + inner.height <= outer.y + outer.height
 }
 
 pub fn color_at(tab: BrowserTab, point: Vec2) -> TestColor {

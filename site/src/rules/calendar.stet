@@ -17,6 +17,8 @@ pub const height_of_autumn = 0
 
 pub fn year_at(tick: Int) -> Int { tick / ticks_per_year + 1 }
 
+pub fn percent_of_year(tick: Int) -> Int { tick.floor_mod(ticks_per_year) * 100 / ticks_per_year }
+
 pub fn season_at(tick: Int) -> Season {
   Season.all[((tick + ticks_per_year / 8) * 4 / ticks_per_year).floor_mod(4)]
 }
@@ -37,4 +39,5 @@ fn any_stay(edit rng: Rng) -> Int { 6 * ticks_per_second + rng.below(40 * ticks_
 expect [0, 20, 60, 100, 140].map(seconds => season_at(seconds * 60))
   == [:autumn, :winter, :spring, :summer, :autumn]
 
+expect [0, 75, 149, 165].map(seconds => percent_of_year(seconds * 60)) == [0, 50, 99, 10]
 expect (year_at(149 * 60), year_at(150 * 60)) == (1, 2)

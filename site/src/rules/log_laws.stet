@@ -21,8 +21,8 @@ pub spec fn may_carry(before: Log, number: Int, waters: River) -> Bool {
     :lodged(place) => after == if is_flooded(waters, place) { :adrift(place) } else { before }
     :adrift(place) => match place.downstream() {
       none => after == :in_hand
-      some(below) =>
-        after == if has_room(waters, below, number) { :lodged(below) } else { :adrift(below) }
+      some(below) => after
+        == if has_room(waters, below, number) { :lodged(below) } else { :adrift(below) }
     }
   }
 }

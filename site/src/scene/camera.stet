@@ -37,10 +37,7 @@ pub fn Camera.steer(edit self, motion: Motion) {
   @zoom.follow(motion, Extent(frame.x, picture.x), Extent(frame.y, picture.y), closest_scale)
 }
 
-// A tall frame, such as a phone's, shows just the middle of the map, or the fish would be specks.
-pub fn Camera.glide_to_overview(edit self, seconds: F64) {
-  @glide(map_size / 2, max(@fit(), @frame.y * 0.7 / map_size.y), seconds)
-}
+pub fn Camera.glide_to_overview(edit self, seconds: F64) { @glide(map_size / 2, @fit(), seconds) }
 
 pub fn Camera.glide_close_to(edit self, point: Vec2, seconds: F64) {
   @glide(point, min(@frame.x, @frame.y) / close_up_span, seconds)
