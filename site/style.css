@@ -7,6 +7,7 @@
   --glass: rgb(9 18 26 / 0.85);
   --edge: rgb(255 255 255 / 0.14);
   --halo: 0 1px 3px black, 0 0 10px black;
+  --ledger-height: 8rem;
 }
 
 html, body { margin: 0; height: 100%; overflow: hidden; background: #0b141c; }
@@ -49,7 +50,7 @@ canvas:focus-visible ~ .sight, canvas:focus-visible ~ .keys { display: block; }
 
 /* The ledger's height is fixed, so that the picture doesn't jump when a run is founded. The runs
    have its whole width, and just two rows of its height. Any more are scrolled to. */
-.ledger { display: grid; grid-template: auto 1fr / minmax(0, 22rem) 1fr minmax(0, 22rem) auto; gap: 0 1.5rem; align-items: center; height: 8rem; padding: 0.3rem 1rem 0.2rem; border-top: 1px solid var(--edge); background: #0b141c; font-variant-numeric: tabular-nums; }
+.ledger { display: grid; grid-template: auto 1fr / minmax(0, 22rem) 1fr minmax(0, 22rem) auto; gap: 0 1.5rem; align-items: center; height: var(--ledger-height); padding: 0.3rem 1rem 0.2rem; border-top: 1px solid var(--edge); background: #0b141c; font-variant-numeric: tabular-nums; }
 .ledger p { margin: 0; font-size: 0.8rem; color: var(--muted-foreground); white-space: nowrap; }
 .runs { grid-column: 1 / -1; display: flex; flex-wrap: wrap; align-content: start; gap: 4px; height: calc(2 * 1.75rem + 8px); margin: 0; padding: 2px; overflow: auto; list-style: none; }
 .runs li { display: flex; margin: 0; }
@@ -74,14 +75,17 @@ canvas:focus-visible ~ .sight, canvas:focus-visible ~ .keys { display: block; }
 /* A year begins and ends at the height of autumn. */
 .track { position: relative; height: 0.45rem; border-radius: 1rem; background: linear-gradient(90deg, #c98a3c 12.5%, #a9c4e0 0 37.5%, #74b45e 0 62.5%, #d9cb6a 0 87.5%, #c98a3c 0); }
 .track span { position: absolute; top: 50%; width: 0.8rem; height: 0.8rem; translate: -50% -50%; border: 2px solid #0b141c; border-radius: 50%; background: white; }
-.toasts { --toasts-inset: auto 1rem 9rem auto; }
+
+/* Messages stand over the woods by the sea, where they hide no flood, and above the keys' hint. */
+.toasts { --toasts-inset: auto auto calc(var(--ledger-height) + var(--hint-height, 0rem) + 1rem) 1rem; }
+main:has(canvas:focus-visible) { --hint-height: 4.5rem; }
 
 @media (max-width: 800px) {
+  :root { --ledger-height: 9.5rem; }
   .heading { padding: 0.8rem 2rem 3rem 1rem; }
   .heading h1 { font-size: 1.6rem; }
-  .ledger { grid-template: auto 1fr auto / minmax(0, 1fr) auto; gap: 0 0.8rem; height: 9.5rem; padding: 0.3rem 0.7rem; }
+  .ledger { grid-template: auto 1fr auto / minmax(0, 1fr) auto; gap: 0 0.8rem; padding: 0.3rem 0.7rem; }
   .runs { flex-wrap: nowrap; height: auto; }
-  .toasts { --toasts-inset: auto 1rem 10.5rem auto; }
   .endings p { font-size: 0.7rem; white-space: normal; }
   .endings p span { display: inline-block; }
 }
@@ -97,16 +101,16 @@ canvas:focus-visible ~ .sight, canvas:focus-visible ~ .keys { display: block; }
   .spring-name.heather { translate: -75% -190%; }
   .spring-name.slate { translate: calc(-100% - 0.9rem) -25%; }
   .gate { width: 3rem; height: auto; min-height: 1.5rem; padding: 0; border-radius: 0.75rem; font-size: 0.7rem; line-height: 1; white-space: normal; }
-  .gate.too_low { padding-bottom: 2px; }
+  .gate.too_low { padding: 2px 0 3px; border-radius: 0.5rem; }
   .gate.snow, .gate.long { translate: -50% -75%; }
   .gate.iron { translate: -20% -50%; }
   .gate.heather { translate: -50% -25%; }
 }
 
 @media (max-height: 520px) {
+  :root { --ledger-height: 5.6rem; }
   .heading p { display: none; }
-  .ledger { grid-template: auto 1fr / minmax(0, 1fr) auto minmax(0, 1fr) auto; gap: 0 0.8rem; height: 5.6rem; }
+  .ledger { grid-template: auto 1fr / minmax(0, 1fr) auto minmax(0, 1fr) auto; gap: 0 0.8rem; }
   .runs { flex-wrap: nowrap; height: auto; }
   .ledger p { overflow: hidden; font-size: 0.7rem; white-space: nowrap; }
-  .toasts { --toasts-inset: auto 1rem 6rem auto; }
 }

@@ -94,6 +94,52 @@ test "an open gate fills its channel with dye, and a shut one drains it" {
   expect commonest(hues_along(tab, :iron_channel, 10, 18)) == :gray
 }
 
+// The colors down Heather's stream, this far toward each bank in turn.
+fn heather_colors(tab: BrowserTab, offset: F32) -> List<TestColor> {
+  List.filled_by(40, k => {
+    color_at(
+      tab,
+      course.station(:heather_lower, 9 + F32(k) / 4).beside(offset * F32(k % 2 * 2 - 1)),
+    )
+  })
+}
+
+fn is_foam(color: TestColor) -> Bool { min(color.r, min(color.g, color.b)) > 150 }
+
+test "a flood is wide and rough but keeps its dye, and a low stream bares its gravel" {
+  set_time_limit(48m)
+  tab = open_world()
+  expect commonest(heather_colors(tab, 1.9).map(hue_of)) is some(:pink)
+  expect heather_colors(tab, 3).count(color => hue_of(color) == :pink) <= 2
+  expect heather_colors(tab, 1.2).count(is_foam) <= 2
+
+  looking.hurry(tab, 44s)
+  looking.look(tab)
+  expect commonest(heather_colors(tab, 3).map(hue_of)) == :pink
+  expect 3 <= heather_colors(tab, 1.2).count(is_foam) <= 14
+
+  looking.hurry(tab, 74s)
+  looking.look(tab)
+  expect commonest(heather_colors(tab, 1.9).map(hue_of)) == :gray
+  expect commonest(heather_colors(tab, 0.3).map(hue_of)) == :pink
+}
+
+test "no tree stands in the spring flood" {
+  set_time_limit(48m)
+  tab = open_world()
+  looking.hurry(tab, 82s)
+  looking.look(tab)
+
+  // Trees are green in spring, and nothing in Snow's water is.
+  for half_rows in 6..44 {
+    for offset in [F32(-3.6), 3.6] {
+      expect hue_at(tab, course.station(:snow_lower, F32(half_rows) / 2).beside(offset)) != :green
+    }
+  }
+
+  expect commonest(woods(tab).map(hue_of)) == :green
+}
+
 test "a touch drops a log, which outlasts the loss of the GPU, and another lifts it" {
   set_time_limit(48m)
   (tab, spot) = (open_world(), course.station(:slate_upper, 5.5).at)

@@ -1,5 +1,5 @@
 // The water in every reach, and the gates and logs with which the viewer changes it.
-import ./calendar { height_of_autumn }
+import ./calendar { Season, height_of_autumn }
 import ./log_laws { is_accounted_for, is_flooded, may_carry }
 import ./map { Gate, Place, Reach }
 import ./springs
@@ -279,6 +279,25 @@ pub fn River.effort_at(self, place: Place) -> Size {
 pub const usual_volumes: List<Int> = Reach.all.map(reach => {
   volume_with_gates_shut(if reach.head() is :through(gate) { gate.above } else { reach })
 })
+
+// The most that a reach can carry at the height of any season, with the gates set to swell it.
+pub fn peak_volume(reach: Reach) -> Int {
+  volumes = Season.all.map(season => Dye.all.sum(dye => {
+    spring_volume * springs.percent_in(dye, season) * greatest_share(dye, reach) / 10_000
+  }))
+
+  volumes.max() else panic("there are seasons")
+}
+
+// The percentage of a spring's water that can be sent down a reach.
+fn greatest_share(dye: Dye, reach: Reach) -> Int {
+  match reach.head() {
+    :spring(source) => if source == dye { 100 } else { 0 }
+    :fork(left, right) => min(greatest_share(dye, left) + greatest_share(dye, right), 100)
+    :past(gate) => greatest_share(dye, gate.above)
+    :through(gate) => greatest_share(dye, gate.above) * diverted_share / 100
+  }
+}
 
 fn volume_with_gates_shut(reach: Reach) -> Int {
   match reach.head() {

@@ -52,6 +52,9 @@ pub fn bed_half_width(reach: Reach) -> F32 {
   half_width_for(F32(river.usual_volumes[Int(reach)])) * dug
 }
 
+// Half the width of a reach's highest flood.
+pub fn flood_half_width(reach: Reach) -> F32 { half_width_for(F32(river.peak_volume(reach))) }
+
 // The share of its usual width that a reach has at some point. It narrows toward a spring.
 pub fn taper(reach: Reach, rows_down: F32) -> F32 {
   if reach.head() is :spring(_) { 1 - 0.4 * smoothstep(18, 0, rows_down) } else { 1 }

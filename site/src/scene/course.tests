@@ -48,3 +48,18 @@ test "every point of a bed finds a row that crosses it, in that stream or one at
     }
   }
 }
+
+test "in any season and with any gates open, the water stays within the trees' bounds" {
+  var waters = River()
+  for gate in map.Gate.all {
+    if each(false, true) { waters.toggle(gate) }
+  }
+
+  bounds = Reach.all.map(flood_half_width)
+  for row in 0..170 * 6 {
+    waters.flow(row * 10)
+    for reach in Reach.all {
+      expect wet_half_width(waters, reach.foot()) < bounds[Int(reach)] + 0.1
+    }
+  }
+}

@@ -14,7 +14,7 @@ const easing = 0.04
 const trail = (1 - easing) / easing / ticks_per_row
 
 // Logs that drift in the same row are drawn this many rows apart.
-const raft_spacing = 2.2
+const raft_spacing = 2.3
 
 // `slant` is the angle by which a log is turned from lying straight across the stream.
 pub data Pose { middle: Station, slant: F32, half_length: F32, opacity: F32 = 1 }
@@ -85,8 +85,8 @@ fn drifting(number: LogNumber, place: Place, world: Valley) -> Pose {
   rows_to_sea = F32(map.mouth.row) + 1.5 - rows_down
   Pose {
     middle: course.station(reach, ahead),
-    slant: 0.45 + sin(F32(F64(world.now) / ticks_per_second) * 1.4 + F32(number) * 0.9) * 0.2,
-    half_length: course.bed_half_width(reach) + 0.9,
+    slant: 0.45 + sin(F32(F64(world.now) / ticks_per_second) * 1.4 + F32(number) * 0.4) * 0.2,
+    half_length: course.bed_half_width(reach) * 0.85,
     opacity: if place.reach == map.mouth.reach { smoothstep(0, 3, rows_to_sea) } else { 1 },
   }
 }

@@ -5,6 +5,7 @@ import shading {
   Quad, Rgb, Rgba, Vec2, abs, black, fract, mix, noise, random, rgb, saturate, sin, smoothstep,
   vec2,
 }
+import ./course
 import ./land { Land, region }
 import ./light { Light, rough_noise, sunward }
 
@@ -12,10 +13,14 @@ import ./light { Light, rough_noise, sunward }
 const columns = 128
 const rows = 90
 
+// A crown keeps this far from the highest flood, which surges, and spreads where streams meet.
+const flood_margin = 0.7
+
 // A square that has no tree has a radius of 0.
 pub data Tree { at: Vec2, radius: F32, seed: F32, daylight: Rgb, is_alder: Bool }
 
 pub fn plant(terrain: Land) -> gpu.Buffer<Tree> {
+  flood_banks = land.draw_banks(course.flood_half_width)
   gpu.Buffer.filled_by(columns * rows, k => {
     square = vec2(F32(k % columns) + random(4 *% k), F32(k / columns) + random(4 *% k +% 1))
     at = region.top_left + region.size * square / vec2(columns, rows)
@@ -23,9 +28,11 @@ pub fn plant(terrain: Land) -> gpu.Buffer<Tree> {
     chance = (0.03 + smoothstep(0.36, 0.52, ground.lushness) * 0.9)
       * smoothstep(1.7, 2.6, min(ground.inland, -land.offshore(at) - 3))
       * smoothstep(1, -2.5, ground.height - land.tree_line)
+    radius = 1 + seed * seed * 0.9
+    is_above_floods = land.inland_at(flood_banks, at) > radius + flood_margin
     Tree {
       at,
-      radius: if luck < chance { 1 + seed * seed * 0.9 } else { 0 },
+      radius: if luck < chance and is_above_floods { radius } else { 0 },
       seed,
       daylight: ground.daylight(),
       is_alder: fract(seed * 37) < 0.04 + smoothstep(7, 2, ground.inland) * noise(at * 0.12),

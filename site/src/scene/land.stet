@@ -4,6 +4,7 @@ import graphics { Sampler, Texture }
 import shading {
   Camera2d, Quad, Rgb, Rgba, Vec2, abs, exp, floor, noise, rgb, rgba, saturate, smoothstep, vec2,
 }
+import ../rules/map { Reach }
 import ./course
 import ./light { Light, rough_noise }
 
@@ -25,7 +26,7 @@ pub data Ground { inland: F32, height: F32, sunlight: F32, lushness: F32 }
 data Bed { at: Vec2, half_width: F32 }
 
 pub fn Land.new() -> Land {
-  banks = draw_banks()
+  banks = draw_banks(course.bed_half_width)
   relief = survey(shading.transparent, (edit pass) => pass.fill_with_alpha(:replace, pixel => {
     at = pixel.position_2d()
     toward_sun = at + light.sunward * 0.6
@@ -46,10 +47,10 @@ fn survey(background: Rgba, draw: fn(edit graphics.RenderPass)) -> Texture {
 }
 
 // Each texel's red says how far inside the nearest bank it is.
-fn draw_banks() -> Texture {
+pub fn draw_banks(half_width_of: fn(Reach) -> F32) -> Texture {
   beds = gpu.Buffer.of(course.places.map(place => Bed {
     at: course.middle_of(place).at,
-    half_width: course.bed_half_width(place.reach) * course.taper(place.reach, F32(place.row)),
+    half_width: half_width_of(place.reach) * course.taper(place.reach, F32(place.row)),
   }))
 
   survey(
@@ -65,7 +66,7 @@ fn draw_banks() -> Texture {
 
 fn uv_of(at: Vec2) -> Vec2 { (at - region.top_left) / region.size }
 
-fn inland_at(banks: Texture, at: Vec2) -> F32 { -max(banks.sample(uv_of(at)).r, offshore(at)) }
+pub fn inland_at(banks: Texture, at: Vec2) -> F32 { -max(banks.sample(uv_of(at)).r, offshore(at)) }
 
 // About how far out to sea a point is. The coast curves in to a bay at the river's mouth.
 pub fn offshore(at: Vec2) -> F32 {

@@ -21,8 +21,8 @@ const overlap = 3
 const margin = 2
 
 // What's flowing past a line across a stream. `seam` is where the water of the two banks meets,
-// from -1 at the left bank to 1 at the right.
-data Flow { left: Tint, right: Tint, seam: F32, half_width: F32, foam: F32, calm: F32 }
+// from -1 at the left bank to 1 at the right. `spate` is 1 in a flood.
+data Flow { left: Tint, right: Tint, seam: F32, half_width: F32, foam: F32, calm: F32, spate: F32 }
 
 fn Flow.at(waters: River, place: Place) -> Flow {
   (band, going) = (waters.at(place), waters.going_at(place))
@@ -33,6 +33,7 @@ fn Flow.at(waters: River, place: Place) -> Flow {
     half_width: course.wet_half_width(waters, place),
     foam: if going is :rapids | :leap { 1 } else { 0 },
     calm: if going == :slack { 1 } else { 0 },
+    spate: if waters.is_in_flood(place) { 1 } else { 0 },
   }
 }
 
@@ -44,6 +45,7 @@ fn Flow.mix(self, other: Flow, t: F32) -> Flow {
     half_width: mix(@half_width, other.half_width, t),
     foam: mix(@foam, other.foam, t),
     calm: mix(@calm, other.calm, t),
+    spate: mix(@spate, other.spate, t),
   }
 }
 
@@ -124,8 +126,18 @@ fn Spot.color(self, sought: Tint, now: Light) -> Rgba {
   thickness = mix(0.06 + 0.66 * dyes.billows(swirled).powi(2), 0.12, @flow.calm * 0.7)
   water = surface.clear_water + dye * thickness
 
-  color = water.mix(rgb(0.75, 0.85, 0.9), @whiteness(now))
-  surface.contribution(color, @flow.half_width - abs(@at.y), @presence * saturate(@flow.half_width))
+  // A flood heaves, breaks in thin crests that leave its dyes in sight, and frays its banks.
+  rushing = swirled + vec2(now.seconds * current * 0.25, 0)
+  swell = rough_noise((rushing * vec2(0.55, 0.8)).rotate(vec2(0.8, 0.6)))
+  lace = rough_noise((rushing * vec2(1, 2.6)).rotate(vec2(0.9, -0.7)))
+  heaving = water * (1 + (swell - 0.5) * 1.8 * @flow.spate)
+  breaking = smoothstep(0.48, 0.68, swell) * smoothstep(0.42, 0.68, lace)
+  depth = @flow.half_width - abs(@at.y) + (swell - 0.3) * 0.8 * @flow.spate
+  froth = smoothstep(0.7, 0.1, depth) * smoothstep(0.4, 0.65, lace)
+  whiteness = max(@whiteness(now), max(breaking * 0.75, froth * 0.45) * @flow.spate)
+
+  color = heaving.mix(rgb(0.75, 0.85, 0.9), whiteness)
+  surface.contribution(color, depth, @presence * saturate(@flow.half_width))
 }
 
 fn Spot.whiteness(self, now: Light) -> F32 {
