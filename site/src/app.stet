@@ -57,6 +57,14 @@ view Guide(on.close) {
       </dd>
       <dt>"Take a home away"</dt>
       <dd>"Shut that gate again, and the striped fish search for water that no longer exists."</dd>
+      <dt>"Beat the floods"</dt>
+      <dd>
+        "Heather floods in winter, and Snow in spring. A flood tears logs loose, and they lodge at the next calm fork and muddle it. Lift them in time, or open a gate to draw the flood off."
+      </dd>
+      <dt>"Watch for low water"</dt>
+      <dd>
+        "Snow runs low in winter, and Heather in summer. Below half its usual flow, a stream can't feed an open gate, so the channel drains and the eggs in it die."
+      </dd>
       <dt>"Look closer"</dt>
       <dd>
         "Scroll or pinch to zoom. Pick a run at the bottom to follow one family, and see only the dyes that it remembers."

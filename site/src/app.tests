@@ -220,6 +220,7 @@ test "the guide opens and closes" {
   expect tab.is_visible("The Smell of Home")
   tab.click("Things to try")
   expect tab.is_visible("Muddle a fork")
+  expect tab.is_visible("Beat the floods") and tab.is_visible("Watch for low water")
   tab.click("Back to the river")
   expect not tab.is_visible("Muddle a fork")
 }
