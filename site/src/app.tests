@@ -300,6 +300,52 @@ test "a touch off the middle of the log below the first fork lifts it out" {
   expect tab.count(css(".toast")) == 0
 }
 
+const heather_flood = "The Heather flood is tearing logs loose."
+
+test "three logs tear loose with one message, can each be seen adrift, and one comes back to hand" {
+  set_time_limit(48m)
+  tab = open_world()
+  for row in [8, 14, 20] {
+    looking.touch(tab, course.station(:south_middle, F32(row) + 0.5).at)
+  }
+
+  looking.hurry(tab, 43600ms)
+  expect tab.count(css(".toast"), showing: heather_flood) == 0
+  looking.hurry(tab, 4s)
+  expect tab.count(css(".toast"), showing: heather_flood) == 1
+
+  // Across the stream there's wood, then water, and so on, three times over.
+  looking.look(tab)
+  raft = course.station(:south_middle, 24)
+  is_wood = List.filled_by(41, k => hue_at(tab, raft.beside(F32(k - 20) / 5)) == :amber)
+  expect List.filled_by(40, k => is_wood[k + 1] and not is_wood[k]).count(is_edge => is_edge) == 3
+
+  looking.hurry(tab, 11200ms)
+  expect tab.is_visible("9 logs in hand")
+  looking.hurry(tab, 2s)
+  expect tab.is_visible("10 logs in hand")
+}
+
+test "a log that's dropped in a flood drifts, counts among the twelve, and is lifted by a touch" {
+  set_time_limit(48m)
+  (tab, open_water) = (looking.open_unseen(), course.station(:moss_upper, 9).at)
+  use_every_log(tab)
+  looking.touch(tab, course.station(:snow_channel, 12.5).at)
+  looking.hurry(tab, 20s)
+  looking.touch(tab, course.station(:heather_upper, 2.5).at)
+  expect tab.is_visible(heather_flood)
+
+  // It goes twelve rows, and then waits for as long as time does.
+  looking.hurry(tab, 2s)
+  wait(3s)
+  looking.touch(tab, open_water)
+  expect tab.is_visible(no_logs_left) and tab.is_visible("0 logs in hand")
+  looking.touch(tab, course.station(:heather_upper, 14.5).at)
+  expect tab.is_visible("1 log in hand")
+  looking.touch(tab, open_water)
+  expect tab.is_visible("0 logs in hand")
+}
+
 // A gate's button stands on the map, so it shows how the picture has moved.
 fn landmark(tab: BrowserTab) -> (F64, F64) {
   box = tab.bounding_box("Long channel: Shut")

@@ -10,6 +10,16 @@ test "the pointer shows no log to drop once all twelve are in the river" {
   expect ghost_log(waters, :bed(Reach.long_channel.foot())) is none
 }
 
+test "the pointer shows no log to drop while the twelfth is adrift, or over a log" {
+  var waters = River()
+  for row in 0..120 { waters.flow(row * 10) }
+  for reach in Reach.all[..11] { waters.toggle_log(reach.foot()) }
+  expect ghost_log(waters, :log(0)) is none
+  waters.toggle_log(Reach.heather_upper.top())
+  expect waters.logs[11] is :adrift(_)
+  expect ghost_log(waters, :bed(Reach.long_channel.foot())) is none
+}
+
 test "the pointer shows just the log that a touch would drop" (touches: List<Place>) {
   var waters = River()
   for reach in Reach.all[..8] { waters.toggle_log(reach.top()) }

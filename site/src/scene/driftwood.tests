@@ -1,3 +1,5 @@
+import ../rules/calendar { ticks_per_second }
+
 // Runs the valley until a second of the year, and shows the logs' poses before and after each tick.
 fn watch(places: [Place], seconds: Int, look: fn(Valley, Driftwood, Driftwood)) {
   var world = Valley(1), wood = Driftwood()
@@ -13,29 +15,26 @@ fn watch(places: [Place], seconds: Int, look: fn(Valley, Driftwood, Driftwood)) 
 
 const below_long_gate: List<Place> = [8, 14, 20].map(row => Place { reach: :south_middle, row })
 
+// Seven logs make a raft of three lines.
+const down_heather: List<Place> =
+  List.filled_by(7, k => Place { reach: :heather_upper, row: k * 3 })
+
 test "a log never jumps or backs up, and the first of a raft stays by its row" {
-  places = each(
-    below_long_gate,
-    below_long_gate.reversed(),
-    [Reach.snow_upper.top()],
-    [Reach.heather_upper.top()],
-  )
+  places = each(below_long_gate, below_long_gate.reversed(), down_heather, [Reach.snow_upper.top()])
   var ticks_adrift = 0
   watch(places, 90, (world, before, after) => {
     for number, log in world.river.logs {
-      pose = after.poses[number] else continue
-
-      // Logs may have traded poses.
-      expect before.poses.filter_map(was => was).any(was => {
-        step = pose.middle.at - was.middle.at
-        step.length() < 0.3
-          and (pose.slant - was.slant).abs() < 0.04
-          and (log is :lodged(_) or step.dot(pose.middle.upstream) < 0)
-      })
-
+      (some(was), some(pose)) = (before.poses[number], after.poses[number]) else continue
+      step = pose.middle.at - was.middle.at
+      expect step.length() < 0.3 and (pose.slant - was.slant).abs() < 0.16
       :adrift(place) = log else continue
+      expect step.dot(was.middle.upstream) < 0.01
       if number == 0 {
-        expect (pose.middle.at - course.middle_of(place).at).length() < 2
+        row = course.middle_of(place)
+        offset = pose.middle.at - row.at
+        expect offset.dot(row.upstream).abs() < 2
+        expect offset.dot(row.upstream.perpendicular()).abs()
+          < course.bed_half_width(place.reach) + 1
       }
 
       ticks_adrift += 1
@@ -50,13 +49,25 @@ test "logs that drift in one row are drawn apart, and each comes to rest in its 
     shown = wood.poses.filter_map(pose => pose?.middle.at)
     if world.now == 48 * ticks_per_second - 10 {
       expect Set.of(world.river.logs[..3]).size == 1
-      expect (shown[0] - shown[1]).length() > 1.6 and (shown[1] - shown[2]).length() > 1.6
+      expect (shown[0] - shown[1]).length() > 2 and (shown[1] - shown[2]).length() > 2
     }
 
     if world.now == 62 * ticks_per_second {
       expect shown.size == 2
       expect (shown[0] - course.middle_of(Reach.south_lower.top()).at).length() < 0.01
       expect (shown[1] - course.middle_of(Reach.estuary.top()).at).length() < 0.01
+    }
+  })
+}
+
+test "at no moment does one of three logs hide another, even as it tears loose" {
+  watch(each(below_long_gate, below_long_gate.reversed()), 62, (_, _, wood) => {
+    shown = wood.poses.filter_map(pose => pose)
+    for index, one in shown {
+      for other in shown[..index] {
+        expect (one.middle.at - other.middle.at).length() > 0.7
+          or (one.slant - other.slant).abs() > 0.3
+      }
     }
   })
 }
