@@ -4,6 +4,7 @@ import ./log_laws { is_accounted_for, is_flooded, may_carry }
 import ./map { Gate, Place, Reach }
 import ./springs
 import ./water { Band, Dye, Percent, Water }
+import ./water_laws { drops_along, is_balanced }
 
 // At its usual flow, this many drops rise from a spring whenever the water moves on by a row.
 pub const spring_volume = 10_000
@@ -47,7 +48,9 @@ pub type River {
   open_gates: Set<Gate> = Set(),
   pub readonly logs: [Log; max_logs] = [:in_hand; max_logs],
 }
-  claim @logs.size == 12
+  // Every row of the map has its water.
+  claim @bands.size == Reach.all.size
+    and every reach: Reach { @bands[Int(reach)].size == reach.rows }
   // No log lodges at the mouth, or anywhere in a pool but at its top, or in a row with another.
   claim every log in @logs {
     if log is :lodged(place) { place == lodging_place(place) }
@@ -92,12 +95,60 @@ pub fn River.running_arms(self, reach: Reach) -> (Reach, Reach)? {
 // at the tick `now`, and what was at the mouth is lost to the sea.
 pub fn River.flow(edit self, now: Int) {
   claim identical(@open_gates, old @open_gates)
+  claim is_balanced(old self, self, now)
   claim every number in 0..max_logs { may_carry((old @logs)[number], number, self) }
   claim every number in 0..max_logs { is_accounted_for((old @logs)[number], @logs[number], self) }
 
+  @move_water(now)
+  @move_logs()
+  @churn()
+}
+
+fn River.move_water(edit self, now: Int) {
+  claim identical(self, River { ..old self, bands: @bands })
+  claim is_balanced(old self, self, now)
+
   arriving = Reach.all.map(reach => @arriving_in(reach, now))
-  for index, edit rows in @bands { shift(edit rows, arriving[index]) }
-  for number in 0..max_logs { @logs[number] = @carried(@logs[number]) }
+  for next in 0..Reach.all.size {
+    invariant identical(self, River { ..old self, bands: @bands })
+    invariant every later in next..@bands.size { identical(@bands[later], (old @bands)[later]) }
+    invariant every dye: Dye {
+      @drops_of(dye) == old @drops_of(dye) + water_laws.gain_of_first(next, old self, dye, now)
+    }
+
+    shift(edit @bands[next], arriving[next])
+  }
+
+  prove every dye: Dye {
+    water_laws.gain_of_first(Reach.all.size, old self, dye, now)
+      == water_laws.given(dye, now) - water_laws.leaving(old self, :estuary, dye)
+  } by {
+    water_laws.gains_add_up(old self, dye, now)
+  }
+}
+
+pub spec fn River.drops_of(self, dye: Dye) -> Int { @bands.sum(rows => drops_along(rows, dye)) }
+
+// Logs take turns, so of two that enter a pool together, only the first lodges.
+fn River.move_logs(edit self) {
+  claim identical(self, River { ..old self, logs: @logs })
+  claim every number in 0..max_logs { may_carry((old @logs)[number], number, self) }
+
+  for next in 0..max_logs {
+    invariant identical(self, River { ..old self, logs: @logs })
+    invariant every number in next..max_logs { @logs[number] == (old @logs)[number] }
+    invariant every number in 0..next { may_carry((old @logs)[number], number, self) }
+
+    @logs[next] = @carried(@logs[next])
+  }
+}
+
+// A lodged log leaves both banks smelling alike.
+fn River.churn(edit self) {
+  claim identical(self, River { ..old self, bands: @bands })
+  claim every place: Place { @at(place).volume() == old @at(place).volume() }
+  claim every dye: Dye { @drops_of(dye) == old @drops_of(dye) }
+
   for log in @logs {
     if log is :lodged(place) {
       @bands[Int(place.reach)][place.row] = @at(place).stirred(100)
@@ -123,6 +174,10 @@ fn River.log_left_at(self, place: Place) -> Log {
 }
 
 fn River.arriving_in(self, reach: Reach, now: Int) -> Band {
+  claim every dye: Dye {
+    result.drops_of(dye) == water_laws.entering(self, reach, dye, now)
+  }
+
   match reach.head() {
     :spring(dye) => {
       half = Water.pure(dye, spring_volume * springs.percent_at(dye, now) / 100 / 2)
@@ -135,15 +190,21 @@ fn River.arriving_in(self, reach: Reach, now: Int) -> Band {
 }
 
 fn River.divided_at(self, gate: Gate) -> (Band, Band) {
-  // An open gate takes its share of a stream that has at least half its usual volume, or else none.
-  spec stream = @at(gate.above.foot())
-  spec is_enough = 2 * stream.volume() >= usual_volumes[Int(gate.above)]
-  claim result == stream.divide(if @is_open(gate) and is_enough { 55 } else { 0 })
+  claim every dye: Dye {
+    result.0.drops_of(dye) == water_laws.diverted(self, gate, dye)
+  }
 
   @at(gate.above.foot()).divide(if @state_of(gate) == :open { diverted_share } else { 0 })
 }
 
 fn shift(edit rows: List<Band>, arriving: Band) {
+  require rows.size > 0
+  claim rows.size == old rows.size
+  claim every dye: Dye {
+    drops_along(rows, dye)
+      == old drops_along(rows, dye) + arriving.drops_of(dye) - old rows[rows.size - 1].drops_of(dye)
+  }
+
   _ = rows.pop()
   for edit band in rows { band = band.stirred(gentle_stir) }
   rows.insert(0, arriving)
@@ -194,8 +255,7 @@ pub fn River.toggle_log(edit self, touched: Place) {
   claim if fails { not old @logs.has(:in_hand) and identical(self, old self) }
   claim identical(self, River { ..old self, logs: @logs })
 
-  // Just one log is lifted or dropped, and the others stay where they are. A flood takes it at
-  // once.
+  // Just one log is lifted or dropped, and the rest stay put. One that's dropped in a flood drifts.
   spec spot = lodging_place(touched)
   spec dropped = if is_flooded(old self, spot) { Log.adrift(spot) } else { Log.lodged(spot) }
   claim match old @log_touched_at(touched) {

@@ -10,6 +10,7 @@ import ./river { River }
 import ./runs { Run }
 import ./salmon { Fry }
 import ./water { Dye, Water }
+import ./water_laws { is_balanced }
 
 // The water moves on by a row once in this many ticks.
 pub const ticks_per_row = 10
@@ -90,10 +91,15 @@ pub fn Valley.tick(edit self) {
   claim if @now % ticks_per_row == 0 {
     every number in 0..river.max_logs { may_carry((old @river.logs)[number], number, @river) }
   } else {
-    @river.logs == old @river.logs
+    identical(@river, old @river)
   }
 
   claim every gate: Gate { @river.is_open(gate) == old @river.is_open(gate) }
+
+  // The river gains only what the springs give, and loses only what reaches the sea.
+  claim if @now % ticks_per_row == 0 {
+    is_balanced(old @river, @river, if @is_steady { 0 } else { @now })
+  }
 
   @now += 1
   if @now % ticks_per_row == 0 {
@@ -103,6 +109,14 @@ pub fn Valley.tick(edit self) {
   @endings.append(@lives.filter_map(ending_of))
   @endings.remove_range(0, max(@endings.size - endings_kept, 0))
   age(edit @lives, @river, edit @rng)
+
+  // This only spares the prover a long search.
+  prove every aged in @lives {
+    any before in old @lives {
+      may_age(before, aged, @river) and (not aged.is_due() or aged.stage == before.stage)
+    }
+  }
+
   @retire_finished()
 }
 

@@ -105,6 +105,7 @@ pub fn Band.divide(self, share: Percent) -> (Band, Band) {
 // The two halves trade about equal volumes. At full strength, they end up smelling alike.
 pub fn Band.stirred(self, strength: Percent) -> Band {
   claim every dye: Dye { result.drops_of(dye) == @drops_of(dye) }
+  claim result.volume() == @volume()
 
   if @is_dry() { return self }
   (leaves_left, stays_left) = @left.split(strength * @right.volume(), 100 * @volume())
