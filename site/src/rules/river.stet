@@ -135,8 +135,6 @@ fn River.move_logs(edit self) {
   claim every number in 0..max_logs { may_carry((old @logs)[number], number, self) }
 
   for next in 0..max_logs {
-    invariant identical(self, River { ..old self, logs: @logs })
-    invariant every number in next..max_logs { @logs[number] == (old @logs)[number] }
     invariant every number in 0..next { may_carry((old @logs)[number], number, self) }
 
     @logs[next] = @carried(@logs[next])
