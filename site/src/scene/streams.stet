@@ -126,18 +126,22 @@ fn Spot.color(self, sought: Tint, now: Light) -> Rgba {
   thickness = mix(0.06 + 0.66 * dyes.billows(swirled).powi(2), 0.12, @flow.calm * 0.7)
   water = surface.clear_water + dye * thickness
 
-  // A flood heaves, breaks in thin crests that leave its dyes in sight, and frays its banks.
+  inside = @flow.half_width - abs(@at.y)
+  (heave, crests, surge) = @roughness(swirled, inside, now)
+  color = (water * (1 + heave)).mix(rgb(0.75, 0.85, 0.9), max(@whiteness(now), crests))
+  surface.contribution(color, inside + surge, @presence * saturate(@flow.half_width))
+}
+
+// A flood heaves, breaks in thin crests that leave its dyes in sight, and surges up its banks.
+fn Spot.roughness(self, swirled: Vec2, inside: F32, now: Light) -> (F32, F32, F32) {
+  if @flow.spate <= 0 { return (0, 0, 0) }
   rushing = swirled + vec2(now.seconds * current * 0.25, 0)
   swell = rough_noise((rushing * vec2(0.55, 0.8)).rotate(vec2(0.8, 0.6)))
   lace = rough_noise((rushing * vec2(1, 2.6)).rotate(vec2(0.9, -0.7)))
-  heaving = water * (1 + (swell - 0.5) * 1.8 * @flow.spate)
+  surge = (swell - 0.3) * 0.8 * @flow.spate
   breaking = smoothstep(0.48, 0.68, swell) * smoothstep(0.42, 0.68, lace)
-  depth = @flow.half_width - abs(@at.y) + (swell - 0.3) * 0.8 * @flow.spate
-  froth = smoothstep(0.7, 0.1, depth) * smoothstep(0.4, 0.65, lace)
-  whiteness = max(@whiteness(now), max(breaking * 0.75, froth * 0.45) * @flow.spate)
-
-  color = heaving.mix(rgb(0.75, 0.85, 0.9), whiteness)
-  surface.contribution(color, depth, @presence * saturate(@flow.half_width))
+  froth = smoothstep(0.7, 0.1, inside + surge) * smoothstep(0.4, 0.65, lace)
+  ((swell - 0.5) * 1.8 * @flow.spate, max(breaking * 0.75, froth * 0.45) * @flow.spate, surge)
 }
 
 fn Spot.whiteness(self, now: Light) -> F32 {
