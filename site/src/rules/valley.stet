@@ -113,7 +113,9 @@ pub fn Valley.tick(edit self) {
   // This only spares the prover a long search.
   prove every aged in @lives {
     any before in old @lives {
-      may_age(before, aged, @river) and (not aged.is_due() or aged.stage == before.stage)
+      may_age(before, aged, @river)
+        and aged.generation == before.generation
+        and (not aged.is_due() or aged.stage == before.stage)
     }
   }
 
