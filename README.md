@@ -1,10 +1,10 @@
 # The Smell of Home
 
-Six springs each dye their water, and the dyes wind together on the way to the sea. Every salmon wears the blend that it hatched in, and casts from bank to bank at each fork to find it again. One that runs out of fat spawns where it is, and its young come back looking for that water instead.
+Six springs each dye their water, and the dyes wind together on the way to the sea. Every salmon wears the blend that it hatched in, and casts from bank to bank at each fork to find it again. One that runs out of fat spawns where it is, and its young come back looking for that water instead. The seasons change both the clues and the effort, with floods that move your logs and low water that drains your channels.
 
     stet run     # serves it at http://127.0.0.1:8080, for a browser that has WebGPU
     stet prove
-    stet test    # can take ten minutes, since the picture is drawn in software
+    stet test    # can take a quarter of an hour, since the picture is drawn in software
 
 ## The year
 
@@ -18,7 +18,10 @@ A year lasts 150 seconds, and begins at the height of autumn. Each spring gives 
 
 - **Low water.** An open gate takes its share only while the stream that reaches it has at least half its usual volume. Otherwise its channel drains as if it were shut. The gate stays open, and the channel refills by itself.
 - **Floods.** A row is in flood above 160% of its usual volume. A log there tears loose, even one that's just been dropped, and drifts with the water, keeping to the main stream at gates. Adrift, it costs no leap, shelters nothing and churns nothing.
-- **A drifting log lodges** at the top of the first fork's pool that it enters, dry arm or not, where that row has neither a flood nor a lodged log. If it reaches the sea, it's yours to drop again. Until then it counts among the twelve, and a touch or Enter lifts it.
+- **A drifting log lodges** at the top of the first fork's pool that it enters, dry arm or not, where that row has neither a flood nor a lodged log. If it reaches the sea, it's yours to drop again. Until then it counts among the twelve, and a touch or Enter lifts it. Of several that enter a pool together, one lodges and the rest drift on.
+- **A message says when logs tear loose.** It names the flood's spring, and is repeated only once that flood has gone eight seconds without tearing a log loose.
+
+The world has already run for 70 seconds when the page opens, seasons and all, so the first year's water is like any other's. Each spring's name shows its present flow. The bar shows how far the year has gone, what the next season brings, and the logs in hand.
 
 ## Fish, logs and gates
 
@@ -30,7 +33,7 @@ A year lasts 150 seconds, and begins at the height of autumn. Each spring gives 
 ## What you can do
 
 - **Touch the river to drop a log,** and touch the log to lift it out. A touch between two close logs lifts the nearer. There are twelve. A log costs a leap but leaves slack water below it, so it helps just above rapids and hinders elsewhere. In the pool below a fork it lodges at the top and churns the two scents together, and the fish have to guess. Where streams overlap at a junction, a touch goes to the widest.
-- **Open a gate** to send 55% of a stream down a side channel. That makes a new fork and a new blend, eases the stream that it drains, and hardens the one that it swells. When you shut it, adults fall back out of the channel, and any eggs or fry that are left dry die, however soon the water is back.
+- **Open a gate** to send 55% of a stream down a side channel. That makes a new fork and a new blend, eases the stream that it drains, and hardens the one that it swells. When you shut it, adults fall back out of the channel, and any eggs or fry that are left dry die, however soon the water is back. Its button says whether it's shut, open, or open but too low to run.
 - **Pick a run** in the bar to follow one family through its generations. You see the fish's fat and what it smelled at each bank, and the river shows only the dyes that it remembers.
 - **Scroll, pinch or drag** to look around, and pause or hurry time. Nothing is saved, so a reload starts afresh.
 - **With a keyboard,** Tab to the river. Shift and the arrows move a ring, and Enter touches the river there. The arrows alone pan, and + and - zoom.
@@ -39,11 +42,11 @@ A run is all the fish that remember the same dyes. Strays found new runs, and an
 
 ## The rules that it keeps
 
-These are proved of every fish, in every tick of the valley, whatever its logs and gates:
+These are proved of every fish, in every tick of the valley, whatever its season, logs and gates:
 
 - **Fat only falls on the way upstream.** It's a whole number, never below zero. A climb begins at the mouth and goes a row at a time. Each row gained and each cast takes some fat, nothing else does, and no climber goes back to sea.
 - **A fish chooses by what it sampled there.** It casts only in the pool below a fork, and each cast ends with one whiff from its own row and the bank that it has reached. Where both arms have water, it only enters the one that its nose chose. The nose tries the banks in turn, equally often, and never picks the one that smelled less like home. It has decided by the eighth cast, and forgets those whiffs before the next fork.
-- **No fish casts above its pool's log,** even one that has fallen back into the pool.
+- **No fish casts above its pool's log,** even one that has fallen back into the pool, or whose log has lodged by itself.
 - **Only a fish that runs short settles for strange water,** unless it has climbed all the way to a spring. It has run short when it can't pay for its next row or cast. It lays its eggs where it stopped.
 - **The young remember the water that they hatched in,** as each dye's share in whole percent. The way down, growing up, the sea and the climb each leave that memory as it is.
 - **Eggs and fry die in the tick when they're left dry,** or in the next if they were laid dry, and in no other way. A climber that's left dry falls back at its next move, unless it's already spawning.
@@ -51,25 +54,28 @@ These are proved of every fish, in every tick of the valley, whatever its logs a
 
 These are proved too:
 
-- **No dye is made or lost** where streams meet, where a gate divides one, or where the banks' waters mix.
-- **No fish swims up through a log.** It leaps, which costs at least 75 fat.
-- **There are never more than twelve logs.** Dropping or lifting one leaves the others alone, and so does working a gate. Time changes neither logs nor gates.
+- **No dye is made or lost.** In every season, the whole river gains only what the springs give, and loses only what reaches the sea.
+- **An open gate takes 55% of a stream that has at least half its usual volume,** and otherwise nothing. Time never works a gate.
+- **No fish swims up into a row that has a lodged log.** It leaps, which costs at least 75 fat. One that has already begun its move when a log lodges there finishes that move.
+- **No log is made or lost.** Those lodged, adrift and in hand always come to twelve. Dropping or lifting one leaves the others alone, and so does working a gate.
+- **Only the viewer, or a flood in its own row, moves a lodged log.** Whenever the water moves, every log in a flood tears loose, and every drifting log goes down a row. It lodges just where the rule above says, and comes back to hand only from the mouth. No two logs are lodged in one row.
 - **The page only asks the river to drop or lift a log after a tap or the Enter key,** whichever handler asks.
 
 The proofs stop short of these, which are only tested:
 
 - A whiff is a fair sample of the water that it's drawn from, and a coin picks the first bank, which is what settles a tie. The laws allow any throw of the dice. (That the nose can't use the map is plain from nose.stet, which doesn't import it.)
-- The laws take the map and the river as they find them. So it's tested that every reach drains to the sea, that the whole river gains only what the springs give and loses only what reaches the sea, and what logs and gates do to the scent. What a row or a cast costs is tested too, since the proofs give it no upper limit.
-- Every climb ends, and a fish stops in its home water, which the laws would let it swim through. Well-fed fish all get home in an untouched river, and spread their nests there. With no logs, nine in ten do however the gates are left.
-- What the founders remember, how much fat a fish leaves the sea with, and that a brood can survive there. So too how runs last, begin, die out and are counted.
+- What each spring gives through the year. The proofs only say that it's from 30% to 260%.
+- The laws take the map and the river as they find them. So it's tested that every reach drains to the sea, what each stream's usual volume is, that a drifting log keeps to the main stream, shelters nothing and churns nothing, and what lodged logs and gates do to the scent. What a row or a cast costs is tested too, since the proofs give it no upper limit.
+- Every climb ends, in any season, and a fish stops in its home water, which the laws would let it swim through. At steady autumn flows, well-fed fish all get home in an untouched river, and spread their nests there. With no logs, nine in ten do however the gates are left.
+- What the founders remember, how much fat a fish leaves the sea with, and that a brood can survive there. So too how runs last, begin, die out and are counted. Left alone for ten years, the six first runs survive, from each of two seeds.
 - Which log a touch lifts, which stream and row a new one lands in, and that the pointer's faint log shows that place. A drag pans and a pinch zooms, and extra/gestures takes neither for a tap. Keys can do all that a pointer can.
-- The page's clock, its words and the picture. The tests look for the dyes, rapids, fish, fry, eggs, rings, logs, gates, trees and snow on a software GPU. Its speed on a real one hasn't been measured.
+- The page's clock, its words and the picture. The tests look for the dyes, rapids, fish, fry, eggs, rings, logs, gates, trees, snow, floods and bare gravel on a software GPU. They check that no tree stands in one stream's flood, that logs drift without a jump, that the labels are clear of each other at three sizes of window, and that eleven runs fit the bar. Its speed on a real one hasn't been measured.
 
 A proof says nothing about a call that panics. Indexes, overflow and the ranges of types are checked at run time, wherever the compiler can't prove them safe.
 
 ## The code
 
-- site/src/rules has the world, whose state is all whole numbers. Read water, river, nose, climb, life and valley, in that order. climb_laws.stet and life_laws.stet state the rules about fish, and `Valley.tick` claims them.
+- site/src/rules has the world, whose state is all whole numbers. Read water, springs, river, nose, climb, life and valley, in that order. climb_laws.stet and life_laws.stet state the rules about fish, log_laws.stet and water_laws.stet state those about the river, and `Valley.tick` claims them.
 - site/src/scene draws it, starting from scene.stet. There are no images, since shaders cut out every shape.
 - site/src has the page: world.stet holds its state, and the other files are views.
 
