@@ -23,6 +23,13 @@ A year lasts 150 seconds, and begins at the height of autumn. Each spring gives 
 
 The world has already run for 70 seconds when the page opens, seasons and all, so the first year's water is like any other's. Each spring's name shows its present flow. The bar shows how far the year has gone, what the next season brings, and the logs in hand.
 
+## Logs astray
+
+- **A log is astray from when a flood tears it loose,** whether it's now adrift, lodged further down, or back in hand from the sea. It remembers the row where you last dropped it, through any number of floods and years. Lifting it makes it forget.
+- **The button puts every astray log back in that row at once.** There it's as if just dropped: it lodges and is no longer astray, or, if the row is in flood, tears loose again. A message says how many went back. No log goes back unless you press it.
+- **A log can't go back to a row where another stays lodged,** since no row holds two. It stays where it is, still astray, and the message says so. Of several that remember one calm row, one goes back, and one that's in the river goes before one that's in hand.
+- **A drop uses a log that isn't astray first.** If there's none in hand, it uses an astray one from the sea, which forgets its old row.
+
 ## Fish, logs and gates
 
 - **A strong fish doesn't turn back from a wrong arm.** It climbs on to that spring and spawns there, with fat to spare, and is counted as lost.
@@ -33,6 +40,7 @@ The world has already run for 70 seconds when the page opens, seasons and all, s
 ## What you can do
 
 - **Touch the river to drop a log,** and touch the log to lift it out. A touch between two close logs lifts the nearer. There are twelve. A log costs a leap but leaves slack water below it, so it helps just above rapids and hinders elsewhere. In the pool below a fork it lodges at the top and churns the two scents together, and the fish have to guess. Where streams overlap at a junction, a touch goes to the widest.
+- **Put back the logs** after a flood, with the button beside the logs in hand. It counts those astray, and works by pointer or keyboard, even while paused.
 - **Open a gate** to send 55% of a stream down a side channel. That makes a new fork and a new blend, eases the stream that it drains, and hardens the one that it swells. When you shut it, adults fall back out of the channel, and any eggs or fry that are left dry die, however soon the water is back. Its button says whether it's shut, open, or open but too low to run.
 - **Pick a run** in the bar to follow one family through its generations. You see the fish's fat and what it smelled at each bank, and the river shows only the dyes that it remembers.
 - **Scroll, pinch or drag** to look around, and pause or hurry time. Nothing is saved, so a reload starts afresh.
