@@ -43,10 +43,13 @@ pub fn Log.place(self) -> Place? {
 // Each of the twelve logs keeps its number, wherever it is.
 pub type LogNumber = Int where 0 <= it < max_logs
 
+// A log is astray from when a flood tears it loose. `astray_from` then has the row where the viewer
+// last dropped it.
 pub type River {
   bands: List<List<Band>>,
   open_gates: Set<Gate> = Set(),
   pub readonly logs: [Log; max_logs] = [:in_hand; max_logs],
+  pub readonly astray_from: [Place?; max_logs] = [none; max_logs],
 }
   // Every row of the map has its water.
   claim @bands.size == Reach.all.size
@@ -131,11 +134,15 @@ pub spec fn River.drops_of(self, dye: Dye) -> Int { @bands.sum(rows => drops_alo
 
 // Logs take turns, so of two that enter a pool together, only the first lodges.
 fn River.move_logs(edit self) {
-  claim identical(self, River { ..old self, logs: @logs })
+  claim identical(self, River { ..old self, logs: @logs, astray_from: @astray_from })
   claim every number in 0..max_logs { may_carry((old @logs)[number], number, self) }
 
   for next in 0..max_logs {
     invariant every number in 0..next { may_carry((old @logs)[number], number, self) }
+
+    if @logs[next] is :lodged(place) and @astray_from[next] is none and @is_in_flood(place) {
+      @astray_from[next] = place
+    }
 
     @logs[next] = @carried(@logs[next])
   }
@@ -248,10 +255,12 @@ pub fn River.logs_in_hand(self) -> Int {
   @logs.count(log => log == :in_hand)
 }
 
+pub fn River.logs_astray(self) -> Int { @astray_from.count(row => row is not none) }
+
 // Lifts out the nearest log within two rows of a place, or else drops one there.
 pub fn River.toggle_log(edit self, touched: Place) {
   claim if fails { not old @logs.has(:in_hand) and identical(self, old self) }
-  claim identical(self, River { ..old self, logs: @logs })
+  claim identical(self, River { ..old self, logs: @logs, astray_from: @astray_from })
 
   // Just one log is lifted or dropped, and the rest stay put. One that's dropped in a flood drifts.
   spec spot = lodging_place(touched)
@@ -268,15 +277,30 @@ pub fn River.toggle_log(edit self, touched: Place) {
     return
   }
 
-  spare = @logs.find(:in_hand) else fail NoLogsLeft {}
-  @logs[spare] = @log_left_at(lodging_place(touched))
+  spare = @spare_log() else fail NoLogsLeft {}
+  @drop(spare, lodging_place(touched))
+}
+
+// An astray log would forget its row, so it's only used if there's no other in hand.
+fn River.spare_log(self) -> LogNumber? {
+  for number, log in @logs {
+    if log == :in_hand and @astray_from[number] is none { return number }
+  }
+
+  try @logs.find(:in_hand)
+}
+
+fn River.drop(edit self, number: LogNumber, place: Place) {
+  @logs[number] = @log_left_at(place)
+  @astray_from[number] = if @is_in_flood(place) { place } else { none }
 }
 
 pub fn River.lift(edit self, number: LogNumber) {
-  claim identical(self, River { ..old self, logs: @logs })
+  claim identical(self, River { ..old self, logs: @logs, astray_from: @astray_from })
   claim changes_only(old @logs, @logs, number, :in_hand)
 
   @logs[number] = :in_hand
+  @astray_from[number] = none
 }
 
 spec fn changes_only(before: [Log], after: [Log], number: Int, to: Log) -> Bool {

@@ -343,3 +343,52 @@ test "a drifting log counts among the twelve until a touch lifts it" {
   river.toggle_log(pool)
   expect river.logs[11] == :lodged(Reach.north_upper.top())
 }
+
+// ## Logs astray
+
+const three_rows: List<Place> = [8, 14, 20].map(row => Place { reach: :south_middle, row })
+
+// The river at a second of the year, if logs were dropped in these rows in autumn.
+fn river_at(seconds: Int, dropped: [Place]) -> River {
+  var river = River()
+  for place in dropped { river.toggle_log(place) }
+  run(edit river, 0, seconds)
+  river
+}
+
+test "a log is astray from when it tears loose, whether adrift, lodged or in hand, for years" {
+  expect river_at(each(0, 40), three_rows).logs_astray() == 0
+  river = river_at(each(48, 50, 70, 460), three_rows)
+  expect river.logs_astray() == 3
+  expect river.astray_from.filter_map(row => row) == three_rows
+}
+
+test "a log that's torn loose a second time still remembers where it was dropped" {
+  var river = river_at(30, [Reach.heather_lower.foot()])
+  expect river.logs[0] == :lodged(Reach.south_upper.top())
+  run(edit river, 30, 70)
+  expect river.logs[0] == :lodged(Reach.south_lower.top())
+  expect river.astray_from[0] == Reach.heather_lower.foot()
+}
+
+test "a log that's dropped in a flood is astray at once, from the row where it would have lodged" {
+  var river = river_at(44, [])
+  river.toggle_log(Place { reach: :south_upper, row: 5 })
+  expect river.astray_from[0] == Reach.south_upper.top()
+}
+
+test "a log that's lifted forgets its row, and the others don't" {
+  var river = river_at(70, three_rows)
+  river.toggle_log(Reach.estuary.top())
+  expect river.astray_from[..3] == [three_rows[0], none, three_rows[2]]
+  expect (river.logs_astray(), river.logs_in_hand()) == (2, 11)
+}
+
+test "an astray log from the sea is the last to be dropped, and forgets its old row" {
+  var river = river_at(70, three_rows)
+  for row in 0..27 by 3 { river.toggle_log(Place { reach: :moss_upper, row }) }
+  expect (river.logs_astray(), river.logs_in_hand()) == (3, 1)
+  river.toggle_log(Reach.moss_upper.foot())
+  expect (river.logs_astray(), river.logs_in_hand()) == (2, 0)
+  expect river.logs[2] == :lodged(Reach.moss_upper.foot()) and river.astray_from[2] is none
+}
