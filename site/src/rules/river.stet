@@ -326,6 +326,33 @@ fn River.log_near(self, place: Place, is_wanted: fn(Log) -> Bool) -> LogNumber? 
   nearest
 }
 
+// Drops each astray log in the row that it remembers, and returns those that went back. One whose
+// row stays taken by another log is left as it is.
+pub fn River.put_back(edit self) -> List<LogNumber> {
+  var returned = List<LogNumber>()
+
+  // A log that leaves a pool may free the row of one that had to wait.
+  while @next_to_put_back(returned) is some((number, place)) {
+    @drop(number, place)
+    returned.push(number)
+  }
+
+  returned
+}
+
+// A log in the river goes before one in hand, so that if both want one row, a pool is cleared.
+fn River.next_to_put_back(self, returned: [LogNumber]) -> (LogNumber, Place)? {
+  var in_hand: (LogNumber, Place)? = none
+  for number, log in @logs {
+    place = @astray_from[number] else continue
+    if returned.has(number) or @has_log_at(place) { continue }
+    if log != :in_hand { return (number, place) }
+    in_hand = (number, place)
+  }
+
+  in_hand
+}
+
 // ## The effort of the climb
 
 // What a fish meets in a row, and the fat that it costs at the stream's usual volume.

@@ -392,3 +392,138 @@ test "an astray log from the sea is the last to be dropped, and forgets its old 
   expect (river.logs_astray(), river.logs_in_hand()) == (2, 0)
   expect river.logs[2] == :lodged(Reach.moss_upper.foot()) and river.astray_from[2] is none
 }
+
+// ## Putting logs back
+
+fn lodged_in(places: [Place]) -> List<Log> { places.map(place => Log.lodged(place)) }
+
+test "three logs go back from two pools and the sea, and stay until the next winter's flood" {
+  var river = river_at(70, three_rows)
+  expect river.put_back() == [0, 1, 2]
+  expect (river.logs_astray(), river.logs_in_hand()) == (0, 9)
+  expect river.put_back() == []
+  run(edit river, 70, 194)
+  expect river.logs[..3] == lodged_in(three_rows)
+  run(edit river, 194, 200)
+  expect river.logs_astray() == 3
+}
+
+test "a log that's put back in a flood drifts from its row again, whether it had lodged or not" {
+  (pressed, lodges) = each((86, 89), (82, 85))
+  var river = river_at(pressed, [above_north_rapids])
+  expect river.put_back() == [0]
+  expect river.logs[0] == :adrift(above_north_rapids)
+  run(edit river, pressed, lodges)
+  expect river.logs[0] is :adrift(_)
+  run(edit river, lodges, lodges + 1)
+  expect river.logs[0] == :lodged(cedar_pool) and river.logs_astray() == 1
+
+  run(edit river, lodges + 1, 100)
+  expect river.put_back() == [0]
+  expect river.logs[0] == :lodged(above_north_rapids) and river.logs_astray() == 0
+  expect river.going_at(Place { reach: :north_upper, row: 19 }) == :slack
+}
+
+test "a log that was lifted isn't put back" {
+  var river = river_at(70, three_rows)
+  river.toggle_log(Reach.estuary.top())
+  expect river.put_back() == [0, 2]
+  expect river.logs[..3] == [:lodged(three_rows[0]), :in_hand, :lodged(three_rows[2])]
+}
+
+test "a log goes back to exactly its row, even right beside another" {
+  beside = Place { reach: :south_middle, row: 9 }
+  var river = river_at(70, three_rows)
+  river.toggle_log(beside)
+  expect river.put_back() == [0, 1, 2]
+  expect river.logs[..4] == lodged_in(three_rows + [beside])
+}
+
+test "a log whose row has been filled stays astray where it is, until that row is free" {
+  var river = river_at(70, three_rows)
+  river.toggle_log(three_rows[0])
+  expect river.put_back() == [1, 2]
+  expect river.logs[..4] == lodged_in([Reach.south_lower.top()] + three_rows[1..] + [three_rows[0]])
+  expect river.put_back() == [] and river.logs_astray() == 1
+  river.toggle_log(three_rows[0])
+  expect river.put_back() == [0]
+  expect river.logs[..3] == lodged_in(three_rows)
+}
+
+test "a log goes back to a pool that another astray log leaves in the same press" {
+  (top, stream) = (Reach.south_upper.top(), Reach.heather_lower.foot())
+  var river = river_at(150, [top])
+  river.toggle_log(stream)
+  run(edit river, 150, 180)
+  expect river.logs[..2] == lodged_in([Reach.south_lower.top(), top])
+  expect river.put_back() == [1, 0]
+  expect river.logs[..2] == [:lodged(top), :adrift(stream)]
+}
+
+test "of two logs that remember one calm row, the one in a pool goes back, and not the one in hand" {
+  (in_pool, in_hand) = each((0, 1), (1, 0))
+  var river = River()
+  river.logs[in_pool] = :lodged(cedar_pool)
+  for number in 0..2 { river.astray_from[number] = above_north_rapids }
+  expect river.put_back() == [in_pool]
+  expect river.logs[in_pool] == :lodged(above_north_rapids) and river.logs[in_hand] == :in_hand
+  expect river.logs_astray() == 1
+}
+
+test "two logs that remember one flooded row both go back, and drift from it" {
+  var river = river_at(84, [above_north_rapids])
+  river.toggle_log(above_north_rapids)
+  run(edit river, 84, 86)
+  expect river.put_back() == [0, 1]
+  expect river.logs[..2] == [:adrift(above_north_rapids); 2]
+}
+
+// A few rows that flood, and the pools below them, so that logs often want the same one.
+const busy_rows: List<Place> = three_rows + [
+  Reach.heather_lower.foot(), Reach.south_upper.top(), Reach.south_lower.top(), Reach.estuary.top(),
+  above_north_rapids, Reach.north_upper.top(), cedar_pool,
+]
+
+type BusyRow = Int where 0 <= it < 10
+type Seconds = Int where 0 <= it <= 40
+type Step = touch(BusyRow) | gate(Gate) | wait(Seconds) | press
+
+test "whatever the viewer does, a press returns each log to where it was last dropped, if it can" (
+  steps: List<Step>,
+) {
+  var river = river_at(40, busy_rows[..5]), now = 40
+  var last_dropped = List.filled_by(max_logs, number => busy_rows[..5].get(number))
+  for step in steps {
+    before = copy river.logs
+    match step {
+      :gate(gate) => river.toggle(gate)
+      :wait(seconds) => {
+        run(edit river, now, now + seconds)
+        now += seconds
+      }
+      :touch(row) => {
+        river.toggle_log(busy_rows[row]) catch NoLogsLeft(_) {}
+        for number, log in river.logs {
+          if log != before[number] { last_dropped[number] = log.place() }
+        }
+      }
+      :press => {
+        returned = river.put_back()
+        for number, log in river.logs {
+          if not returned.has(number) { expect log == before[number] }
+          place = last_dropped[number] else continue
+          expect if river.is_in_flood(place) {
+            log == :adrift(place)
+          } else {
+            river.has_log_at(place)
+          }
+        }
+      }
+    }
+
+    for number, log in river.logs {
+      is_astray = last_dropped[number] is some(place) and log != :lodged(place)
+      expect river.astray_from[number] == if is_astray { last_dropped[number] } else { none }
+    }
+  }
+}
