@@ -65,6 +65,8 @@ canvas:focus-visible ~ .sight, canvas:focus-visible ~ .keys { display: block; }
 .ended-home { color: #86b3ae; }
 .ended-worn_out { color: #f0b45a; }
 .ended-lost { color: #ff7f7f; }
+.logs { display: grid; grid-template-columns: auto auto; justify-content: start; column-gap: 0.8rem; }
+.logs button { grid-area: 1 / 2 / 3; align-self: center; min-width: 9.4em; white-space: nowrap; }
 .woodpile { display: flex; gap: 3px; height: 1rem; margin-bottom: 0.4rem; }
 .woodpile span { width: 5px; border-radius: 2px; background: var(--edge); }
 .woodpile .in-hand { background: #b9824a; }
@@ -80,14 +82,20 @@ canvas:focus-visible ~ .sight, canvas:focus-visible ~ .keys { display: block; }
 .toasts { --toasts-inset: auto auto calc(var(--ledger-height) + var(--hint-height, 0rem) + 1rem) 1rem; }
 main:has(canvas:focus-visible) { --hint-height: 4.5rem; }
 
+/* The words in the bar wrap, to leave room for the button beside the logs. */
+@media (max-width: 1100px), (max-height: 520px) {
+  .ledger { column-gap: 0.8rem; }
+  .endings p, .year .forecast { font-size: 0.7rem; line-height: 1.2; white-space: normal; }
+  .endings p span { display: inline-block; }
+}
+
 @media (max-width: 800px) {
-  :root { --ledger-height: 9.5rem; }
+  :root { --ledger-height: 11.5rem; }
   .heading { padding: 0.8rem 2rem 3rem 1rem; }
   .heading h1 { font-size: 1.6rem; }
-  .ledger { grid-template: auto 1fr auto / minmax(0, 1fr) auto; gap: 0 0.8rem; padding: 0.3rem 0.7rem; }
+  .ledger { grid-template: auto 1fr 1fr auto / minmax(0, 1fr) auto; padding: 0.3rem 0.7rem; }
   .runs { flex-wrap: nowrap; height: auto; }
-  .endings p { font-size: 0.7rem; white-space: normal; }
-  .endings p span { display: inline-block; }
+  .endings, .logs { grid-column: 1 / -1; }
 }
 
 /* On a phone the labels are large beside the river, so each is moved to clear ground. */
@@ -110,7 +118,10 @@ main:has(canvas:focus-visible) { --hint-height: 4.5rem; }
 @media (max-height: 520px) {
   :root { --ledger-height: 5.6rem; }
   .heading p { display: none; }
-  .ledger { grid-template: auto 1fr / minmax(0, 1fr) auto minmax(0, 1fr) auto; gap: 0 0.8rem; }
+  .ledger { grid-template: auto 1fr / minmax(0, 1fr) auto minmax(0, 1.15fr) auto; }
   .runs { flex-wrap: nowrap; height: auto; }
-  .ledger p { overflow: hidden; font-size: 0.7rem; white-space: nowrap; }
+  .ledger p { overflow: hidden; font-size: 0.7rem; }
+  .endings, .logs { grid-column: auto; }
+  .tally { height: 0.7rem; margin-bottom: 0.2rem; }
+  .logs button { font-size: 0.7rem; }
 }

@@ -59,7 +59,7 @@ view Guide(on.close) {
       <dd>"Shut that gate again, and the striped fish search for water that no longer exists."</dd>
       <dt>"Beat the floods"</dt>
       <dd>
-        "Heather floods in winter, and Snow in spring. A flood tears logs loose, and they lodge at the next calm fork and muddle it. Lift them in time, or open a gate to draw the flood off."
+        "Heather floods in winter, and Snow in spring. A flood tears logs loose, and they lodge at the next calm fork and muddle it. Lift them in time, or open a gate to draw the flood off. Once it has passed, the Put back button beside your logs returns each one to where you dropped it."
       </dd>
       <dt>"Watch for low water"</dt>
       <dd>

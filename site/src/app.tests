@@ -1,6 +1,9 @@
 import shading { vec2 }
 import test_tabs { BrowserTab, TestColor, becomes_true, css, open_tab, wait }
-import ./looking { brightness, color_at, commonest, hue_at, hue_of, hues_along, open_world, skip }
+import ./looking {
+  brightness, color_at, commonest, hue_at, hue_of, hues_along, open_world, skip, tab_to,
+  work_by_keys,
+}
 import ./rules/map { Reach }
 import ./rules/runs { Run }
 import ./rules/scent { Scent }
@@ -221,6 +224,7 @@ test "the guide opens and closes" {
   tab.click("Things to try")
   expect tab.is_visible("Muddle a fork")
   expect tab.is_visible("Beat the floods") and tab.is_visible("Watch for low water")
+  expect tab.has_text(css(".guide"), "the Put back button")
   tab.click("Back to the river")
   expect not tab.is_visible("Muddle a fork")
 }
@@ -414,20 +418,6 @@ test "a log can be asked for with the keyboard" {
   expect not tab.is_visible(no_logs_left)
   tab.press("enter")
   expect tab.is_visible(no_logs_left)
-}
-
-fn tab_to(tab: BrowserTab, target: Str) {
-  for _ in 0..30 {
-    if tab.is_focused(target) { return }
-    tab.press("tab")
-  }
-
-  panic("Tab never reaches it")
-}
-
-fn work_by_keys(tab: BrowserTab, target: Str) {
-  tab_to(tab, target)
-  tab.press("enter")
 }
 
 test "all that a pointer can do, keys alone can do" {

@@ -45,3 +45,41 @@ test "at 1280 by 800, each of eleven runs has a whole button" {
 
   expect tab.bounding_box(looking.canvas) == picture
 }
+
+test "with eleven runs, the button for twelve logs is whole, and nothing in the bar covers another" {
+  set_time_limit(48m)
+  tab = open_unseen()
+  for gate in ["Snow", "Iron", "Long", "Heather"] { tab.click("{gate} channel: Shut") }
+  jam = List.filled_by(5, k => course.station(:estuary, 9.5 + F32(k) * 4).at)
+  for spot in jam { looking.touch(tab, spot) }
+  tab.click("Fast forward")
+  expect becomes_true(60s, () => tab.count(css(".runs button")) >= 11)
+  expect becomes_true(60s, () => tab.has_text(css(".spring-name.snow"), "25"))
+  tab.click("Pause")
+
+  // Logs that are dropped in Snow's flood are astray at once.
+  for spot in jam { looking.touch(tab, spot) }
+  for _ in 0..2 {
+    for row in 0..24 by 4 {
+      looking.touch(tab, course.station(:snow_upper, F32(row) + 0.5).at)
+    }
+
+    hurry(tab, 4400ms)
+  }
+
+  expect tab.count(css(".runs button")) >= 11
+  for (width, height) in [(1280, 800), (390, 800), (844, 390), (820, 700)] {
+    tab.resize(width, height)
+    expect not tab.overflows_horizontally("Put back 12 logs")
+    parts = tab.bounding_boxes(css(".runs, .tally, .woodpile, .track, .segmented, .ledger p"))
+      + [tab.bounding_box("Put back 12 logs")]
+    for index, part in parts {
+      expect is_inside(part, tab.bounding_box(css(".ledger")))
+      expect not parts[..index].any(other => other.overlaps(part))
+    }
+
+    for words in [".endings p", ".logs p", ".forecast"] {
+      expect not tab.overflows_horizontally(css(words))
+    }
+  }
+}

@@ -79,6 +79,20 @@ pub fn touch(tab: BrowserTab, point: Vec2) {
   tab.pointer_up()
 }
 
+pub fn tab_to(tab: BrowserTab, target: Str) {
+  for _ in 0..30 {
+    if tab.is_focused(target) { return }
+    tab.press("tab")
+  }
+
+  panic("Tab never reaches it")
+}
+
+pub fn work_by_keys(tab: BrowserTab, target: Str) {
+  tab_to(tab, target)
+  tab.press("enter")
+}
+
 pub type Hue = gray | red | amber | green | cyan | blue | pink
 
 pub fn hue_of(color: TestColor) -> Hue {

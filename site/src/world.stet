@@ -140,4 +140,26 @@ pub fn touch(pixel: Vec2) {
   announce_floods()
 }
 
+pub fn put_back_logs() {
+  astray = @valley.river.logs_astray()
+  returned = @valley.river.put_back()
+  toasts.show(put_back_message(returned.size, astray - returned.size))
+  for number in returned {
+    @logs.forget(number)
+    @flood_watch.forget(number)
+  }
+
+  @logs.notice(@valley.river)
+  announce_floods()
+}
+
+fn put_back_message(returned: Int, left: Int) -> Text {
+  message = "{returned.with_noun("log", "logs")} put back."
+  match left {
+    0 => message
+    1 => "{message} 1 can't go back, since another log has its row."
+    else => "{message} {left} can't go back, since other logs have their rows."
+  }
+}
+
 pub fn toggle(gate: Gate) { @valley.river.toggle(gate) }

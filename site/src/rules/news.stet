@@ -1,7 +1,7 @@
 // Notices when a run is founded or dies out, and when a flood tears logs loose.
 import ./calendar { ticks_per_second }
 import ./life
-import ./river { River, max_logs }
+import ./river { LogNumber, River, max_logs }
 import ./runs { Count, Run }
 import ./water { Dye }
 
@@ -46,6 +46,9 @@ pub type FloodWatch {
 }
 
 pub fn FloodWatch.new() -> FloodWatch { FloodWatch {} }
+
+// A log that's put back in a flood tears loose anew, even if it was adrift already.
+pub fn FloodWatch.forget(edit self, number: LogNumber) { @was_adrift[number] = false }
 
 // Call this whenever the logs may have changed. A log isn't news if the same flood has just torn
 // another loose.

@@ -43,6 +43,9 @@ pub fn Driftwood.notice(edit self, waters: River) {
   }
 }
 
+// A log that's put back is drawn afresh in its row, and doesn't glide there over the land.
+pub fn Driftwood.forget(edit self, number: LogNumber) { @poses[number] = none }
+
 // Call this after each of the valley's ticks.
 pub fn Driftwood.follow(edit self, world: Valley) {
   @notice(world.river)
