@@ -27,7 +27,9 @@ canvas:focus-visible ~ .sight, canvas:focus-visible ~ .keys { display: block; }
 .gate:hover { border-color: #ffe3b0; }
 .gate.open { color: #1a1205; background: #e8b96a; }
 .gate.too_low { border: 1px dashed #1a1205; color: #1a1205; background: #c4c0b4; }
-.spring-name { position: absolute; translate: 0 -50%; font: italic 1.05rem var(--font-heading); color: #f2ecdd; text-shadow: var(--halo); pointer-events: none; white-space: nowrap; }
+
+/* A name has its own dark ground, since the land below it may be snow. */
+.spring-name { position: absolute; translate: -0.3em -50%; padding: 0 0.3em 0.25em; border-radius: 0.4rem; font: italic 1.05rem var(--font-heading); color: #f2ecdd; background: var(--glass); pointer-events: none; white-space: nowrap; }
 .spring-name.iron { translate: -60% -125%; }
 .spring-name small { display: block; font: 600 0.8rem/1 var(--font-sans); font-variant-numeric: tabular-nums; color: inherit; }
 
@@ -100,14 +102,14 @@ main:has(canvas:focus-visible) { --hint-height: 4.5rem; }
 
 /* On a phone the labels are large beside the river, so each is moved to clear ground. */
 @media (max-width: 800px), (max-height: 520px) {
-  .spring-name { font-size: 0.8rem; line-height: 1.1; }
+  .spring-name { padding: 0 0.25em; border-radius: 0.25rem; font-size: 0.8rem; line-height: 1.1; }
   .spring-name small { display: inline; font-size: 0.7rem; }
   .spring-name.cedar { translate: calc(-100% - 0.9rem) -65%; }
   .spring-name.snow { translate: -65% -150%; }
   .spring-name.iron { translate: -88% -150%; }
   .spring-name.moss { translate: -80% 50%; }
-  .spring-name.heather { translate: -75% -190%; }
-  .spring-name.slate { translate: calc(-100% - 0.9rem) -25%; }
+  .spring-name.heather { translate: -72% -215%; }
+  .spring-name.slate { translate: calc(-100% - 1.6rem) -15%; }
   .gate { width: 3rem; height: auto; min-height: 1.5rem; padding: 0; border-radius: 0.75rem; font-size: 0.7rem; line-height: 1; white-space: normal; }
   .gate.too_low { padding: 2px 0 3px; border-radius: 0.5rem; }
   .gate.snow, .gate.long { translate: -50% -75%; }
