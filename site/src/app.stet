@@ -15,6 +15,10 @@ claim before world.touch(_) {
 claim never uses river.River.toggle_log except [world.touch]
 claim never uses river.River.lift except [world.touch]
 
+// No log goes back but by its button.
+claim never uses river.River.put_back except [world.put_back_logs]
+claim never uses world.put_back_logs except [ledger.PutBackButton]
+
 view Page() {
   <main class="dark">
     <div class="stage">

@@ -62,17 +62,22 @@ view Endings() {
 
 view LogsInHand() {
   live in_hand = world.valley.river.logs_in_hand()
-  live astray = world.valley.river.logs_astray()
 
   <div class="logs">
     <div class="woodpile" aria-hidden="true">
       for number in 0..river.max_logs { <span class.in-hand={number < @in_hand}></span> }
     </div>
     <p>"{@in_hand.with_noun("log", "logs")} in hand"</p>
-    <button class="small" disabled={@astray == 0} on.click={world.put_back_logs()}>
-      "Put back {if @astray == 0 { "logs" } else { @astray.with_noun("log", "logs") }}"
-    </button>
+    <PutBackButton/>
   </div>
+}
+
+pub view PutBackButton() {
+  live astray = world.valley.river.logs_astray()
+
+  <button class="small" disabled={@astray == 0} on.click={world.put_back_logs()}>
+    "Put back {if @astray == 0 { "logs" } else { @astray.with_noun("log", "logs") }}"
+  </button>
 }
 
 table forecast(season: Season) -> Str {

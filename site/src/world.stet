@@ -142,7 +142,7 @@ pub fn touch(pixel: Vec2) {
 
 pub fn put_back_logs() {
   astray = @valley.river.logs_astray()
-  returned = @valley.river.put_back()
+  returned = @valley.put_back_logs()
   toasts.show(put_back_message(returned.size, astray - returned.size))
   for number in returned {
     @logs.forget(number)

@@ -35,6 +35,29 @@ spec fn has_room(waters: River, place: Place, number: Int) -> Bool {
     and every other in 0..12 { other == number or waters.logs[other] != :lodged(place) }
 }
 
+// A log is astray from when it tears loose, and time never changes the row that it remembers.
+pub spec fn keeps_its_row(before: River, after: River, number: Int) -> Bool {
+  after.astray_from[number] == match (before.astray_from[number], before.logs[number]) {
+    (some(row), _) => some(row)
+    (none, :lodged(place)) if after.logs[number] != :lodged(place) => some(place)
+    else => none
+  }
+}
+
+// A log that has just been dropped lodges, or in a flood it's astray at once.
+pub spec fn is_just_dropped(waters: River, number: Int, place: Place) -> Bool {
+  if is_flooded(waters, place) {
+    waters.logs[number] == :adrift(place) and waters.astray_from[number] == place
+  } else {
+    waters.logs[number] == :lodged(place) and waters.astray_from[number] is none
+  }
+}
+
+pub spec fn is_left_alone(before: River, after: River, number: Int) -> Bool {
+  after.logs[number] == before.logs[number]
+    and after.astray_from[number] == before.astray_from[number]
+}
+
 pub spec fn is_flooded(waters: River, place: Place) -> Bool {
   5 * waters.at(place).volume() > 8 * usual_volumes[Int(place.reach)]
 }

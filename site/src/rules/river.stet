@@ -1,6 +1,8 @@
 // The water in every reach, and the gates and logs with which the viewer changes it.
 import ./calendar { Season, height_of_autumn }
-import ./log_laws { is_accounted_for, is_flooded, may_carry }
+import ./log_laws {
+  is_accounted_for, is_flooded, is_just_dropped, is_left_alone, keeps_its_row, may_carry,
+}
 import ./map { Gate, Place, Reach }
 import ./springs
 import ./water { Band, Dye, Percent, Water }
@@ -63,6 +65,13 @@ pub type River {
       @logs[later] is not :lodged(_) or @logs[earlier] != @logs[later]
     }
   }
+  // Every drifting log is astray, and an astray log remembers a row where it could lodge.
+  claim every number in 0..max_logs {
+    match @astray_from[number] {
+      some(place) => place == lodging_place(place)
+      none => @logs[number] is not :adrift(_)
+    }
+  }
 
 // A river that has run with its gates shut for long enough to fill.
 pub fn River.new() -> River {
@@ -101,6 +110,7 @@ pub fn River.flow(edit self, now: Int) {
   claim is_balanced(old self, self, now)
   claim every number in 0..max_logs { may_carry((old @logs)[number], number, self) }
   claim every number in 0..max_logs { is_accounted_for((old @logs)[number], @logs[number], self) }
+  claim every number in 0..max_logs { keeps_its_row(old self, self, number) }
 
   @move_water(now)
   @move_logs()
@@ -136,6 +146,7 @@ pub spec fn River.drops_of(self, dye: Dye) -> Int { @bands.sum(rows => drops_alo
 fn River.move_logs(edit self) {
   claim identical(self, River { ..old self, logs: @logs, astray_from: @astray_from })
   claim every number in 0..max_logs { may_carry((old @logs)[number], number, self) }
+  claim every number in 0..max_logs { keeps_its_row(old self, self, number) }
 
   for next in 0..max_logs {
     invariant every number in 0..next { may_carry((old @logs)[number], number, self) }
@@ -272,6 +283,19 @@ pub fn River.toggle_log(edit self, touched: Place) {
     }
   }
 
+  // Only that log forgets its row. An astray one is dropped only if all those in hand are astray.
+  claim every number in 0..max_logs {
+    is_left_alone(old self, self, number)
+      or if @logs[number] == :in_hand {
+        (old @logs)[number] != :in_hand and @astray_from[number] is none
+      } else {
+        is_just_dropped(self, number, spot)
+          and ((old @astray_from)[number] is none or not old @has_fresh_log())
+      }
+  }
+
+  claim if old @log_touched_at(touched) is some(found) { @astray_from[found] is none }
+
   if @log_touched_at(touched) is some(found) {
     @lift(found)
     return
@@ -279,6 +303,10 @@ pub fn River.toggle_log(edit self, touched: Place) {
 
   spare = @spare_log() else fail NoLogsLeft {}
   @drop(spare, lodging_place(touched))
+}
+
+spec fn River.has_fresh_log(self) -> Bool {
+  any number in 0..max_logs { @logs[number] == :in_hand and @astray_from[number] is none }
 }
 
 // An astray log would forget its row, so it's only used if there's no other in hand.
@@ -291,13 +319,18 @@ fn River.spare_log(self) -> LogNumber? {
 }
 
 fn River.drop(edit self, number: LogNumber, place: Place) {
-  @logs[number] = @log_left_at(place)
-  @astray_from[number] = if @is_in_flood(place) { place } else { none }
+  proved require place == lodging_place(place) and not @has_log_at(place)
+
+  log = @log_left_at(place)
+  @logs[number] = log
+  @astray_from[number] = if log is :adrift(_) { place } else { none }
 }
 
 pub fn River.lift(edit self, number: LogNumber) {
   claim identical(self, River { ..old self, logs: @logs, astray_from: @astray_from })
   claim changes_only(old @logs, @logs, number, :in_hand)
+  claim @astray_from[number] is none
+  claim every other in 0..max_logs { other == number or is_left_alone(old self, self, other) }
 
   @logs[number] = :in_hand
   @astray_from[number] = none
@@ -329,12 +362,40 @@ fn River.log_near(self, place: Place, is_wanted: fn(Log) -> Bool) -> LogNumber? 
 // Drops each astray log in the row that it remembers, and returns those that went back. One whose
 // row stays taken by another log is left as it is.
 pub fn River.put_back(edit self) -> List<LogNumber> {
+  claim identical(self, River { ..old self, logs: @logs, astray_from: @astray_from })
+  claim every number in 0..max_logs {
+    match (old @astray_from)[number] {
+      some(place) if result.has(number) => is_just_dropped(self, number, place)
+      some(place) => is_left_alone(old self, self, number) and @has_log_at(place)
+      none => is_left_alone(old self, self, number) and not result.has(number)
+    }
+  }
+
+  claim every later in 0..result.size {
+    every earlier in 0..later { result[earlier] != result[later] }
+  }
+
+  // What must never happen: a press sends a log out of the river, or makes one stray.
+  claim every number in 0..max_logs {
+    (@logs[number] != :in_hand or (old @logs)[number] == :in_hand)
+      and (@astray_from[number] is none or @astray_from[number] == (old @astray_from)[number])
+  }
+
   var returned = List<LogNumber>()
 
   // A log that leaves a pool may free the row of one that had to wait.
-  while @next_to_put_back(returned) is some((number, place)) {
-    @drop(number, place)
-    returned.push(number)
+  while @next_to_put_back(returned) is some((next, row)) {
+    invariant identical(self, River { ..old self, logs: @logs, astray_from: @astray_from })
+    invariant every number in 0..max_logs {
+      if returned.has(number) {
+        (old @astray_from)[number] is some(place) and is_just_dropped(self, number, place)
+      } else {
+        is_left_alone(old self, self, number)
+      }
+    }
+
+    @drop(next, row)
+    returned.push(next)
   }
 
   returned
@@ -342,6 +403,14 @@ pub fn River.put_back(edit self) -> List<LogNumber> {
 
 // A log in the river goes before one in hand, so that if both want one row, a pool is cleared.
 fn River.next_to_put_back(self, returned: [LogNumber]) -> (LogNumber, Place)? {
+  claim match result {
+    some((number, place)) =>
+      @astray_from[number] == place and not returned.has(number) and not @has_log_at(place)
+    none => every number in 0..max_logs {
+      if @astray_from[number] is some(place) { returned.has(number) or @has_log_at(place) }
+    }
+  }
+
   var in_hand: (LogNumber, Place)? = none
   for number, log in @logs {
     place = @astray_from[number] else continue

@@ -4,9 +4,9 @@ import ./calendar { ticks_per_second }
 import ./climb { Ending }
 import ./life { Life }
 import ./life_laws { is_unharmed, may_age, may_grow_up }
-import ./log_laws { is_accounted_for, may_carry }
+import ./log_laws { is_accounted_for, keeps_its_row, may_carry }
 import ./map { Gate }
-import ./river { River }
+import ./river { LogNumber, River }
 import ./runs { Run }
 import ./salmon { Fry }
 import ./water { Dye, Water }
@@ -72,6 +72,14 @@ pub fn Valley.new(seed: Int, lead_in: Int = 0) -> Valley {
 
 pub fn Valley.find(self, id: Int) -> Life? { @lives.first_where(life => life.id == id) }
 
+pub fn Valley.put_back_logs(edit self) -> List<LogNumber> {
+  // It changes no fish, and works no gate.
+  claim identical(self, Valley { ..old self, river: @river })
+  claim every gate: Gate { @river.is_open(gate) == old @river.is_open(gate) }
+
+  @river.put_back()
+}
+
 pub fn Valley.tick(edit self) {
   // Each life has either aged by the laws, or has just grown up.
   claim every after in @lives {
@@ -94,6 +102,7 @@ pub fn Valley.tick(edit self) {
     identical(@river, old @river)
   }
 
+  claim every number in 0..river.max_logs { keeps_its_row(old @river, @river, number) }
   claim every gate: Gate { @river.is_open(gate) == old @river.is_open(gate) }
 
   // The river gains only what the springs give, and loses only what reaches the sea.
