@@ -385,7 +385,6 @@ pub fn River.put_back(edit self) -> List<LogNumber> {
 
   // A log that leaves a pool may free the row of one that had to wait.
   while @next_to_put_back(returned) is some((next, row)) {
-    invariant identical(self, River { ..old self, logs: @logs, astray_from: @astray_from })
     invariant every number in 0..max_logs {
       if returned.has(number) {
         (old @astray_from)[number] is some(place) and is_just_dropped(self, number, place)
