@@ -4,7 +4,7 @@ Six springs each dye their water, and the dyes wind together on the way to the s
 
     stet run     # serves it at http://127.0.0.1:8080, for a browser that has WebGPU
     stet prove
-    stet test    # can take a quarter of an hour, since the picture is drawn in software
+    stet test    # can take twenty minutes, since the picture is drawn in software
 
 ## The year
 
@@ -67,7 +67,10 @@ These are proved too:
 - **No fish swims up into a row that has a lodged log.** It leaps, which costs at least 75 fat. One that has already begun its move when a log lodges there finishes that move.
 - **No log is made or lost.** Those lodged, adrift and in hand always come to twelve. Dropping or lifting one leaves the others alone, and so does working a gate.
 - **Only the viewer, or a flood in its own row, moves a lodged log.** Whenever the water moves, every log in a flood tears loose, and every drifting log goes down a row. It lodges just where the rule above says, and comes back to hand only from the mouth. No two logs are lodged in one row.
-- **The page only asks the river to drop or lift a log after a tap or the Enter key,** whichever handler asks.
+- **A log is astray from when it tears loose, and time never changes the row that it remembers.** Lifting or dropping a log makes that one forget, and no other. An astray log is dropped only when no other is in hand.
+- **A press puts every astray log back in its row, as if just dropped,** unless a log is lodged there when the press is over, and then it's left as it was. It moves no log that isn't astray, works no gate, and changes no fish.
+- **No log goes back but by the button.** Nothing else in the page can ask for that, and time only carries logs downstream.
+- **Otherwise, the page only asks the river to drop or lift a log after a tap or the Enter key,** whichever handler asks.
 
 The proofs stop short of these, which are only tested:
 
@@ -77,7 +80,8 @@ The proofs stop short of these, which are only tested:
 - Every climb ends, in any season, and a fish stops in its home water, which the laws would let it swim through. At steady autumn flows, well-fed fish all get home in an untouched river, and spread their nests there. With no logs, nine in ten do however the gates are left.
 - What the founders remember, how much fat a fish leaves the sea with, and that a brood can survive there. So too how runs last, begin, die out and are counted. Left alone for ten years, the six first runs survive, from each of two seeds.
 - Which log a touch lifts, which stream and row a new one lands in, and that the pointer's faint log shows that place. A drag pans and a pinch zooms, and extra/gestures takes neither for a tap. Keys can do all that a pointer can.
-- The page's clock, its words and the picture. The tests look for the dyes, rapids, fish, fry, eggs, rings, logs, gates, trees, snow, floods and bare gravel on a software GPU. They check that no tree stands in one stream's flood, that logs drift without a jump, that the labels are clear of each other at three sizes of window, and that eleven runs fit the bar. Its speed on a real one hasn't been measured.
+- That the button acts only when it's pressed, the counts on it and in its message, and which of two logs gets a row that both remember.
+- The page's clock, its words and the picture. The tests look for the dyes, rapids, fish, fry, eggs, rings, logs, gates, trees, snow, floods and bare gravel on a software GPU. They check that no tree stands in one stream's flood, that logs drift without a jump, that the labels are clear of each other at three sizes of window, that eleven runs fit the bar, and that the button for twelve logs covers nothing there. Its speed on a real GPU hasn't been measured. That the springs' names stand out from snow was only seen in screenshots, since a test can't read their colors.
 
 A proof says nothing about a call that panics. Indexes, overflow and the ranges of types are checked at run time, wherever the compiler can't prove them safe.
 

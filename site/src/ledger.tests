@@ -82,4 +82,7 @@ test "with eleven runs, the button for twelve logs is whole, and nothing in the 
       expect not tab.overflows_horizontally(css(words))
     }
   }
+
+  tab.click("Put back 12 logs")
+  expect tab.is_visible("12 logs put back.")
 }
