@@ -88,7 +88,7 @@ main:has(canvas:focus-visible) { --hint-height: 4.5rem; }
 @media (max-width: 1100px), (max-height: 520px) {
   .ledger { column-gap: 0.8rem; }
   .endings p, .year .forecast { font-size: 0.7rem; line-height: 1.2; white-space: normal; }
-  .endings p span { display: inline-block; }
+  .endings p span { display: inline-block; white-space: pre; }
 }
 
 @media (max-width: 800px) {
