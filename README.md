@@ -50,37 +50,42 @@ A run is all the fish that remember the same dyes. Strays found new runs, and an
 
 ## The rules that it keeps
 
-These are proved of every fish, in every tick of the valley, whatever its season, logs and gates:
+All but the last two of these rules are proved of the simulated world, and not of the page that drives it. It's only tested that the page's clock and controls make the right changes to that world, and no others.
+
+These are proved of every fish, at every step of time, whatever the season, logs and gates:
 
 - **Fat only falls on the way upstream.** It's a whole number, never below zero. A climb begins at the mouth and goes a row at a time. Each row gained and each cast takes some fat, nothing else does, and no climber goes back to sea.
-- **A fish chooses by what it sampled there.** It casts only in the pool below a fork, and each cast ends with one whiff from its own row and the bank that it has reached. Where both arms have water, it only enters the one that its nose chose. The nose tries the banks in turn, equally often, and never picks the one that smelled less like home. It has decided by the eighth cast, and forgets those whiffs before the next fork.
-- **No fish casts above its pool's log,** even one that has fallen back into the pool, or whose log has lodged by itself.
-- **Only a fish that runs short settles for strange water,** unless it has climbed all the way to a spring. It has run short when it can't pay for its next row or cast. It lays its eggs where it stopped.
+- **A fish chooses by what it sampled there.** It casts only in the pool below a fork, and each cast ends with one whiff from its own row and the bank that it has reached. It tries the banks in turn, equally often. Where both arms have water, it never enters the one whose bank smelled less like home. It has decided by the eighth cast, and forgets those whiffs before the next fork.
+- **No fish casts upstream of the log in a fork's pool,** however the fish or the log got there.
+- **Only a fish that runs short settles for strange water,** unless it has climbed all the way to a spring. Water is strange if it has less than 90% in common with the blend that the fish remembers. A fish has run short when it can't pay for its next row or cast. It lays its eggs where it stopped.
 - **The young remember the water that they hatched in,** as each dye's share in whole percent. The way down, growing up, the sea and the climb each leave that memory as it is.
-- **Eggs and fry die in the tick when they're left dry,** or in the next if they were laid dry, and in no other way. A climber that's left dry falls back at its next move, unless it's already spawning.
-- **No fish comes from nowhere.** After the founders, each adult grew from a brood that had reached the sea. Only such broods and the dead leave the valley, and no two lives share an id.
+- **Eggs and fry die as soon as they're left dry,** and nothing else in the river kills them. At sea, though, a whole brood may die. A climber that's left dry falls back at its next move, unless it's already spawning.
+- **No fish comes from nowhere.** After the founders, each adult grew from a brood that had reached the sea. No living fish vanishes from the river, and no two share an id.
 
-These are proved too:
+These are proved of the river:
 
 - **No dye is made or lost.** In every season, the whole river gains only what the springs give, and loses only what reaches the sea.
 - **An open gate takes 55% of a stream that has at least half its usual volume,** and otherwise nothing. Time never works a gate.
 - **No fish swims up into a row that has a lodged log.** It leaps, which costs at least 75 fat. One that has already begun its move when a log lodges there finishes that move.
 - **No log is made or lost.** Those lodged, adrift and in hand always come to twelve. Dropping or lifting one leaves the others alone, and so does working a gate.
-- **Only the viewer, or a flood in its own row, moves a lodged log.** Whenever the water moves, every log in a flood tears loose, and every drifting log goes down a row. It lodges just where the rule above says, and comes back to hand only from the mouth. No two logs are lodged in one row.
-- **A log is astray from when it tears loose, and time never changes the row that it remembers.** Lifting or dropping a log makes that one forget, and no other. An astray log is dropped only when no other is in hand.
-- **A press puts every astray log back in its row, as if just dropped,** unless a log is lodged there when the press is over, and then it's left as it was. It moves no log that isn't astray, works no gate, and changes no fish.
-- **No log goes back but by the button.** Nothing else in the page can ask for that, and time only carries logs downstream.
-- **Otherwise, the page only asks the river to drop or lift a log after a tap or the Enter key,** whichever handler asks.
+- **Only the viewer, or a flood in its own row, moves a lodged log.** Whenever the water moves, every log in a flood tears loose, and every drifting log goes down a row. It lodges just where "The year" says, and comes back to hand only from the mouth. No two logs are lodged in one row.
+- **A log is astray from when it tears loose, and time never changes the row that it remembers.** Lifting or dropping a log makes that one forget, and no other. A drop uses an astray log only when all those in hand are astray.
+- **Putting the logs back returns every astray log to its row, as if just dropped.** If another log has that row, the astray one stays as it was. No other log moves, no gate is worked, and no fish is changed. Time alone only carries logs downstream.
+
+These two are proved of the page:
+
+- **Only the button can ask for the logs to be put back.**
+- **Otherwise, it only asks to drop or lift a log after a tap or the Enter key.**
 
 The proofs stop short of these, which are only tested:
 
-- A whiff is a fair sample of the water that it's drawn from, and a coin picks the first bank, which is what settles a tie. The laws allow any throw of the dice. (That the nose can't use the map is plain from nose.stet, which doesn't import it.)
+- A whiff is a fair sample of the water that it's drawn from, and a coin picks the first bank, which is what settles a tie. The proofs allow any throw of the dice. (That the nose can't use the map is plain from nose.stet, which doesn't import it.)
 - What each spring gives through the year. The proofs only say that it's from 30% to 260%.
-- The laws take the map and the river as they find them. So it's tested that every reach drains to the sea, what each stream's usual volume is, that a drifting log keeps to the main stream, shelters nothing and churns nothing, and what lodged logs and gates do to the scent. What a row or a cast costs is tested too, since the proofs give it no upper limit.
-- Every climb ends, in any season, and a fish stops in its home water, which the laws would let it swim through. At steady autumn flows, well-fed fish all get home in an untouched river, and spread their nests there. With no logs, nine in ten do however the gates are left.
+- The proofs take the map and the river as they find them. So it's tested that every stream drains to the sea, what each stream's usual volume is, that a drifting log keeps to the main stream, shelters nothing and churns nothing, and what lodged logs and gates do to the scent. What a row or a cast costs is tested too, since the proofs give it no upper limit.
+- Every climb ends, in any season, and a fish stops in its home water, which the proofs would let it swim through. At steady autumn flows, well-fed fish all get home in an untouched river, and spread their nests there. With no logs, nine in ten do however the gates are left.
 - What the founders remember, how much fat a fish leaves the sea with, and that a brood can survive there. So too how runs last, begin, die out and are counted. Left alone for ten years, the six first runs survive, from each of two seeds.
 - Which log a touch lifts, which stream and row a new one lands in, and that the pointer's faint log shows that place. A drag pans and a pinch zooms, and extra/gestures takes neither for a tap. Keys can do all that a pointer can.
-- That the button acts only when it's pressed, the counts on it and in its message, and which of two logs gets a row that both remember.
+- That the button puts the logs back whenever it's pressed, and only then, and does nothing else. So too the counts on it and in its message, and which of two logs gets a row that both remember.
 - The page's clock, its words and the picture. The tests look for the dyes, rapids, fish, fry, eggs, rings, logs, gates, trees, snow, floods and bare gravel on a software GPU. They check that no tree stands in one stream's flood, that logs drift without a jump, that the labels are clear of each other at three sizes of window, that eleven runs fit the bar, and that the button for twelve logs covers nothing there. Its speed on a real GPU hasn't been measured. That the springs' names stand out from snow was only seen in screenshots, since a test can't read their colors.
 
 A proof says nothing about a call that panics. Indexes, overflow and the ranges of types are checked at run time, wherever the compiler can't prove them safe.
