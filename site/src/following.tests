@@ -1,0 +1,127 @@
+// Following one family with the camera. A tab opens a fifth of a second into the year.
+import shading { Vec2, vec2 }
+import test_tabs { BoundingBox, BrowserTab, css, wait }
+import ./looking { brightness, canvas, hue_of, is_inside, open_unseen }
+import ./rules/map { Reach }
+import ./rules/runs { Run }
+import ./rules/valley { Valley }
+import ./rules/water { Dye }
+import ./scene/course
+import ./scene/swimmers { Swimmers }
+
+with test_tabs
+
+const card = css(".story")
+const ring_radius = 2.4
+
+// A tab, and a twin of its world that keeps in step and says where the family is.
+type Visit {
+  tab: BrowserTab,
+  twin: Valley,
+  bodies: Swimmers,
+  ticks_per_frame: Int = 6,
+  family: Int = 0,
+}
+
+fn Visit.new(width: Int, height: Int) -> Visit {
+  twin = Valley(1, lead_in: 70 * 60)
+  var visit = Visit { tab: open_unseen(), twin, bodies: Swimmers(twin) }
+  visit.tab.resize(width, height)
+  visit.catch_up(12)
+  visit
+}
+
+fn Visit.catch_up(edit self, ticks: Int) {
+  for _ in 0..ticks {
+    @twin.tick()
+    @bodies.follow(@twin)
+  }
+}
+
+fn Visit.play(edit self, frames: Int) {
+  wait(100ms * frames)
+  @catch_up(frames * @ticks_per_frame)
+}
+
+fn Visit.play_until(edit self, seconds: Int) {
+  @play((seconds * 60 - @twin.now).ceil_div(@ticks_per_frame))
+}
+
+fn Visit.pick(edit self, dye: Dye) {
+  @tab.click("Follow a fish from {dye.label}")
+  @family = Run { dyes: [dye] }.next_to_climb(@twin.lives)?.id else panic("the run has died out")
+}
+
+// A spring's name is pinned to the map, so two of them show where the camera is, and how close.
+fn pin_of(tab: BrowserTab, dye: Dye) -> Vec2 {
+  style = tab.attribute(css(".spring-name.{dye.name}"), "style") else panic("it has no place")
+  vec2(pixels_after("left: ", style), pixels_after("top: ", style))
+}
+
+fn pixels_after(name: Str, style: Str) -> F32 {
+  F32(style.cut_text(name).1?.cut('p').0.to_float() else panic("no {name} in {style}"))
+}
+
+const cedar_pin = course.station(:cedar_upper, 0).at + vec2(3.2, 0)
+const slate_pin = course.station(:slate_upper, 0).at + vec2(3.2, 0)
+
+fn pixels_per_unit(tab: BrowserTab) -> F32 {
+  (pin_of(tab, :slate).y - pin_of(tab, :cedar).y) / (slate_pin.y - cedar_pin.y)
+}
+
+// The square round her ring, in the window.
+fn Visit.ring(self) -> BoundingBox {
+  life = @twin.find(@family) else panic("the family has died out")
+  body = @bodies.body_of(life) else panic("her young are stranded")
+  unit = pixels_per_unit(@tab)
+  corner = (pin_of(@tab, :cedar) + (body.at - cedar_pin - ring_radius) * unit).to_f64()
+  width = 2.0 * ring_radius * F64(unit)
+  BoundingBox { x: corner.x, y: corner.y, width, height: width }
+}
+
+fn Visit.expect_in_sight(self) {
+  ring = @ring()
+  expect is_inside(ring, @tab.bounding_box(canvas))
+  expect not ring.overlaps(@tab.bounding_box(card))
+}
+
+// This takes a frame, and finds the ring's top and bottom in the picture itself.
+fn Visit.expect_ring_drawn(edit self) {
+  looking.look(@tab)
+  @catch_up(@ticks_per_frame)
+  @expect_in_sight()
+  ring = @ring()
+  for y in [ring.y, ring.y + ring.height] {
+    color = @tab.color_at(canvas, ring.x + ring.width / 2.0, y)
+    expect hue_of(color) == :gray and brightness(color) > 180
+  }
+}
+
+test "on a phone, a Cedar fish is in sight as she digs, and so are her eggs and her young" {
+  set_time_limit(48m)
+  var visit = Visit(390, 800)
+  visit.play_until(5)
+  visit.pick(:cedar)
+  for (seconds, words) in [(33, "She digs her nest."), (40, "Her eggs lie"), (56, "Her young")] {
+    visit.play_until(seconds)
+    expect visit.tab.has_text(css(".doing"), words)
+    for (width, height) in [(390, 664), (320, 568), (390, 800)] {
+      visit.expect_ring_drawn()
+      visit.tab.resize(width, height)
+    }
+  }
+}
+
+test "on a phone held sideways, a Moss fish is in sight from two seconds on, until she spawns" {
+  set_time_limit(48m)
+  var visit = Visit(844, 390), frames_with_whiffs = 0
+  visit.pick(:moss)
+  visit.play_until(2)
+  while not visit.tab.is_visible("Her eggs lie in the gravel.") {
+    visit.expect_in_sight()
+    if visit.tab.is_visible("Left bank") { frames_with_whiffs += 1 }
+    visit.play(1)
+  }
+
+  expect frames_with_whiffs > 20
+}
