@@ -1,4 +1,5 @@
 // Following one family with the camera. A tab opens a fifth of a second into the year.
+import random
 import shading { Vec2, vec2 }
 import test_tabs { BoundingBox, BrowserTab, css, wait }
 import ./looking { brightness, canvas, hue_of, is_inside, open_unseen }
@@ -8,6 +9,7 @@ import ./rules/valley { Valley }
 import ./rules/water { Dye }
 import ./scene/course
 import ./scene/swimmers { Swimmers }
+import ./world { Pace }
 
 with test_tabs
 
@@ -45,6 +47,11 @@ fn Visit.play(edit self, frames: Int) {
 
 fn Visit.play_until(edit self, seconds: Int) {
   @play((seconds * 60 - @twin.now).ceil_div(@ticks_per_frame))
+}
+
+fn Visit.set_pace(edit self, pace: Pace) {
+  @tab.click(pace.label)
+  @ticks_per_frame = (6.0 * pace.speed).to_int_clamped()
 }
 
 fn Visit.pick(edit self, dye: Dye) {
@@ -124,4 +131,34 @@ test "on a phone held sideways, a Moss fish is in sight from two seconds on, unt
   }
 
   expect frames_with_whiffs > 20
+}
+
+test "every run's family is in sight from the sea to its nest and back, in any window at any pace" {
+  set_time_limit(48m)
+  var visit = Visit(320, 550), rng = random.new(1), families_back_at_sea = 0
+  for dye in Dye.all {
+    visit.set_pace(Pace.all[Int(dye) % 3])
+    visit.pick(dye)
+    generation = visit.twin.find(visit.family)?.generation
+    visit.play(if visit.ticks_per_frame > 6 { 5 } else { 20 })
+    visit.expect_in_sight()
+
+    for frame in 0..1000 {
+      if frame % 10 == 0 {
+        (width, height) = looking.any_window(edit rng)
+        visit.tab.resize(width, height)
+        visit.set_pace([Pace.paused, :usual, :fast, :fast, :fast, :fast][rng.below(6)])
+      }
+
+      visit.play(1)
+      life = visit.twin.find(visit.family) else break
+      visit.expect_in_sight()
+      if life.generation != generation {
+        families_back_at_sea += 1
+        break
+      }
+    }
+  }
+
+  expect families_back_at_sea >= 3
 }

@@ -1,4 +1,5 @@
 // Helpers for tests that open the page and look at its picture.
+import random { Rng }
 import shading { Vec2 }
 import test_tabs { BoundingBox, BrowserTab, TestColor, css, open_blank_tab, wait }
 import ./rules/life { Life }
@@ -33,6 +34,12 @@ fn visit_with_gpu() -> BrowserTab {
   tab.set_frame_rate(10)
   tab.visit("/")
   tab
+}
+
+// A window that's at least 320x550, or at least 844x390. Small ones are the likeliest.
+pub fn any_window(edit rng: Rng) -> (Int, Int) {
+  (width, height) = if rng.below(3) == 0 { (844, 390) } else { (320, 550) }
+  (width + rng.below(1 + rng.below(1600)), height + rng.below(1 + rng.below(800)))
 }
 
 // Lets this many of the world's seconds go by at fast forward, and pauses. It's a multiple of 0.4.
