@@ -2,6 +2,7 @@
 import browser
 import gpu
 import graphics
+import page
 import shading { Vec2, saturate, vec2 }
 import extra/gestures
 import ./rules/map { Gate, Reach }
@@ -44,10 +45,24 @@ task play {
     now = await Window.next_frame()
     graphics.resize_to_display(canvas)
     world.resize(canvas.client_width, canvas.client_height)
-    world.pass_time(now - last_frame)
+
+    // A hidden tab gets no frames, so the gap is limited.
+    seconds = min(now - last_frame, 100.0) / 1000.0
     last_frame = now
+    world.pass_time(seconds)
+
+    // The card grows and shrinks with its story, so it's measured once it has the latest.
+    await next_draw()
+    world.place_card(card_corner())
+    world.aim_camera(seconds)
     scene.draw(canvas, world.valley, world.bodies, world.logs, world.rings, world.viewpoint)
   }
+}
+
+// The canvas starts at the window's top left, so their pixels are the same.
+fn card_corner() -> Vec2 {
+  card = page.rect(".story") else return Vec2.zero()
+  vec2(F32(card.x + card.width), F32(card.y + card.height))
 }
 
 fn pixel_of(event: PointerEvent) -> Vec2 { vec2(F32(event.x), F32(event.y)) }

@@ -61,9 +61,7 @@ fn ghost_log(waters: River, pointed_at: Target?) -> Place? {
   if waters.log_touched_at(place) is none { river.lodging_place(place) } else { none }
 }
 
-pub fn pass_time(milliseconds: F64) {
-  // A hidden tab gets no frames, so the gap is limited.
-  seconds = min(milliseconds, 100.0) / 1000.0
+pub fn pass_time(seconds: F64) {
   @ticks_owed += seconds * ticks_per_second * @pace.speed
   while @ticks_owed >= 1.0 {
     tick()
@@ -74,8 +72,6 @@ pub fn pass_time(milliseconds: F64) {
     toasts.show("None of her young lived to come back.")
     stop_following()
   }
-
-  if not @is_steered { aim_camera(seconds) }
 }
 
 fn tick() {
@@ -100,9 +96,10 @@ fn headline(item: News) -> Text {
   }
 }
 
-fn aim_camera(seconds: F64) {
+pub fn aim_camera(seconds: F64) {
+  if @is_steered { return }
   if @followed_body is some(body) {
-    @camera.glide_close_to(body.at, seconds)
+    @camera.follow(body.at, seconds)
   } else {
     @camera.glide_to_overview(seconds)
   }
@@ -110,6 +107,7 @@ fn aim_camera(seconds: F64) {
 
 pub fn follow(run: Run) {
   (@followed_id, @is_steered) = (run.next_to_climb(@valley.lives)?.id, false)
+  @camera.set_off()
 }
 
 pub fn stop_following() { (@followed_id, @is_steered) = (none, false) }
@@ -117,6 +115,8 @@ pub fn stop_following() { (@followed_id, @is_steered) = (none, false) }
 pub fn resize(width: Int, height: Int) {
   @camera.frame = vec2(F32(max(width, 1)), F32(max(height, 1)))
 }
+
+pub fn place_card(corner: Vec2) { @camera.card_corner = corner }
 
 pub fn set_pace(chosen: Pace) { @pace = chosen }
 

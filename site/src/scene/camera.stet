@@ -3,14 +3,30 @@ import shading { Camera2d, Vec2, mix, vec2 }
 import extra/gestures { Motion }
 import extra/zoomable/zoom { Extent, Zoom }
 import ./course { map_size }
+import ./ripples { marker_radius }
 
 const closest_scale = 8.0
 
 // A close-up shows this many units along the frame's shorter side.
 const close_up_span = 42
 
-// `frame` is the canvas's size on the page, in CSS pixels.
-pub type Camera { pub frame: Vec2 = vec2(1, 1), zoom: Zoom = Zoom() }
+// The pixels between a followed fish's ring and the card or the frame's edge.
+const usual_clearance = 80
+const least_clearance = 4
+
+// A fish that's picked is in sight by then, which is under two of the world's seconds at any pace.
+const approach_seconds = 0.4
+
+// `frame` is the canvas's size on the page, in CSS pixels. The card covers its top left, as far as
+// `card_corner`. `zoom` keeps within the map's edges, and the picture is then slid by `shift`
+// pixels, to bring a fish clear of the card even where she's at one of those edges.
+pub type Camera {
+  pub frame: Vec2 = vec2(1, 1),
+  pub card_corner: Vec2 = Vec2.zero(),
+  zoom: Zoom = Zoom(),
+  shift: Vec2 = Vec2.zero(),
+  seconds_to_arrive: F64 = 0.0,
+}
 
 pub fn Camera.new() -> Camera { Camera {} }
 
@@ -23,7 +39,7 @@ fn Camera.middle(self) -> Vec2 { vec2(F32(@zoom.x), F32(@zoom.y)) * map_size }
 
 pub fn Camera.shown(self) -> Camera2d {
   size = @frame / @pixels_per_unit()
-  Camera2d { top_left: @middle() - size / 2, size }
+  Camera2d { top_left: @middle() - size / 2 - @shift / @pixels_per_unit(), size }
 }
 
 pub fn Camera.to_map(self, pixel: Vec2) -> Vec2 { @shown().top_left + pixel / @pixels_per_unit() }
@@ -32,22 +48,64 @@ pub fn Camera.to_pixel(self, point: Vec2) -> Vec2 {
   (point - @shown().top_left) * @pixels_per_unit()
 }
 
+// The view goes on from where it is, and can't be taken any further past the map's edges.
 pub fn Camera.steer(edit self, motion: Motion) {
+  (to, moved) = (vec2(F32(motion.x), F32(motion.y)), vec2(F32(motion.dx), F32(motion.dy)))
+  (held, most) = (@to_map(to - moved), @shift * F32(min(motion.scale, 1.0)))
+  @move(Motion { ..motion, dx: motion.dx + F64(@shift.x), dy: motion.dy + F64(@shift.y) })
+  @shift = Vec2.zero()
+  @shift = (to - @to_pixel(held)).max(most.min(Vec2.zero())).min(most.max(Vec2.zero()))
+}
+
+fn Camera.move(edit self, motion: Motion) {
   (frame, picture) = (@frame.to_f64(), (map_size * @fit()).to_f64())
   @zoom.follow(motion, Extent(frame.x, picture.x), Extent(frame.y, picture.y), closest_scale)
 }
 
-pub fn Camera.glide_to_overview(edit self, seconds: F64) { @glide(map_size / 2, @fit(), seconds) }
-
-pub fn Camera.glide_close_to(edit self, point: Vec2, seconds: F64) {
-  @glide(point, min(@frame.x, @frame.y) / close_up_span, seconds)
+pub fn Camera.glide_to_overview(edit self, seconds: F64) {
+  @glide(@looking_at(map_size / 2, @fit()), seconds)
 }
 
-fn Camera.glide(edit self, point: Vec2, pixels_per_unit: F32, seconds: F64) {
-  easing = F32(1.0 - (seconds * -3.0).exp())
-  middle = (@middle().mix(point, easing) / map_size).to_f64()
-  @zoom = Zoom(mix(@pixels_per_unit(), pixels_per_unit, easing) / @fit(), middle.x, middle.y)
+// Call this before following a fish that may be far away, so that the camera doesn't jump to her.
+pub fn Camera.set_off(edit self) { @seconds_to_arrive = approach_seconds }
+
+// The camera trails after a fish, but once it has arrived it never lets her ring out of sight.
+pub fn Camera.follow(edit self, fish: Vec2, seconds: F64) {
+  var goal = @looking_at(fish, min(@frame.x, @frame.y) / close_up_span)
+  goal.shift = goal.way_to_clear(fish, usual_clearance)
+  @glide(goal, seconds)
+
+  share = if seconds < @seconds_to_arrive { seconds / @seconds_to_arrive } else { 1.0 }
+  @shift += @way_to_clear(fish, least_clearance) * F32(share)
+  @seconds_to_arrive = max(@seconds_to_arrive - seconds, 0.0)
+}
+
+// The least shift that leaves this many pixels round a fish's ring, either beside the card or below
+// it. If neither has that much room, she goes in the middle of the one that has more.
+fn Camera.way_to_clear(self, fish: Vec2, clearance: F32) -> Vec2 {
+  (pixel, wanted) = (@to_pixel(fish), marker_radius * @pixels_per_unit() + clearance)
+  ways = [vec2(@card_corner.x, 0), vec2(0, @card_corner.y)].map(room_start => {
+    margin = ((@frame - room_start) / 2).min(vec2(wanted, wanted))
+    (min(margin.x, margin.y), pixel.max(room_start + margin).min(@frame - margin) - pixel)
+  })
+
+  ways.min_by(((margin, way)) => (-margin, way.length()))?.1 else panic("there are two ways")
+}
+
+// A view that has a point as near to its middle as the map's edges allow.
+fn Camera.looking_at(self, point: Vec2, pixels_per_unit: F32) -> Camera {
+  middle = (point / map_size).to_f64()
+  zoom = Zoom(pixels_per_unit / @fit(), middle.x, middle.y)
+  var looking = Camera { ..self, zoom, shift: Vec2.zero() }
 
   // A motion that goes nowhere still pulls the view back inside the map's edges.
-  @steer(Motion { x: 0.0, y: 0.0 })
+  looking.move(Motion { x: 0.0, y: 0.0 })
+  looking
+}
+
+fn Camera.glide(edit self, goal: Camera, seconds: F64) {
+  easing = F32(1.0 - (seconds * -3.0).exp())
+  middle = @middle().mix(goal.middle(), easing)
+  @zoom = @looking_at(middle, mix(@pixels_per_unit(), goal.pixels_per_unit(), easing)).zoom
+  @shift = @shift.mix(goal.shift, easing)
 }

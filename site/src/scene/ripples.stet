@@ -56,6 +56,8 @@ fn Ring.color(self, offset: Vec2, now: Light) -> Rgba {
   @tint.banded(around).mix(white, @whiteness).with_alpha((crests + glow) * (1 - @age).powi(2) * 0.8)
 }
 
+pub const marker_radius = 2.4
+
 // A ring that stays round the fish that the viewer is following.
 pub fn draw_marker(edit pass: RenderPass, at: Vec2, now: Light) {
   pass.draw_quads(
@@ -63,7 +65,7 @@ pub fn draw_marker(edit pass: RenderPass, at: Vec2, now: Light) {
     :alpha,
     center => Quad.square(center, 3),
     (pixel, center) => {
-      off_ring = abs((pixel.position_2d() - center).length() - 2.4)
+      off_ring = abs((pixel.position_2d() - center).length() - marker_radius)
       white.with_alpha(now.coverage(off_ring - now.pixel) * 0.9)
     },
   )
