@@ -1,5 +1,5 @@
 import test_tabs { BoundingBox, BrowserTab, css, wait }
-import ./looking { hurry, is_inside, open_unseen }
+import ./looking { canvas, hurry, is_inside, open_unseen, tab_to }
 import ./rules/map { Gate, Reach }
 import ./scene/course
 import ./scene/timber
@@ -32,9 +32,57 @@ test "a gate says whether it's shut, open, or open but too low to run" {
   expect tab.texts(css(".gate")) == ["Open", "Open", "Shut", "Shut"]
 }
 
+// The gates that Tab stops at on its way from the river to the bar.
+fn gates_reached(tab: BrowserTab) -> List<Gate> {
+  var reached = List<Gate>()
+  tab.focus(canvas)
+  tab.press("tab")
+  while Gate.all.first_where(gate => tab.is_focused(css(".gate.{gate.name}"))) is some(gate) {
+    reached.push(gate)
+    tab.press("tab")
+  }
+
+  reached
+}
+
+test "Tab skips the gates that a zoom has put out of the picture, and doesn't move the view" {
+  set_time_limit(48m)
+  tab = open_unseen()
+  tab.resize(1280, 800)
+  wait(100ms)
+  tab_to(tab, canvas)
+  for _ in 0..3 { tab.press("+") }
+  places = tab.bounding_boxes(css("canvas, .gate"))
+  expect gates_reached(tab) == [:long]
+  expect tab.bounding_boxes(css("canvas, .gate")) == places
+
+  for _ in 0..3 { tab.press_in(canvas, "-") }
+  expect gates_reached(tab) == Gate.all
+}
+
+test "no key works a gate that has left the picture with the focus, until it's back" {
+  set_time_limit(48m)
+  tab = open_unseen()
+  tab.resize(1280, 800)
+  wait(100ms)
+  looking.work_by_keys(tab, "Snow channel: Shut")
+  tab.point_at(canvas, 80.0, 360.0)
+  tab.scroll_by(canvas, 0.0, -600.0)
+  expect not tab.bounding_box(css(".gate.snow")).overlaps(tab.bounding_box(canvas))
+  for key in ["enter", "space"] {
+    tab.press(key)
+    expect tab.texts(css(".gate")) == ["Open", "Shut", "Shut", "Shut"]
+  }
+
+  tab.scroll_by(canvas, 0.0, 600.0)
+  expect tab.is_visible("Snow channel: Open") and tab.is_visible("12 logs in hand")
+  tab.press("space")
+  expect tab.is_visible("Snow channel: Shut")
+}
+
 // The picture must have the sea, the springs and the gates, and no label may cover one, or another.
 fn expect_whole_river(tab: BrowserTab) {
-  picture = tab.bounding_box(looking.canvas)
+  picture = tab.bounding_box(canvas)
   labels = tab.bounding_boxes(css(".spring-name, .gate"))
   expect labels.size == 10
   for index, label in labels {
