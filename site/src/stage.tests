@@ -1,3 +1,4 @@
+import random
 import test_tabs { BoundingBox, BrowserTab, css, wait }
 import ./looking { canvas, hurry, is_inside, open_unseen, tab_to }
 import ./rules/map { Gate, Reach }
@@ -78,6 +79,50 @@ test "no key works a gate that has left the picture with the focus, until it's b
   expect tab.is_visible("Snow channel: Open") and tab.is_visible("12 logs in hand")
   tab.press("space")
   expect tab.is_visible("Snow channel: Shut")
+}
+
+type Whereabouts = in_sight | out_of_picture | under_card
+
+fn whereabouts_of_gates(tab: BrowserTab) -> List<Whereabouts> {
+  boxes = tab.bounding_boxes(css("canvas, .story"))
+  (picture, cards) = (boxes[0], boxes[1..])
+  tab.bounding_boxes(css(".gate")).map(button => {
+    (x, y) = (button.x + button.width / 2.0, button.y + button.height / 2.0)
+    middle = BoundingBox { x, y, width: 0.0, height: 0.0 }
+    if not is_inside(middle, picture) { return Whereabouts.out_of_picture }
+    if cards.any(card => is_inside(middle, card)) { :under_card } else { :in_sight }
+  })
+}
+
+test "keys reach and work just the gates that are in sight, in any window and any view" {
+  set_time_limit(48m)
+  tab = open_unseen()
+  tab.click("Pause")
+  var rng = random.new(1), seen = Set<Whereabouts>()
+  for round in 0..24 {
+    (width, height) = looking.any_window(edit rng)
+    tab.resize(width, height)
+    if round == 6 { tab.click("Follow a fish from Moss") }
+    wait(100ms)
+
+    tab.press_in(canvas, "0")
+    for _ in 0..rng.below(3) { tab.press("+") }
+    for _ in 0..rng.below(6) { tab.press(["right", "right", "up", "down"][rng.below(4)]) }
+    places = whereabouts_of_gates(tab)
+    expect gates_reached(tab) == Gate.all.filter(gate => places[Int(gate)] == :in_sight)
+
+    before = tab.texts(css(".gate"))
+    for gate in Gate.all {
+      tab.press_in(css(".gate.{gate.name}"), ["enter", "space"][rng.below(2)])
+    }
+
+    for at, words in tab.texts(css(".gate")) {
+      expect (words != before[at]) == (places[at] == :in_sight)
+      seen.add(places[at])
+    }
+  }
+
+  expect seen.size == Whereabouts.all.size
 }
 
 // The picture must have the sea, the springs and the gates, and no label may cover one, or another.
