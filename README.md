@@ -44,7 +44,7 @@ The world has already run for 70 seconds when the page opens, seasons and all, s
 - **Open a gate** to send 55% of a stream down a side channel. That makes a new fork and a new blend, eases the stream that it drains, and hardens the one that it swells. When you shut it, adults fall back out of the channel, and any eggs or fry that are left dry die, however soon the water is back. Its button says whether it's shut, open, or open but too low to run.
 - **Pick a run** in the bar to follow one family through its generations. You see the fish's fat and what it smelled at each bank, and the river shows only the dyes that it remembers. The camera keeps her, her eggs or her young in the picture and clear of the card, and looks past the map's edge if it has to.
 - **Scroll, pinch or drag** to look around, and pause or hurry time. Nothing is saved, so a reload starts afresh.
-- **With a keyboard,** Tab to the river. Shift and the arrows move a ring, and Enter touches the river there. The arrows alone pan, and + and - zoom.
+- **With a keyboard,** Tab to the river. Shift and the arrows move a ring, and Enter touches the river there. The arrows alone pan, and + and - zoom. A gate is out of sight while the middle of its button is outside the picture or under the card. Tab then skips it, and no key works it, even if it has the focus.
 
 A run is all the fish that remember the same dyes. Strays found new runs, and any run can die out. The bar counts the young of one nest as one fish, and doesn't count eggs.
 

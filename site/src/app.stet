@@ -19,6 +19,13 @@ claim never uses river.River.lift except [world.touch]
 claim never uses river.River.put_back except [world.put_back_logs]
 claim never uses world.put_back_logs except [ledger.PutBackButton]
 
+// No key works a gate that's out of sight.
+claim before world.toggle(gate) {
+  stage.is_by_pointer returned true or stage.is_in_sight(gate) returned true
+}
+
+claim never uses river.River.toggle except [world.toggle]
+
 view Page() {
   <main class="dark">
     <div class="stage">

@@ -155,10 +155,38 @@ table words_for(state: GateState) -> Str {
   :too_low => "Open, too low"
 }
 
+// The style sheet has the last word on where a button stands, so this measures it.
+fn is_in_sight(gate: Gate) -> Bool {
+  button = page.rect(".gate.{gate.name}") else return false
+  picture = page.rect("canvas") else return false
+  (x, y) = (button.x + button.width / 2.0, button.y + button.height / 2.0)
+  covers(picture, x, y) and not (page.rect(".story") is some(card) and covers(card, x, y))
+}
+
+fn covers(box: page.Rect, x: F64, y: F64) -> Bool {
+  box.x <= x <= box.x + box.width and box.y <= y <= box.y + box.height
+}
+
+// Enter and Space click a button too, but the browser doesn't count those clicks.
+fn is_by_pointer(click: PointerEvent) -> Bool {
+  claim result == (click.click_count > 0)
+
+  click.click_count > 0
+}
+
+// A button that goes out of sight keeps the focus, so that its keys aren't passed to the river.
 view GateButton(gate: Gate) {
+  var is_tab_stop = true
   live at = world.camera.to_pixel(timber.gate_station(gate).at + button_offset(gate))
   live state = world.valley.river.state_of(gate)
   live verb = if @state == :shut { "Open" } else { "Shut" }
+
+  task watch {
+    restart on world.camera, @state
+
+    await next_draw()
+    @is_tab_stop = is_in_sight(gate)
+  }
 
   <button
     class="gate small {gate.name} {@state.name}"
@@ -166,7 +194,8 @@ view GateButton(gate: Gate) {
     style.top="{@at.y}px"
     aria-label="{gate.label}: {words_for(@state)}"
     title="{@verb} the {gate.label}"
-    on.click={world.toggle(gate)}
+    tabindex={if @is_tab_stop { 0 } else { -1 }}
+    on.click={if is_by_pointer(event) or is_in_sight(gate) { world.toggle(gate) }}
   >
     {words_for(@state)}
   </button>

@@ -81,6 +81,26 @@ test "no key works a gate that has left the picture with the focus, until it's b
   expect tab.is_visible("Snow channel: Shut")
 }
 
+test "a pointer works a gate by the part of its button that shows" {
+  set_time_limit(48m)
+  tab = open_unseen()
+  tab.press_in(canvas, "+")
+  tab.press("+")
+  button = tab.bounding_box(css(".gate.long"))
+  (x, y) = (button.x + button.width / 2.0, button.y + button.height / 2.0)
+  picture = tab.bounding_box(canvas)
+  tab.point_at(canvas, 20.0, y)
+  tab.pointer_down()
+  tab.point_at(canvas, 20.0 + picture.width - x + 5.0, y)
+  tab.pointer_up()
+  expect gates_reached(tab) == []
+
+  tab.point_at(css(".gate.long"), 10.0, button.height / 2.0)
+  tab.pointer_down()
+  tab.pointer_up()
+  expect tab.texts(css(".gate")) == ["Shut", "Shut", "Open", "Shut"]
+}
+
 type Whereabouts = in_sight | out_of_picture | under_card
 
 fn whereabouts_of_gates(tab: BrowserTab) -> List<Whereabouts> {
