@@ -162,3 +162,53 @@ test "every run's family is in sight from the sea to its nest and back, in any w
 
   expect families_back_at_sea >= 3
 }
+
+type Control = wheel | pinch | keys
+
+// The pointers keep to the bottom of the picture, where the card never is.
+fn zoom(tab: BrowserTab, control: Control, is_closer: Bool) {
+  y = tab.bounding_box(canvas).height - 20.0
+  match control {
+    :wheel => {
+      tab.point_at(canvas, 100.0, y)
+      tab.scroll_by(canvas, 0.0, if is_closer { -100.0 } else { 100.0 })
+    }
+    :pinch => {
+      tab.finger_down(canvas, 100.0, y)
+      tab.finger_down(canvas, 200.0, y, finger: 2)
+      tab.finger_move(canvas, if is_closer { 230.0 } else { 170.0 }, y, finger: 2)
+      tab.finger_up(finger: 2)
+
+      // Fingers seldom lift together, or cleanly.
+      tab.finger_move(canvas, 104.0, y - 3.0)
+      tab.finger_up()
+    }
+    :keys => tab.press_in(canvas, if is_closer { "+" } else { "-" })
+  }
+}
+
+fn is_about(found: F32, wanted: F32) -> Bool { (found / wanted - 1).abs() < 0.01 }
+
+fn watch_cedar_dig(width: Int, height: Int) -> Visit {
+  var visit = Visit(width, height)
+  visit.play_until(5)
+  visit.pick(:cedar)
+  visit.set_pace(:fast)
+  visit.play_until(33)
+  visit.expect_in_sight()
+  visit
+}
+
+test "after a zoom by wheel, pinch or key, the camera follows her young at that closeness" {
+  set_time_limit(48m)
+  control = each(Control.all)
+  var visit = if control == :pinch { watch_cedar_dig(390, 800) } else { watch_cedar_dig(1280, 800) }
+  usual = pixels_per_unit(visit.tab)
+  zoom(visit.tab, control, true)
+  chosen = pixels_per_unit(visit.tab)
+  expect chosen > usual * 1.1
+
+  visit.play_until(56)
+  visit.expect_ring_drawn()
+  expect is_about(pixels_per_unit(visit.tab), chosen) and not visit.tab.is_visible("Find her")
+}
