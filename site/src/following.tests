@@ -212,3 +212,35 @@ test "after a zoom by wheel, pinch or key, the camera follows her young at that 
   visit.expect_ring_drawn()
   expect is_about(pixels_per_unit(visit.tab), chosen) and not visit.tab.is_visible("Find her")
 }
+
+test "any run of zooms keeps her in sight, at the closeness where the last one left the view" {
+  set_time_limit(48m)
+  var visit = Visit(320, 550), rng = random.new(1), limits_met = Set<Bool>()
+  visit.pick(:iron)
+  visit.set_pace(:fast)
+  visit.play(5)
+  for round in 0..24 {
+    (width, height) = looking.any_window(edit rng)
+    visit.tab.resize(width, height)
+    visit.play(1)
+
+    // Six rounds go in and six go out, to reach both limits.
+    (before, is_closer) = (pixels_per_unit(visit.tab), round / 6 % 2 == 0)
+    for _ in 0..=rng.below(3) { zoom(visit.tab, Control.all[rng.below(3)], is_closer) }
+    chosen = pixels_per_unit(visit.tab)
+    if is_about(chosen, before) {
+      limits_met.add(is_closer)
+    } else {
+      expect (chosen > before) == is_closer
+    }
+
+    for _ in 0..4 {
+      visit.play(1)
+      visit.expect_in_sight()
+    }
+
+    expect is_about(pixels_per_unit(visit.tab), chosen)
+  }
+
+  expect limits_met.size == 2
+}
