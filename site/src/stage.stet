@@ -16,9 +16,13 @@ import ./world
 // A key moves the sight by this many pixels.
 const sight_step = 6
 
+// Fingers seldom lift together, so the last one of a pinch has to go this far to make a drag.
+const pinch_slack = 24.0
+
 var screen: HTMLCanvasElement? = none
 var has_gpu: Bool? = none
 var pointers = gestures.Pointers()
+var slack_left = 0.0
 
 // Where the keyboard points, in shares of the canvas's width and height.
 var sight = vec2(0.5, 0.5)
@@ -67,8 +71,18 @@ fn card_corner() -> Vec2 {
 
 fn pixel_of(event: PointerEvent) -> Vec2 { vec2(F32(event.x), F32(event.y)) }
 
+fn press_pointer(event: PointerEvent) {
+  @pointers.press(event)
+  @slack_left = 0.0
+}
+
 fn move_pointer(event: PointerEvent) {
-  if @pointers.move(event) is some(motion) { world.steer(motion) }
+  if @pointers.move(event) is some(motion) {
+    distance = motion.dx.hypot(motion.dy)
+    @slack_left = if motion.pointer_count > 1 { pinch_slack } else { @slack_left - distance }
+    if @slack_left > 0.0 { world.zoom(motion) } else { world.steer(motion) }
+  }
+
   world.hover(if event.touch { none } else { pixel_of(event) })
 }
 
@@ -95,7 +109,7 @@ fn press_key(event: KeyEvent) {
     @sight = (@sight + direction * sight_step / frame).map(saturate)
     world.hover(@sight * frame)
   } else if gestures.key(event, F64(frame.x), F64(frame.y)) is some(motion) {
-    world.steer(motion)
+    if direction_of(event.key) is none { world.zoom(motion) } else { world.steer(motion) }
   }
 }
 
@@ -106,12 +120,12 @@ pub view Stage() {
     tabindex="0"
     class.over-water={world.hovered is not none}
     on.mount={@screen = element}
-    on.pointerdown={if event.button == 0 { @pointers.press(event) }}
+    on.pointerdown={if event.button == 0 { press_pointer(event) }}
     on.pointermove={move_pointer(event)}
     on.pointerup={if @pointers.lift(event) { world.touch(pixel_of(event)) }}
     on.pointercancel={@pointers.cancel(event)}
     on.pointerleave={world.hover(none)}
-    on.wheel.prevent={world.steer(gestures.wheel(event, always_zooms: true))}
+    on.wheel.prevent={world.zoom(gestures.wheel(event, always_zooms: true))}
     on.keydown={press_key(event)}
     on.blur={world.hover(none)}
   ></canvas>

@@ -125,6 +125,15 @@ pub fn steer(motion: Motion) {
   @camera.steer(motion)
 }
 
+// A zoom doesn't let go of a fish that the camera is following.
+pub fn zoom(motion: Motion) {
+  if not @is_steered and @followed_body is some(body) {
+    @camera.zoom_on(body.at, motion.scale)
+  } else {
+    steer(motion)
+  }
+}
+
 pub fn hover(pixel: Vec2?) { @pointer = pixel }
 
 pub fn touch(pixel: Vec2) {

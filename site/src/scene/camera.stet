@@ -26,6 +26,7 @@ pub type Camera {
   zoom: Zoom = Zoom(),
   shift: Vec2 = Vec2.zero(),
   seconds_to_arrive: F64 = 0.0,
+  chosen_scale: F64? = none,
 }
 
 pub fn Camera.new() -> Camera { Camera {} }
@@ -66,12 +67,22 @@ pub fn Camera.glide_to_overview(edit self, seconds: F64) {
   @glide(@looking_at(map_size / 2, @fit()), seconds)
 }
 
-// Call this before following a fish that may be far away, so that the camera doesn't jump to her.
-pub fn Camera.set_off(edit self) { @seconds_to_arrive = approach_seconds }
+// Call this as following begins. The camera then glides to her, and to the usual closeness.
+pub fn Camera.set_off(edit self) {
+  (@seconds_to_arrive, @chosen_scale) = (approach_seconds, none)
+}
+
+// Zooms about the fish that's being followed, and follows her at that closeness from now on.
+pub fn Camera.zoom_on(edit self, fish: Vec2, factor: F64) {
+  pixel = (@to_pixel(fish) - @shift).to_f64()
+  @move(Motion { x: pixel.x, y: pixel.y, scale: factor })
+  @chosen_scale = @zoom.scale
+}
 
 // The camera trails after a fish, but once it has arrived it never lets her ring out of sight.
 pub fn Camera.follow(edit self, fish: Vec2, seconds: F64) {
-  var goal = @looking_at(fish, min(@frame.x, @frame.y) / close_up_span)
+  usual = min(@frame.x, @frame.y) / close_up_span
+  var goal = @looking_at(fish, @chosen_scale.map(scale => @fit() * F32(scale)) else usual)
   goal.shift = goal.way_to_clear(fish, usual_clearance)
   @glide(goal, seconds)
 

@@ -27,13 +27,16 @@ fn Camera.shows_ring_at(self, fish: Vec2) -> Bool {
     and (least.x > @card_corner.x or least.y > @card_corner.y)
 }
 
-test "a fish is in sight half a second after she's picked, wherever she then goes" (seed: Int) {
+test "a fish is in sight half a second after she's picked, at any zoom, wherever she goes" (
+  seed: Int,
+) {
   var rng = random.new(seed)
   var camera = any_camera(edit rng), fish = anywhere(edit rng)
   camera.set_off()
   for frame in 1..=300 {
     if rng.below(30) == 0 { fish = anywhere(edit rng) }
     if rng.below(10) == 0 { camera.retell(edit rng) }
+    if rng.below(30) == 0 { camera.zoom_on(fish, 0.2 + rng.float() * 3.0) }
     camera.follow(fish, 1.0 / 60.0)
     expect frame < 30 or camera.shows_ring_at(fish)
   }
