@@ -42,7 +42,7 @@ The world has already run for 70 seconds when the page opens, seasons and all, s
 - **Touch the river to drop a log,** and touch the log to lift it out. A touch between two close logs lifts the nearer. There are twelve. A log costs a leap but leaves slack water below it, so it helps just above rapids and hinders elsewhere. In the pool below a fork it lodges at the top and churns the two scents together, and the fish have to guess. Where streams overlap at a junction, a touch goes to the widest.
 - **Put back the logs** after a flood, with the button beside the logs in hand. It counts those astray, and works by pointer or keyboard, even while paused.
 - **Open a gate** to send 55% of a stream down a side channel. That makes a new fork and a new blend, eases the stream that it drains, and hardens the one that it swells. When you shut it, adults fall back out of the channel, and any eggs or fry that are left dry die, however soon the water is back. Its button says whether it's shut, open, or open but too low to run.
-- **Pick a run** in the bar to follow one family through its generations. You see the fish's fat and what it smelled at each bank, and the river shows only the dyes that it remembers. The camera keeps her, her eggs or her young in the picture and clear of the card, and looks past the map's edge if it has to. After a zoom, it goes on following at the closeness that you chose.
+- **Pick a run** in the bar to follow one family through its generations. You see the fish's fat and what it smelled at each bank, and the river shows only the dyes that it remembers. The camera keeps her, her eggs or her young in the picture and clear of the card, and looks past the map's edge if it has to. After a zoom, it goes on following at the closeness that you chose. A drag or an arrow lets go of her, and the card then offers "Find her", which follows the same family again at the usual closeness, even while paused.
 - **Scroll, pinch or drag** to look around, and pause or hurry time. Nothing is saved, so a reload starts afresh.
 - **With a keyboard,** Tab to the river. Shift and the arrows move a ring, and Enter touches the river there. The arrows alone pan, and + and - zoom. A gate is out of sight while the middle of its button is outside the picture or under the card. Tab then skips it, and no key works it, even if it has the focus.
 

@@ -42,8 +42,8 @@ canvas:focus-visible ~ .sight, canvas:focus-visible ~ .keys { display: block; }
 .guide dd { margin: 0 0 0.8rem; }
 
 .story { position: absolute; top: 0.8rem; left: 0.8rem; width: min(23rem, 100% - 1.6rem); padding: 0.6rem 1rem 0.9rem; border: 1px solid var(--edge); border-radius: 0.7rem; background: var(--glass); }
-.story header { display: flex; justify-content: space-between; align-items: center; }
-.story h2 { margin: 0; font: italic 1.3rem var(--font-heading); }
+.story header { display: flex; gap: 0.4rem; align-items: center; }
+.story h2 { margin: 0 auto 0 0; font: italic 1.3rem var(--font-heading); }
 .story .doing { margin: 0.2rem 0 0.5rem; color: #ffe3b0; }
 .story dl { display: grid; grid-template-columns: 5.2rem 1fr; gap: 0.2rem 0.4rem; margin: 0; }
 .story dd { display: flex; align-items: center; gap: 0.5rem; margin: 0; font-variant-numeric: tabular-nums; }

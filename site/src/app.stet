@@ -3,6 +3,7 @@ import widgets/dialog { Dialog }
 import widgets/toasts
 import ./ledger { Ledger }
 import ./rules/river
+import ./rules/valley
 import ./stage { Stage }
 import ./story { Story }
 import ./world
@@ -25,6 +26,10 @@ claim before world.toggle(gate) {
 }
 
 claim never uses river.River.toggle except [world.toggle]
+
+// Only the clock moves the fish on, so no way of looking at them does.
+claim never uses valley.Valley.tick except [valley.Valley.new, world.pass_time]
+claim never uses world.pass_time except [stage.play]
 
 view Page() {
   <main class="dark">

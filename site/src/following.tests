@@ -244,3 +244,67 @@ test "any run of zooms keeps her in sight, at the closeness where the last one l
 
   expect limits_met.size == 2
 }
+
+fn drag(tab: BrowserTab) {
+  y = tab.bounding_box(canvas).height - 20.0
+  tab.point_at(canvas, 200.0, y)
+  tab.pointer_down()
+  tab.point_at(canvas, 140.0, y - 30.0)
+  tab.pointer_up()
+}
+
+test "a drag lets go of her, and Find her follows the same family again, even while paused" {
+  set_time_limit(48m)
+  var visit = watch_cedar_dig(1280, 800)
+  usual = pixels_per_unit(visit.tab)
+  expect not visit.tab.is_visible("Find her")
+  drag(visit.tab)
+  zoom(visit.tab, :wheel, true)
+  left_at = pin_of(visit.tab, :cedar)
+  visit.play_until(56)
+  expect pin_of(visit.tab, :cedar) == left_at
+  expect not is_inside(visit.ring(), visit.tab.bounding_box(canvas))
+
+  visit.set_pace(:paused)
+  visit.tab.click("Find her")
+  visit.play(19)
+  visit.expect_ring_drawn()
+  expect visit.tab.is_visible("Generation 1") and visit.tab.has_text(css(".doing"), "Her young")
+  expect not visit.tab.is_visible("Find her") and is_about(pixels_per_unit(visit.tab), usual)
+}
+
+test "an arrow or a finger lets go of her too, keys can find her, and the world isn't changed" {
+  set_time_limit(48m)
+  var visit = Visit(320, 550)
+  tab = copy visit.tab
+  visit.pick(:moss)
+  visit.play_until(5)
+  visit.set_pace(:paused)
+  (usual, before, card_before) = (pixels_per_unit(tab), tab.screen(), tab.bounding_box(card))
+  zoom(tab, :keys, true)
+  tab.press("down")
+  expect tab.bounding_box(card) == card_before
+  looking.work_by_keys(tab, "Find her")
+  expect tab.is_focused(card)
+  visit.play(20)
+  visit.expect_in_sight()
+  expect is_about(pixels_per_unit(tab), usual)
+
+  // The finger that's left from a pinch goes on to drag.
+  tab.finger_down(canvas, 100.0, 340.0)
+  tab.finger_down(canvas, 200.0, 340.0, finger: 2)
+  tab.finger_move(canvas, 230.0, 340.0, finger: 2)
+  tab.finger_up(finger: 2)
+  expect not tab.is_visible("Find her")
+  tab.finger_move(canvas, 140.0, 340.0)
+  tab.finger_up()
+  tab.click("Find her")
+  expect tab.screen() == before
+
+  // Picking a run takes hold again, of its next fish to climb.
+  drag(tab)
+  visit.pick(:moss)
+  visit.play(20)
+  visit.expect_in_sight()
+  expect not tab.is_visible("Find her")
+}

@@ -9,10 +9,14 @@ import ./rules/valley { most_fat }
 import ./swatch { Swatch }
 import ./world
 
+// The card has a tabindex so that it takes the focus when "Find her" goes.
 pub view Story(life: Life) {
-  <aside class="story" aria-label="The fish that you're following">
+  <aside class="story" aria-label="The fish that you're following" tabindex="-1">
     <header>
       <h2>"Generation {life.generation}"</h2>
+      if world.is_let_go {
+        <button class="small" on.click={world.find_her()}>"Find her"</button>
+      }
       <button
         class="ghost icon small"
         aria-label="Stop following"

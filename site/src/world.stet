@@ -42,6 +42,7 @@ var is_steered = false
 
 pub live followed = if @followed_id is some(id) { @valley.find(id) } else { none }
 live followed_body = if @followed is some(life) { @bodies.body_of(life) } else { none }
+pub live is_let_go = @is_steered and @followed_body is not none
 
 pub live hovered = if @pointer is some(pixel) {
   timber.target_at(@logs, @camera.to_map(pixel))
@@ -106,7 +107,12 @@ pub fn aim_camera(seconds: F64) {
 }
 
 pub fn follow(run: Run) {
-  (@followed_id, @is_steered) = (run.next_to_climb(@valley.lives)?.id, false)
+  @followed_id = run.next_to_climb(@valley.lives)?.id
+  find_her()
+}
+
+pub fn find_her() {
+  @is_steered = false
   @camera.set_off()
 }
 
