@@ -1,0 +1,27 @@
+// "Things to try", which needs no GPU.
+import test_tabs { BrowserTab, css, open_tab }
+import ./looking { is_inside }
+
+with test_tabs
+
+fn can_see(tab: BrowserTab, words: Str) -> Bool {
+  is_inside(tab.bounding_box(css("dialog *", text: words)), tab.bounding_box(css("dialog")))
+}
+
+fn is_at_title(tab: BrowserTab) -> Bool {
+  can_see(tab, "Things to try") and can_see(tab, "Calm the rapids")
+}
+
+test "the guide opens at its title, and again after it's been read to the end" {
+  tab = open_tab("/")
+  for (width, height) in [(390, 664), (844, 390), (1366, 657)] {
+    tab.resize(width, height)
+    for _ in 0..2 {
+      tab.click("Things to try")
+      expect is_at_title(tab) and not can_see(tab, "Back to the river")
+      tab.scroll_by(css("dialog"), 0.0, 2000.0)
+      expect can_see(tab, "Look closer") and can_see(tab, "Back to the river")
+      tab.click("Back to the river")
+    }
+  }
+}
