@@ -1,4 +1,5 @@
 // "Things to try", which needs no GPU.
+import random
 import test_tabs { BrowserTab, css, open_tab }
 import ./looking { is_inside }
 
@@ -23,5 +24,21 @@ test "the guide opens at its title, and again after it's been read to the end" {
       expect can_see(tab, "Look closer") and can_see(tab, "Back to the river")
       tab.click("Back to the river")
     }
+  }
+}
+
+test "in any window, keys alone open the guide at its title, read it to the end and close it" {
+  tab = open_tab("/")
+  var rng = random.new(1)
+  for _ in 0..20 {
+    (width, height) = looking.any_window(edit rng)
+    tab.resize(width, height)
+    looking.work_by_keys(tab, "Things to try")
+    expect is_at_title(tab) and not tab.overflows_horizontally(css("dialog"))
+    expect is_inside(tab.bounding_box(css("dialog")), tab.bounding_box(css("main")))
+    looking.tab_to(tab, "Back to the river")
+    expect can_see(tab, "Look closer") and can_see(tab, "Back to the river")
+    tab.press("enter")
+    expect tab.count(css("dialog")) == 0 and tab.is_focused("Things to try")
   }
 }
