@@ -37,6 +37,7 @@ canvas:focus-visible ~ .sight, canvas:focus-visible ~ .keys { display: block; }
 .heading h1 { margin: 0; font: italic 2.2rem/1.15 var(--font-heading); }
 .heading p { margin: 0.4rem 0 0.2rem; }
 .heading button { pointer-events: auto; }
+dialog h2:focus { outline: none; }
 .guide { display: block; }
 .guide dt { font-weight: 600; color: #ffe3b0; }
 .guide dd { margin: 0 0 0.8rem; }

@@ -55,9 +55,10 @@ view Heading() {
   if @shows_guide { <Guide on.close={@shows_guide = false}/> }
 }
 
+// The title takes the focus, since a dialog would otherwise scroll to its first button.
 view Guide(on.close) {
   <Dialog aria-label="Things to try" on.close={on.close()}>
-    <h2>"Things to try"</h2>
+    <h2 tabindex="-1" autofocus>"Things to try"</h2>
     <dl class="guide">
       <dt>"Calm the rapids"</dt>
       <dd>

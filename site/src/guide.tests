@@ -36,8 +36,9 @@ test "in any window, keys alone open the guide at its title, read it to the end 
     looking.work_by_keys(tab, "Things to try")
     expect is_at_title(tab) and not tab.overflows_horizontally(css("dialog"))
     expect is_inside(tab.bounding_box(css("dialog")), tab.bounding_box(css("main")))
-    looking.tab_to(tab, "Back to the river")
+    tab.press("end")
     expect can_see(tab, "Look closer") and can_see(tab, "Back to the river")
+    looking.tab_to(tab, "Back to the river")
     tab.press("enter")
     expect tab.count(css("dialog")) == 0 and tab.is_focused("Things to try")
   }
