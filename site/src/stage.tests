@@ -167,18 +167,24 @@ fn expect_whole_river(tab: BrowserTab) {
   }
 }
 
+const windows: List<(Int, Int)> = [
+  (320, 568), (375, 553), (390, 800), (844, 390), (820, 1100), (1280, 800), (1366, 657),
+]
+
 test "the opening view has the whole river, and no label covers another, even on a phone" {
   set_time_limit(48m)
   tab = open_unseen()
   for gate in Gate.all { tab.click("{gate.label}: Shut") }
+  wait(100ms)
 
   // The labels are largest while the Snow gate is too low, and then the Heather gate.
-  for time in [0s, 36s, 76s] {
+  for (time, heather) in [(0s, "101%"), (37200ms, "260%"), (74800ms, "30%")] {
     hurry(tab, time)
+    expect tab.texts(css(".spring-name.heather small")) == [heather]
     expect tab.count(css(".gate.too_low")) == if time == 0s { 0 } else { 1 }
-    for (width, height) in [(390, 800), (844, 390), (1280, 800)] {
+    for (width, height) in windows {
       tab.resize(width, height)
-      wait(1s)
+      wait(100ms)
       expect_whole_river(tab)
     }
   }
