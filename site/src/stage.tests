@@ -149,11 +149,12 @@ test "keys reach and work just the gates that are in sight, in any window and an
 fn expect_whole_river(tab: BrowserTab) {
   picture = tab.bounding_box(canvas)
   labels = tab.bounding_boxes(css(".spring-name, .gate"))
+  heading = tab.bounding_boxes(css(".heading > *"))
   expect labels.size == 10
   for index, label in labels {
     expect is_inside(label, picture)
     expect not labels[..index].any(other => other.overlaps(label))
-    expect not tab.bounding_boxes(css(".heading > *")).any(words => words.overlaps(label))
+    expect not heading.any(words => words.overlaps(label))
   }
 
   sources = Reach.all.filter(reach => reach.head() is :spring(_))
@@ -161,7 +162,7 @@ fn expect_whole_river(tab: BrowserTab) {
     + Gate.all.map(gate => timber.gate_station(gate).at)
     + [vec2(3, 54)]
   for point in sights {
-    (x, y) = looking.pixel_of(tab, point)
+    (x, y) = looking.pixel_in(picture, point)
     dot = BoundingBox { x: x - 2.0, y: y - 2.0, width: 4.0, height: 4.0 }
     expect is_inside(dot, picture) and not labels.any(label => label.overlaps(dot))
   }
@@ -171,9 +172,10 @@ const windows: List<(Int, Int)> = [
   (320, 568), (375, 553), (390, 800), (844, 390), (820, 1100), (1280, 800), (1366, 657),
 ]
 
-test "the opening view has the whole river, and no label covers another, even on a phone" {
+test "the opening view has the whole river, and no label is cut or covered, in any window" {
   set_time_limit(48m)
   tab = open_unseen()
+  var rng = random.new(1)
   for gate in Gate.all { tab.click("{gate.label}: Shut") }
   wait(100ms)
 
@@ -182,7 +184,7 @@ test "the opening view has the whole river, and no label covers another, even on
     hurry(tab, time)
     expect tab.texts(css(".spring-name.heather small")) == [heather]
     expect tab.count(css(".gate.too_low")) == if time == 0s { 0 } else { 1 }
-    for (width, height) in windows {
+    for (width, height) in List.filled_by(40, _ => looking.any_window(edit rng)) + windows {
       tab.resize(width, height)
       wait(100ms)
       expect_whole_river(tab)
