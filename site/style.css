@@ -34,9 +34,10 @@ canvas:focus-visible ~ .sight, canvas:focus-visible ~ .keys { display: block; }
 .spring-name small { display: block; font: 600 0.8rem/1 var(--font-sans); font-variant-numeric: tabular-nums; color: inherit; }
 
 .heading { position: absolute; top: 0; left: 0; width: min(32rem, 100%); padding: 1.2rem 7rem 5rem 1.5rem; color: #f2ecdd; text-shadow: var(--halo); pointer-events: none; background: radial-gradient(farthest-side at 0 0, rgb(6 13 20 / 0.85) 45%, transparent); }
-.heading h1 { margin: 0; font: italic 2.2rem/1.15 var(--font-heading); }
+.heading h1 { width: fit-content; margin: 0; font: italic 2.2rem/1.15 var(--font-heading); }
 .heading p { margin: 0.4rem 0 0.2rem; }
 .heading button { pointer-events: auto; }
+dialog .introduction { display: none; }
 dialog h2:focus { outline: none; }
 .guide { display: block; }
 .guide dt { font-weight: 600; color: #ffe3b0; }
@@ -101,11 +102,22 @@ main:has(canvas:focus-visible) { --hint-height: 4.5rem; }
   .endings, .logs { grid-column: 1 / -1; }
 }
 
-/* On a phone the labels are large beside the river, so each is moved to clear ground. */
-@media (max-width: 800px), (max-height: 520px) {
+/* In a narrow window the introduction needs the space above the map, which is 57vw high. */
+@media (max-width: 800px) and (max-height: calc(480px + 57vw)), (max-height: 520px) {
+  .heading .introduction { display: none; }
+  dialog .introduction { display: block; }
+}
+
+/* On a smaller map, the Heather gate's button grows away from Slate's name. */
+@media (max-width: 1100px), (max-height: 760px) {
+  .gate.heather { translate: -1.2rem -50%; }
+}
+
+/* On a phone or a tablet the labels are large beside the river, so each is moved to clear ground. */
+@media (max-width: 1020px), (max-height: 640px) {
   .spring-name { padding: 0 0.25em; border-radius: 0.25rem; font-size: 0.8rem; line-height: 1.1; }
   .spring-name small { display: inline; font-size: 0.7rem; }
-  .spring-name.cedar { translate: calc(-100% - 0.9rem) -65%; }
+  .spring-name.cedar { translate: calc(-100% - 1.4rem) -65%; }
   .spring-name.snow { translate: -65% -150%; }
   .spring-name.iron { translate: -88% -150%; }
   .spring-name.moss { translate: -80% 50%; }
@@ -118,9 +130,14 @@ main:has(canvas:focus-visible) { --hint-height: 4.5rem; }
   .gate.heather { translate: -50% -25%; }
 }
 
+@media (max-width: 380px) {
+  .spring-name:is(.snow, .heather) small { display: block; }
+  .spring-name.snow { translate: -60% -125%; }
+  .spring-name.heather { translate: -65% 25%; }
+}
+
 @media (max-height: 520px) {
   :root { --ledger-height: 5.6rem; }
-  .heading p { display: none; }
   .ledger { grid-template: auto 1fr / minmax(0, 1fr) auto minmax(0, 1.15fr) auto; }
   .runs { flex-wrap: nowrap; height: auto; }
   .ledger p { overflow: hidden; font-size: 0.7rem; }

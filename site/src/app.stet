@@ -47,18 +47,24 @@ view Heading() {
 
   <header class="heading">
     <h1>"The Smell of Home"</h1>
-    <p>
-      "Each salmon wears the scent that it's looking for. Touch the river to drop a log, open a gate to send a scent astray, or pick a fish below to follow."
-    </p>
+    <Introduction/>
     <button class="link" on.click={@shows_guide = true}>"Things to try"</button>
   </header>
   if @shows_guide { <Guide on.close={@shows_guide = false}/> }
+}
+
+// The style sheet shows this in the heading if there's room, and otherwise in the guide.
+view Introduction() {
+  <p class="introduction">
+    "Each salmon wears the scent that it's looking for. Touch the river to drop a log, open a gate to send a scent astray, or pick a fish below to follow."
+  </p>
 }
 
 // The title takes the focus, since a dialog would otherwise scroll to its first button.
 view Guide(on.close) {
   <Dialog aria-label="Things to try" on.close={on.close()}>
     <h2 tabindex="-1" autofocus>"Things to try"</h2>
+    <Introduction/>
     <dl class="guide">
       <dt>"Calm the rapids"</dt>
       <dd>

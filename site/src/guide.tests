@@ -43,3 +43,15 @@ test "in any window, keys alone open the guide at its title, read it to the end 
     expect tab.count(css("dialog")) == 0 and tab.is_focused("Things to try")
   }
 }
+
+test "the introduction is in the heading, or in a small window in the guide" {
+  tab = open_tab("/")
+  tab.click("Things to try")
+  for (width, height, is_small) in [
+    (375, 553, true), (844, 390, true), (390, 800, false), (1366, 657, false),
+  ] {
+    tab.resize(width, height)
+    expect tab.is_visible(css("dialog .introduction")) == is_small
+    expect tab.is_visible(css(".heading .introduction")) != is_small
+  }
+}

@@ -168,6 +168,9 @@ fn expect_whole_river(tab: BrowserTab) {
   }
 }
 
+// The tightest that each of the style sheet's layouts gets.
+const tight_windows: List<(Int, Int)> = [(320, 550), (320, 663), (381, 550), (801, 550), (1020, 1100), (1021, 641), (1101, 761)]
+
 const windows: List<(Int, Int)> = [
   (320, 568), (375, 553), (390, 800), (844, 390), (820, 1100), (1280, 800), (1366, 657),
 ]
@@ -184,7 +187,8 @@ test "the opening view has the whole river, and no label is cut or covered, in a
     hurry(tab, time)
     expect tab.texts(css(".spring-name.heather small")) == [heather]
     expect tab.count(css(".gate.too_low")) == if time == 0s { 0 } else { 1 }
-    for (width, height) in List.filled_by(40, _ => looking.any_window(edit rng)) + windows {
+    drawn = List.filled_by(40, _ => looking.any_window(edit rng))
+    for (width, height) in drawn + windows + tight_windows {
       tab.resize(width, height)
       wait(100ms)
       expect_whole_river(tab)
