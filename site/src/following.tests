@@ -86,10 +86,10 @@ fn Visit.ring(self) -> BoundingBox {
   BoundingBox { x: corner.x, y: corner.y, width, height: width }
 }
 
-fn Visit.expect_in_sight(self) {
-  ring = @ring()
-  expect is_inside(ring, @tab.bounding_box(canvas))
-  expect not ring.overlaps(@tab.bounding_box(card))
+fn Visit.expect_in_sight(self, clear_of: Str = ".story, .spring-name") {
+  (ring, boxes) = (@ring(), @tab.bounding_boxes(css("canvas, {clear_of}")))
+  expect boxes.size > 1 and is_inside(ring, boxes[0])
+  expect not boxes[1..].any(box => box.overlaps(ring))
 }
 
 // This takes a frame, and finds the ring's top and bottom in the picture itself.
@@ -236,7 +236,7 @@ test "any run of zooms keeps her in sight, at the closeness where the last one l
 
     for _ in 0..4 {
       visit.play(1)
-      visit.expect_in_sight()
+      visit.expect_in_sight(clear_of: ".story")
     }
 
     expect is_about(pixels_per_unit(visit.tab), chosen)
