@@ -31,6 +31,7 @@ canvas:focus-visible ~ .sight, canvas:focus-visible ~ .keys { display: block; }
 /* A name has its own dark ground, since the land below it may be snow. */
 .spring-name { position: absolute; translate: -0.3em -50%; padding: 0 0.3em 0.25em; border-radius: 0.4rem; font: italic 1.05rem var(--font-heading); color: #f2ecdd; background: var(--glass); pointer-events: none; white-space: nowrap; }
 .spring-name.iron { translate: -60% -125%; }
+.stage .spring-name.close-up { translate: 0 -50%; }
 .spring-name small { display: block; font: 600 0.8rem/1 var(--font-sans); font-variant-numeric: tabular-nums; color: inherit; }
 
 .heading { position: absolute; top: 0; left: 0; width: min(32rem, 100%); padding: 1.2rem 7rem 5rem 1.5rem; color: #f2ecdd; text-shadow: var(--halo); pointer-events: none; background: radial-gradient(farthest-side at 0 0, rgb(6 13 20 / 0.85) 45%, transparent); }

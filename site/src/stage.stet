@@ -145,11 +145,14 @@ view Sight() {
   </p>
 }
 
+// While a fish is followed from close by, each name stands past its spring, where she never goes.
 view SpringNames() {
+  live is_close_up = world.followed is not none and world.camera.pixels_per_unit() > 6
+
   for reach in Reach.all {
     :spring(dye) = reach.head() else continue
     at = world.camera.to_pixel(course.station(reach, 0).at + vec2(3.2, 0))
-    <span class="spring-name {dye.name}" style.left="{at.x}px" style.top="{at.y}px">
+    <span class="spring-name {dye.name}" class.close-up={@is_close_up} style.left="{at.x}px" style.top="{at.y}px">
       "{dye.label} "<small>"{springs.percent_at(dye, world.valley.now)}%"</small>
     </span>
   }

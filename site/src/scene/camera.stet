@@ -34,7 +34,7 @@ pub fn Camera.new() -> Camera { Camera {} }
 // The pixels to a unit at which the whole map just fits.
 fn Camera.fit(self) -> F32 { min(@frame.x / map_size.x, @frame.y / map_size.y) }
 
-fn Camera.pixels_per_unit(self) -> F32 { @fit() * F32(@zoom.scale) }
+pub fn Camera.pixels_per_unit(self) -> F32 { @fit() * F32(@zoom.scale) }
 
 fn Camera.middle(self) -> Vec2 { vec2(F32(@zoom.x), F32(@zoom.y)) * map_size }
 
