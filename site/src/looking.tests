@@ -61,7 +61,9 @@ pub fn skip(tab: BrowserTab, time: Duration) {
 }
 
 // Where a point of the map is on the canvas, while all 176 by 100 units of it are in view.
-pub fn pixel_of(tab: BrowserTab, point: Vec2) -> (F64, F64) { pixel_in(tab.bounding_box(canvas), point) }
+pub fn pixel_of(tab: BrowserTab, point: Vec2) -> (F64, F64) {
+  pixel_in(tab.bounding_box(canvas), point)
+}
 
 pub fn pixel_in(box: BoundingBox, point: Vec2) -> (F64, F64) {
   scale = min(box.width / 176.0, box.height / 100.0)

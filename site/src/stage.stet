@@ -19,6 +19,9 @@ const sight_step = 6
 // Fingers seldom lift together, so the last one of a pinch has to go this far to make a drag.
 const pinch_slack = 24.0
 
+// A view is a close-up if it has more pixels than this to a unit of the map.
+const close_up_scale = 6
+
 var screen: HTMLCanvasElement? = none
 var has_gpu: Bool? = none
 var pointers = gestures.Pointers()
@@ -147,12 +150,17 @@ view Sight() {
 
 // While a fish is followed from close by, each name stands past its spring, where she never goes.
 view SpringNames() {
-  live is_close_up = world.followed is not none and world.camera.pixels_per_unit() > 6
+  live is_close_up = world.followed is not none and world.camera.pixels_per_unit() > close_up_scale
 
   for reach in Reach.all {
     :spring(dye) = reach.head() else continue
     at = world.camera.to_pixel(course.station(reach, 0).at + vec2(3.2, 0))
-    <span class="spring-name {dye.name}" class.close-up={@is_close_up} style.left="{at.x}px" style.top="{at.y}px">
+    <span
+      class="spring-name {dye.name}"
+      class.close-up={@is_close_up}
+      style.left="{at.x}px"
+      style.top="{at.y}px"
+    >
       "{dye.label} "<small>"{springs.percent_at(dye, world.valley.now)}%"</small>
     </span>
   }

@@ -169,7 +169,9 @@ fn expect_whole_river(tab: BrowserTab) {
 }
 
 // The tightest that each of the style sheet's layouts gets.
-const tight_windows: List<(Int, Int)> = [(320, 550), (320, 663), (381, 550), (801, 550), (1020, 1100), (1021, 641), (1101, 761)]
+const tight_windows: List<(Int, Int)> = [
+  (320, 550), (320, 663), (381, 550), (801, 550), (1020, 1100), (1021, 641), (1101, 761),
+]
 
 const windows: List<(Int, Int)> = [
   (320, 568), (375, 553), (390, 800), (844, 390), (820, 1100), (1280, 800), (1366, 657),

@@ -49,7 +49,8 @@ pub fn Camera.to_pixel(self, point: Vec2) -> Vec2 {
   (point - @shown().top_left) * @pixels_per_unit()
 }
 
-// The view goes on from where it is, and can't be taken any further past the map's edges.
+// The view goes on from where it is. `zoom` takes over as much of the shift as the map's edges
+// allow, and the rest can only shrink, so the viewer can't go any further past them.
 pub fn Camera.steer(edit self, motion: Motion) {
   (to, moved) = (vec2(F32(motion.x), F32(motion.y)), vec2(F32(motion.dx), F32(motion.dy)))
   (held, most) = (@to_map(to - moved), @shift * F32(min(motion.scale, 1.0)))
