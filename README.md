@@ -4,7 +4,7 @@ Six springs each dye their water, and the dyes wind together on the way to the s
 
     stet run     # serves it at http://127.0.0.1:8080, for a browser that has WebGPU
     stet prove
-    stet test    # can take twenty minutes, since the picture is drawn in software
+    stet test    # can take half an hour, since the picture is drawn in software
 
 ## The year
 

@@ -454,6 +454,9 @@ test "all that a pointer can do, keys alone can do" {
   tab.press("right")
   expect zoomed_x > x + 5.0 and landmark(tab).0 < zoomed_x - 50.0
 
+  // That left the Snow gate above the picture, where Tab skips it.
+  expect not tab.bounding_box("Snow channel: Shut").overlaps(tab.bounding_box(looking.canvas))
+  for _ in 0..3 { tab.press("up") }
   work_by_keys(tab, "Snow channel: Shut")
   expect tab.is_visible("Snow channel: Open")
   work_by_keys(tab, "Things to try")
