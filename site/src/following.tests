@@ -308,3 +308,37 @@ test "an arrow or a finger lets go of her too, keys can find her, and the world 
   visit.expect_in_sight()
   expect not tab.is_visible("Find her")
 }
+
+// The pixels by which the camera has moved either of two springs from where they were.
+fn distance_from(pins: [Vec2], tab: BrowserTab) -> F32 {
+  max((pin_of(tab, :cedar) - pins[0]).length(), (pin_of(tab, :slate) - pins[1]).length())
+}
+
+test "0 shows the whole river without letting go of her, and so does Stop following" {
+  set_time_limit(48m)
+  tab = open_unseen()
+  tab.resize(1280, 800)
+  tab.click("Pause")
+  wait(100ms)
+  opening = [pin_of(tab, :cedar), pin_of(tab, :slate)]
+  tab.focus(canvas)
+  for key in ["+", "+", "right"] { tab.press(key) }
+  expect distance_from(opening, tab) > 100
+  tab.press("0")
+  expect distance_from(opening, tab) < 0.01
+
+  tab.click("Follow a fish from Moss")
+  wait(3s)
+  tab.press_in(canvas, "0")
+  wait(3s)
+  picture = tab.bounding_box(canvas)
+  expect tab.bounding_boxes(css(".gate")).all(button => is_inside(button, picture))
+  expect is_about(pixels_per_unit(tab), F32(picture.height) / 100)
+  expect tab.is_visible(card) and not tab.is_visible("Find her")
+
+  for key in ["+", "right"] { tab.press(key) }
+  expect tab.is_visible("Find her")
+  tab.click("Stop following")
+  wait(4s)
+  expect distance_from(opening, tab) < 0.01
+}

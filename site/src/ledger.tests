@@ -1,5 +1,5 @@
 import test_tabs { becomes_true, css, role }
-import ./looking { hurry, is_inside, open_unseen }
+import ./looking { hurry, is_inside, open_unseen, opening_time }
 import ./scene/course
 
 with test_tabs
@@ -19,6 +19,20 @@ test "the bar shows how far the year has gone, what comes next, and the logs in 
   (track, mark) = (tab.bounding_box(css(".track")), tab.bounding_box(css(".track span")))
   expect (mark.x + mark.width / 2.0 - track.x - track.width * 0.2).abs() < 1.0
   expect tab.is_visible("11 logs in hand") and tab.count(css(".woodpile .in-hand")) == 11
+}
+
+test "the bar names spring, summer and autumn in turn, and then the second year" {
+  set_time_limit(48m)
+  tab = open_unseen()
+  hurry(tab, 60s - opening_time)
+  expect tab.texts(css(".year p"))
+    == ["Spring, year 1", "Next: Summer lowers the streams, Heather most"]
+  hurry(tab, 100s - 60s)
+  expect tab.texts(css(".year p")) == ["Summer, year 1", "Next: Autumn brings back the usual flows"]
+  hurry(tab, 140s - 100s)
+  expect tab.is_visible("Autumn, year 1")
+  hurry(tab, 152s - 140s)
+  expect tab.is_visible("Autumn, year 2")
 }
 
 test "at 1280 by 800, each of eleven runs has a whole button" {

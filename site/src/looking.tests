@@ -11,6 +11,9 @@ import ./scene/swimmers { Swimmers }
 
 pub const canvas = css("canvas")
 
+// The world's clock shows this once a tab has been opened.
+pub const opening_time = 200ms
+
 // The GPU is drawn in software, so it only draws when a test is about to look.
 pub fn open_world() -> BrowserTab {
   tab = visit_with_gpu()
@@ -42,10 +45,17 @@ pub fn any_window(edit rng: Rng) -> (Int, Int) {
   (width + rng.below(1 + rng.below(1600)), height + rng.below(1 + rng.below(800)))
 }
 
-// Lets this many of the world's seconds go by at fast forward, and pauses. It's a multiple of 0.4.
+// Lets this much of the world's time go by, and pauses. A frame at fast forward is 0.4 s of it, so
+// any tenths that are left over are played at the usual pace.
 pub fn hurry(tab: BrowserTab, time: Duration) {
+  left_over = Duration.from_ms(time.ms() % 400)
   tab.click("Fast forward")
-  wait(time / 4)
+  wait((time - left_over) / 4)
+  if left_over > 0s {
+    tab.click("Play")
+    wait(left_over)
+  }
+
   tab.click("Pause")
 }
 
