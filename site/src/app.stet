@@ -13,19 +13,19 @@ claim before world.touch(_) {
   gestures.Pointers.lift returned true or stage.is_log_key returned true
 }
 
-claim never uses river.River.toggle_log except [world.touch]
-claim never uses river.River.lift except [world.touch]
+claim never uses river.River.touch except [world.touch]
+claim never uses river.River.lift_log except [world.touch]
 
 // No log goes back but by its button.
 claim never uses river.River.put_back except [world.put_back_logs]
 claim never uses world.put_back_logs except [ledger.PutBackButton]
 
 // No key works a gate that's out of sight.
-claim before world.toggle(gate) {
+claim before world.work_gate(gate) {
   stage.is_by_pointer returned true or stage.is_in_sight(gate) returned true
 }
 
-claim never uses river.River.toggle except [world.toggle]
+claim never uses river.River.work_gate except [world.work_gate]
 
 // Only the clock moves the fish on, so no way of looking at them does.
 claim never uses valley.Valley.tick except [valley.Valley.new, world.pass_time]

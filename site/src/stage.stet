@@ -220,7 +220,7 @@ view GateButton(gate: Gate) {
     aria-label="{gate.label}: {words_for(@state)}"
     title="{@verb} the {gate.label}"
     tabindex={if @is_tab_stop { 0 } else { -1 }}
-    on.click={if is_by_pointer(event) or is_in_sight(gate) { world.toggle(gate) }}
+    on.click={if is_by_pointer(event) or is_in_sight(gate) { world.work_gate(gate) }}
   >
     {words_for(@state)}
   </button>

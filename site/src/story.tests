@@ -8,7 +8,7 @@ import ./scene/course
 
 test "the card doesn't say that a fish takes a channel that has since run dry" {
   var waters = River(), rng = random.new(1)
-  waters.toggle(:snow)
+  waters.work_gate(:snow)
   waters.settle()
   var climber = Climber(Fry.hatch(Water { drops: [20, 80, 0, 0, 0, 0] }).grown(9000), edit rng)
   while climber.place.reach != :cedar_lower or climber.search.verdict() is none {
@@ -16,7 +16,7 @@ test "the card doesn't say that a fish takes a channel that has since run dry" {
   }
 
   expect climbing(climber, waters) == "She takes the right arm."
-  waters.toggle(:snow)
+  waters.work_gate(:snow)
   waters.settle()
   expect climbing(climber, waters) == "She swims upstream."
 }
@@ -41,7 +41,7 @@ fn arm_named(climber: Climber, waters: River) -> Reach? {
 
 test "an arm that the card names is the one that she enters, with the gates open or since shut" {
   var open = River(), rng = random.new(1), arms_named = 0
-  for gate in Gate.all { open.toggle(gate) }
+  for gate in Gate.all { open.work_gate(gate) }
   open.settle()
   (rivers, dye) = ([open, River()], each(Dye.all))
 

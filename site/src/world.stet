@@ -145,8 +145,8 @@ pub fn hover(pixel: Vec2?) { @pointer = pixel }
 pub fn touch(pixel: Vec2) {
   target = timber.target_at(@logs, @camera.to_map(pixel)) else return
   match target {
-    :log(number) => @valley.river.lift(number)
-    :bed(place) => @valley.river.toggle_log(place) catch river.NoLogsLeft(_) {
+    :log(number) => @valley.river.lift_log(number)
+    :bed(place) => @valley.river.touch(place) catch river.NoLogsLeft(_) {
       toasts.show("All {river.max_logs} logs are in the river. Touch one to lift it out.")
     }
   }
@@ -177,4 +177,4 @@ fn put_back_message(returned: Int, left: Int) -> Text {
   }
 }
 
-pub fn toggle(gate: Gate) { @valley.river.toggle(gate) }
+pub fn work_gate(gate: Gate) { @valley.river.work_gate(gate) }

@@ -42,7 +42,7 @@ test "fish that hatched in a blend stop where they meet it again" {
 test "however the gates are set, nine in ten well-fed fish find the water that they hatched in" {
   var waters = River()
   for gate in Gate.all {
-    if each(false, true) { waters.toggle(gate) }
+    if each(false, true) { waters.work_gate(gate) }
   }
 
   waters.settle()
@@ -53,7 +53,7 @@ test "however the gates are set, nine in ten well-fed fish find the water that t
 
 test "at every fork, fish that have nothing to go on take each arm about as often" {
   var waters = River(), rng = random.new(1), entries = List.filled(Reach.all.size, 0)
-  for gate in Gate.all { waters.toggle(gate) }
+  for gate in Gate.all { waters.work_gate(gate) }
   waters.settle()
   for _ in 0..2000 {
     var climber = set_out(Water {}, plenty, edit rng)
@@ -71,14 +71,14 @@ test "at every fork, fish that have nothing to go on take each arm about as ofte
 
 test "a log below a fork sends about half the fish up the wrong arm" {
   var waters = River()
-  waters.toggle_log(Reach.north_upper.top())
+  waters.touch(Reach.north_upper.top())
   waters.settle()
   expect 35 <= count_of(run(waters, Water.pure(:snow, 1), plenty), :lost) <= 65
 }
 
 test "fish follow their scent up a side channel" {
   var waters = River(), rng = random.new(1), detours = 0
-  waters.toggle(:snow)
+  waters.work_gate(:snow)
   waters.settle()
   for _ in 0..100 {
     var climber = set_out(Water.pure(:snow, 1), plenty, edit rng)
@@ -95,18 +95,18 @@ test "fish follow their scent up a side channel" {
 test "lean fish settle short of home, unless logs tame the rapids for them" {
   var waters = River()
   expect count_of(run(waters, Water.pure(:iron, 1), 1750), :worn_out) == 100
-  waters.toggle_log(Place { reach: :north_middle, row: 10 })
-  waters.toggle_log(Place { reach: :north_upper, row: 18 })
+  waters.touch(Place { reach: :north_middle, row: 10 })
+  waters.touch(Place { reach: :north_upper, row: 18 })
   expect count_of(run(waters, Water.pure(:iron, 1), 1750), :home) == 100
 }
 
 test "a fish in a channel that's shut backs out of it, and carries on" {
   var waters = River(), rng = random.new(1)
-  waters.toggle(:snow)
+  waters.work_gate(:snow)
   waters.settle()
   var climber = set_out(Water.pure(:cedar, 1), plenty, edit rng)
   climber.place = Place { reach: :snow_channel, row: each(10, 11) }
-  waters.toggle(:snow)
+  waters.work_gate(:snow)
   while climber.activity is not :spawning(_) {
     waters.flow(height_of_autumn)
     climber.advance(waters, edit rng)
@@ -118,14 +118,14 @@ test "a fish in a channel that's shut backs out of it, and carries on" {
 
 test "a pool's log churns the whiffs of a fish that has fallen back into it from a channel" {
   var waters = River(), rng = random.new(1)
-  waters.toggle(:snow)
-  waters.toggle_log(Reach.cedar_lower.top())
+  waters.work_gate(:snow)
+  waters.touch(Reach.cedar_lower.top())
   waters.settle()
   var climber = set_out(Water.pure(:snow, 1), plenty, edit rng)
   climber.place = Reach.snow_channel.top()
 
   // The fish outruns the drought, so both arms still have water when it gets to the fork.
-  waters.toggle(:snow)
+  waters.work_gate(:snow)
   waters.flow(height_of_autumn)
   while climber.activity != :casting { climber.advance(waters, edit rng) }
 
@@ -176,8 +176,8 @@ test "whatever the viewer did, a climb comes to an end" (
   var waters = River(), rng = random.new(seed), now = start.map(tick => Int(tick))
   var climber = set_out(Water.pure(dye, 1), plenty, edit rng)
   for meddling in meddlings {
-    waters.toggle(meddling.gate)
-    waters.toggle_log(meddling.touched) catch river.NoLogsLeft(_) {}
+    waters.work_gate(meddling.gate)
+    waters.touch(meddling.touched) catch river.NoLogsLeft(_) {}
     swim_against(edit climber, edit waters, edit now, meddling.rows, edit rng)
   }
 

@@ -6,7 +6,6 @@ import ./map { Place }
 import ./river { River }
 import ./salmon { Fry, Salmon }
 import ./scent { Scent }
-import ./water { dye_count }
 
 pub const ticks_to_hatch = 720
 

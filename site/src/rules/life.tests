@@ -18,7 +18,7 @@ test "a strong fish's young remember its own stream, and a weak one's remember a
 
 test "a log that's dropped at the river's mouth costs a leap like any other" {
   var waters = River(), life = snow_fish(2000)
-  waters.toggle_log(map.mouth)
+  waters.touch(map.mouth)
   live_until(edit life, waters, stage => stage is :climbing(climber) and climber.place.row == 20)
   :climbing(climber) = life.stage else panic("it should be climbing")
   expect climber.salmon.fat == 2000 - 150 - 9 * 10
@@ -26,7 +26,7 @@ test "a log that's dropped at the river's mouth costs a leap like any other" {
 
 test "a fish leaps a log that has lodged by itself" {
   var waters = River(), life = snow_fish(9000)
-  waters.toggle_log(Reach.north_upper.foot())
+  waters.touch(Reach.north_upper.foot())
   for row in 0..=150 * 6 { waters.flow(row * 10) }
   live_until(
     edit life,
@@ -41,7 +41,7 @@ test "the young remember the water that they hatch in, and not the water that th
   var waters = River(), rng = random.new(1)
   eggs = Stage.eggs(Reach.cedar_lower.foot())
   expect eggs.next(waters, edit rng).memory() == Scent.pure(:cedar)
-  waters.toggle(:snow)
+  waters.work_gate(:snow)
   waters.settle()
   expect eggs.next(waters, edit rng).memory() == Scent { shares: [64, 35, 0, 0, 0, 0] }
 }
@@ -63,22 +63,22 @@ test "fry in a dry channel die, and those in a running one swim on" {
   young = Fry.hatch(Water.pure(:snow, 1))
   fry = Stage.fry(young, Reach.snow_channel.foot())
   expect fry.next(waters, edit rng) == :stranded
-  waters.toggle(:snow)
+  waters.work_gate(:snow)
   waters.settle()
   expect fry.next(waters, edit rng) == :fry(young, Reach.cedar_lower.top())
 }
 
 test "eggs that are left dry die, even if the water is back before they would have hatched" {
   var waters = River(), rng = random.new(1)
-  waters.toggle(:snow)
+  waters.work_gate(:snow)
   waters.settle()
   nest = Reach.snow_channel.top()
   var life = Life { id: 1, generation: 1, stage: :eggs(nest), ticks: ticks_to_hatch }
 
-  waters.toggle(:snow)
+  waters.work_gate(:snow)
   waters.flow(height_of_autumn)
   life.tick(waters, edit rng)
-  waters.toggle(:snow)
+  waters.work_gate(:snow)
   waters.flow(height_of_autumn)
   expect not waters.at(nest).is_dry()
   live_until(edit life, waters, stage => stage is not :eggs(_))

@@ -6,7 +6,7 @@ fn flood_news(drops: [(Int, Place)]) -> List<(Int, News)> {
   for row in 0..300 * 6 {
     waters.flow(row * 10)
     for (seconds, place) in drops {
-      if seconds * 6 == row { waters.toggle_log(place) }
+      if seconds * 6 == row { waters.touch(place) }
     }
 
     for item in watch.update(waters, row * 10) { heard.push(((row + 3) / 6, item)) }

@@ -5,7 +5,7 @@ import ./log_laws {
 }
 import ./map { Gate, Place, Reach }
 import ./springs
-import ./water { Band, Dye, Percent, Water }
+import ./water { Band, Dye, Water }
 import ./water_laws { drops_along, is_balanced }
 
 // At its usual flow, this many drops rise from a spring whenever the water moves on by a row.
@@ -31,6 +31,9 @@ pub const pool_rows = 8
 
 pub const max_logs = 12
 
+// A touch finds a log from this many rows away, in the same reach.
+const touch_rows = 2
+
 // Water takes fewer rows than this to reach the sea by any route.
 const longest_route = 240
 
@@ -40,6 +43,10 @@ pub type Log = in_hand | lodged(Place) | adrift(Place)
 
 pub fn Log.place(self) -> Place? {
   if self is :lodged(place) | :adrift(place) { place } else { none }
+}
+
+fn Log.lodged_place(self) -> Place? {
+  if self is :lodged(place) { place } else { none }
 }
 
 // Each of the twelve logs keeps its number, wherever it is.
@@ -239,7 +246,7 @@ pub fn River.state_of(self, gate: Gate) -> GateState {
   if volume * 100 >= usual_volumes[Int(gate.above)] * low_water { :open } else { :too_low }
 }
 
-pub fn River.toggle(edit self, gate: Gate) {
+pub fn River.work_gate(edit self, gate: Gate) {
   claim every other: Gate { (@is_open(other) != old @is_open(other)) == (other == gate) }
   claim identical(self, River { ..old self, open_gates: @open_gates })
 
@@ -268,8 +275,8 @@ pub fn River.logs_in_hand(self) -> Int {
 
 pub fn River.logs_astray(self) -> Int { @astray_from.count(row => row is not none) }
 
-// Lifts out the nearest log within two rows of a place, or else drops one there.
-pub fn River.toggle_log(edit self, touched: Place) {
+// Lifts out the log that a touch finds, or else drops one.
+pub fn River.touch(edit self, touched: Place) {
   claim if fails { not old @logs.has(:in_hand) and identical(self, old self) }
   claim identical(self, River { ..old self, logs: @logs, astray_from: @astray_from })
 
@@ -297,12 +304,12 @@ pub fn River.toggle_log(edit self, touched: Place) {
   claim if old @log_touched_at(touched) is some(found) { @astray_from[found] is none }
 
   if @log_touched_at(touched) is some(found) {
-    @lift(found)
+    @lift_log(found)
     return
   }
 
   spare = @spare_log() else fail NoLogsLeft {}
-  @drop(spare, lodging_place(touched))
+  @drop_log(spare, lodging_place(touched))
 }
 
 spec fn River.has_fresh_log(self) -> Bool {
@@ -318,7 +325,7 @@ fn River.spare_log(self) -> LogNumber? {
   try @logs.find(:in_hand)
 }
 
-fn River.drop(edit self, number: LogNumber, place: Place) {
+fn River.drop_log(edit self, number: LogNumber, place: Place) {
   proved require place == lodging_place(place) and not @has_log_at(place)
 
   log = @log_left_at(place)
@@ -326,7 +333,7 @@ fn River.drop(edit self, number: LogNumber, place: Place) {
   @astray_from[number] = if log is :adrift(_) { place } else { none }
 }
 
-pub fn River.lift(edit self, number: LogNumber) {
+pub fn River.lift_log(edit self, number: LogNumber) {
   claim identical(self, River { ..old self, logs: @logs, astray_from: @astray_from })
   claim changes_only(old @logs, @logs, number, :in_hand)
   claim @astray_from[number] is none
@@ -342,18 +349,25 @@ spec fn changes_only(before: [Log], after: [Log], number: Int, to: Log) -> Bool 
   }
 }
 
+// The log that a touch would lift.
 pub fn River.log_touched_at(self, place: Place) -> LogNumber? {
-  @log_near(place, _ => true) else @log_near(lodging_place(place), log => log is :lodged(_))
+  @log_beside(place) else @log_in_the_way(place)
 }
 
-fn River.log_near(self, place: Place, is_wanted: fn(Log) -> Bool) -> LogNumber? {
-  var nearest: LogNumber? = none, least = 3
+// A touch lifts a log that's close by, whether it's lodged or adrift.
+fn River.log_beside(self, place: Place) -> LogNumber? { @nearest_log(place, log => log.place()) }
+
+// It also lifts one that's lodged where a new log would land, such as at the top of a touched pool.
+fn River.log_in_the_way(self, place: Place) -> LogNumber? {
+  @nearest_log(lodging_place(place), log => log.lodged_place())
+}
+
+fn River.nearest_log(self, place: Place, place_of: fn(Log) -> Place?) -> LogNumber? {
+  var nearest: LogNumber? = none, least = touch_rows + 1
   for number, log in @logs {
-    at = log.place() else continue
+    at = place_of(log) else continue
     rows = (at.row - place.row).abs()
-    if is_wanted(log) and at.reach == place.reach and rows < least {
-      (nearest, least) = (number, rows)
-    }
+    if at.reach == place.reach and rows < least { (nearest, least) = (number, rows) }
   }
 
   nearest
@@ -393,7 +407,7 @@ pub fn River.put_back(edit self) -> List<LogNumber> {
       }
     }
 
-    @drop(next, row)
+    @drop_log(next, row)
     returned.push(next)
   }
 

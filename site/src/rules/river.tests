@@ -13,7 +13,7 @@ fn effort_through(river: River, reach: Reach) -> Int {
 
 test "every spring's dye reaches the sea, whichever gates are open" {
   var river = River()
-  for gate in each([[], [Gate.long], Gate.all.list()]) { river.toggle(gate) }
+  for gate in each([[], [Gate.long], Gate.all.list()]) { river.work_gate(gate) }
   river.settle()
   expect river.at(map.mouth).whole().drops == [10_000; 6]
 }
@@ -21,11 +21,11 @@ test "every spring's dye reaches the sea, whichever gates are open" {
 test "a gate carries its dye into the next valley until it's shut" {
   var river = River()
   expect river.at(Reach.snow_channel.top()).is_dry()
-  river.toggle(:snow)
+  river.work_gate(:snow)
   river.settle()
   expect river.at(Reach.cedar_lower.foot()).whole().drops == [10_000, 5500, 0, 0, 0, 0]
   expect river.at(Reach.snow_lower.foot()).whole().drops == [0, 4500, 0, 0, 0, 0]
-  river.toggle(:snow)
+  river.work_gate(:snow)
   river.settle()
   expect river == River()
 }
@@ -34,7 +34,7 @@ test "each gate sends 55% of its stream down a channel that's easier than steady
   (gate, stream) =
     each((Gate.snow, 10_000), (Gate.iron, 10_000), (Gate.long, 20_000), (Gate.heather, 10_000))
   var river = River()
-  river.toggle(gate)
+  river.work_gate(gate)
   river.settle()
 
   // Each bank's share of each dye is rounded down, and no gate has more than two dyes.
@@ -45,7 +45,7 @@ test "each gate sends 55% of its stream down a channel that's easier than steady
 test "the banks below a fork smell different, until a log churns them together" {
   var river = River()
   expect (snow_at(river, :left), snow_at(river, :right)) == (90, 9)
-  river.toggle_log(pool)
+  river.touch(pool)
   river.settle()
   expect (snow_at(river, :left), snow_at(river, :right)) == (50, 50)
 }
@@ -53,8 +53,8 @@ test "the banks below a fork smell different, until a log churns them together" 
 test "at every fork, a log in the pool leaves the banks alike in all of the pool's rows" {
   reach = each(Reach.all.filter(reach => reach.head() is :fork(_, _)))
   var river = River()
-  for gate in Gate.all { river.toggle(gate) }
-  river.toggle_log(Place { reach, row: 4 })
+  for gate in Gate.all { river.work_gate(gate) }
+  river.touch(Place { reach, row: 4 })
   river.settle()
   for row in 0..pool_rows {
     band = river.at(Place { reach, row })
@@ -70,16 +70,16 @@ test "at every fork, a log in the pool leaves the banks alike in all of the pool
 test "a log eases the rapids below it, but is only an obstacle in steady water" {
   var river = River()
   expect effort_through(river, :north_middle) == 18 * 10 + 6 * 60
-  river.toggle_log(Place { reach: :north_middle, row: 10 })
+  river.touch(Place { reach: :north_middle, row: 10 })
   expect effort_through(river, :north_middle) == 16 * 10 + 150 + 7 * 3
   expect effort_through(river, :snow_lower) == 23 * 10
-  river.toggle_log(Place { reach: :snow_lower, row: 10 })
+  river.touch(Place { reach: :snow_lower, row: 10 })
   expect effort_through(river, :snow_lower) == 15 * 10 + 150 + 7 * 3
 }
 
 test "a gate eases the stream that it drains, and hardens the one that it swells" {
   var river = River()
-  river.toggle(:snow)
+  river.work_gate(:snow)
   river.settle()
   expect river.effort_at(Reach.snow_lower.foot()) == 7
   expect river.effort_at(Reach.cedar_lower.foot()) == 12
@@ -87,15 +87,15 @@ test "a gate eases the stream that it drains, and hardens the one that it swells
 
 test "a second touch lifts the log that the first one dropped" (place: Place) {
   var river = River { bands: Reach.all.map(reach => List.filled(reach.rows, Band {})) }
-  river.toggle_log(place)
+  river.touch(place)
   expect river.logs_in_hand() == 11
-  river.toggle_log(place)
+  river.touch(place)
   expect river.logs_in_hand() == 12
 }
 
 fn logs_after(reach: Reach, touched_rows: [Int]) -> List<Int> {
   var river = River()
-  for row in touched_rows { river.toggle_log(Place { reach, row }) }
+  for row in touched_rows { river.touch(Place { reach, row }) }
   river.logs.filter_map(log => log.place()?.row)
 }
 
@@ -117,8 +117,8 @@ test "a touch between two logs lifts the nearer, whichever was dropped first" {
 
 test "there are only twelve logs" {
   var river = River()
-  for reach in Reach.all[..12] { river.toggle_log(reach.foot()) }
-  expect river.toggle_log(Reach.long_channel.foot()) fails NoLogsLeft {}
+  for reach in Reach.all[..12] { river.touch(reach.foot()) }
+  expect river.touch(Reach.long_channel.foot()) fails NoLogsLeft {}
   expect river.logs_in_hand() == 0
 }
 
@@ -133,8 +133,8 @@ test "the river gains only what the springs give, and loses only what reaches th
 ) {
   var river = River(), now = Int(start)
   for (gate, place) in meddlings {
-    river.toggle(gate)
-    river.toggle_log(place) catch NoLogsLeft(_) {}
+    river.work_gate(gate)
+    river.touch(place) catch NoLogsLeft(_) {}
     for _ in 0..5 {
       now += 10
       given = springs.percent_at(dye, now) * 100
@@ -183,7 +183,7 @@ test "an open gate takes its share of exactly half its usual stream, and nothing
   (gate, half) = each((Gate.snow, 5000), (Gate.long, 10_000))
   (drops, taken) = each((half, half * 55 / 100), (half - 1, 0))
   var river = River()
-  river.toggle(gate)
+  river.work_gate(gate)
   fill(edit river, gate.above.foot(), drops)
   expect river.state_of(gate) == if taken > 0 { :open } else { :too_low }
   river.flow(0)
@@ -192,7 +192,7 @@ test "an open gate takes its share of exactly half its usual stream, and nothing
 
 test "with all four gates open, Snow's runs dry in winter and Heather's in summer, and they refill" {
   var river = River(), changes = List<(Gate, GateState, Int)>()
-  for gate in Gate.all { river.toggle(gate) }
+  for gate in Gate.all { river.work_gate(gate) }
   for row in 1..=150 * 6 {
     before = Gate.all.map(gate => river.state_of(gate))
     snow_stream = river.at(Reach.snow_upper.foot()).volume()
@@ -215,9 +215,9 @@ test "with all four gates open, Snow's runs dry in winter and Heather's in summe
 
 test "a gate that's shut in low water says so, and stays shut when the water is back" {
   var river = River()
-  river.toggle(:snow)
+  river.work_gate(:snow)
   run(edit river, 0, 40)
-  river.toggle(:snow)
+  river.work_gate(:snow)
   expect river.state_of(:snow) == :shut
   run(edit river, 40, 60)
   expect river.state_of(:snow) == :shut and river.at(Reach.snow_channel.top()).is_dry()
@@ -249,7 +249,7 @@ const cedar_pool = Reach.north_middle.top()
 
 test "the spring flood carries a log to the pool where Cedar joins, where it's leapt and churns" {
   var river = River()
-  river.toggle_log(above_north_rapids)
+  river.touch(above_north_rapids)
   expect events_until(edit river, 300) == [
     Event { number: 0, seconds: 80, log: :adrift(above_north_rapids) },
     Event { number: 0, seconds: 84, log: :lodged(cedar_pool) },
@@ -263,8 +263,8 @@ test "the spring flood carries a log to the pool where Cedar joins, where it's l
 test "the Snow gate spares a log below it, and floods one below its channel" {
   below_channel = Place { reach: :cedar_lower, row: 12 }
   var river = River()
-  river.toggle(:snow)
-  for place in [above_north_rapids, below_channel] { river.toggle_log(place) }
+  river.work_gate(:snow)
+  for place in [above_north_rapids, below_channel] { river.touch(place) }
   expect events_until(edit river, 150) == [
     Event { number: 1, seconds: 66, log: :adrift(below_channel) },
     Event { number: 1, seconds: 67, log: :lodged(cedar_pool) },
@@ -274,7 +274,7 @@ test "the Snow gate spares a log below it, and floods one below its channel" {
 test "of three logs that drift together, one lodges in each pool, and the third reaches the sea" {
   places = [8, 14, 20].map(row => Place { reach: :south_middle, row })
   var river = River()
-  for place in places { river.toggle_log(place) }
+  for place in places { river.touch(place) }
   expect events_until(edit river, 150) == [
     Event { number: 0, seconds: 45, log: :adrift(places[0]) },
     Event { number: 1, seconds: 46, log: :adrift(places[1]) },
@@ -291,12 +291,12 @@ test "a log stays in a row at exactly 160%, and tears loose at a drop more, even
   (place, above) = (Place { reach: :snow_upper, row: 9 }, Place { reach: :snow_upper, row: 8 })
   (drops, expected) = each((16_000, Log.lodged(place)), (16_001, Log.adrift(place)))
   var river = River()
-  river.toggle_log(place)
+  river.touch(place)
   fill(edit river, above, drops)
   river.flow(0)
   expect river.logs[0] == expected
-  river.lift(0)
-  river.toggle_log(place)
+  river.lift_log(0)
+  river.touch(place)
   expect river.logs[0] == expected
 }
 
@@ -306,14 +306,14 @@ test "a drifting log keeps to the main stream at an open gate, and lodges where 
     (Reach.cedar_upper.foot(), Reach.cedar_lower.top()),
   )
   var river = River()
-  if from.reach == :snow_upper { river.toggle(:snow) }
+  if from.reach == :snow_upper { river.work_gate(:snow) }
   river.logs[0] = :adrift(from)
   expect events_until(edit river, 10).map(event => event.log) == [:lodged(pool_top)]
 }
 
 test "a drifting log passes a pool that's in flood, and one that has a log, which it leaves be" {
   var river = River()
-  river.toggle_log(cedar_pool)
+  river.touch(cedar_pool)
   river.logs[1] = :adrift(Reach.snow_lower.foot())
   fill(edit river, Reach.snow_lower.foot(), 22_001)
   expect events_until(edit river, 15).map(event => (event.number, event.log))
@@ -333,14 +333,14 @@ test "a drifting log costs no leap, shelters nothing and churns nothing" {
 
 test "a drifting log counts among the twelve until a touch lifts it" {
   var river = River()
-  for reach in Reach.all[..11] { river.toggle_log(reach.foot()) }
+  for reach in Reach.all[..11] { river.touch(reach.foot()) }
   river.logs[11] = :adrift(Reach.north_upper.top())
 
   // Only a lodged log is lifted from anywhere in its pool.
-  expect river.toggle_log(pool) fails NoLogsLeft {}
-  river.toggle_log(Reach.north_upper.top())
+  expect river.touch(pool) fails NoLogsLeft {}
+  river.touch(Reach.north_upper.top())
   expect river.logs[11] == :in_hand
-  river.toggle_log(pool)
+  river.touch(pool)
   expect river.logs[11] == :lodged(Reach.north_upper.top())
 }
 
@@ -351,7 +351,7 @@ const three_rows: List<Place> = [8, 14, 20].map(row => Place { reach: :south_mid
 // The river at a second of the year, if logs were dropped in these rows in autumn.
 fn river_at(seconds: Int, dropped: [Place]) -> River {
   var river = River()
-  for place in dropped { river.toggle_log(place) }
+  for place in dropped { river.touch(place) }
   run(edit river, 0, seconds)
   river
 }
@@ -373,22 +373,22 @@ test "a log that's torn loose a second time still remembers where it was dropped
 
 test "a log that's dropped in a flood is astray at once, from the row where it would have lodged" {
   var river = river_at(44, [])
-  river.toggle_log(Place { reach: :south_upper, row: 5 })
+  river.touch(Place { reach: :south_upper, row: 5 })
   expect river.astray_from[0] == Reach.south_upper.top()
 }
 
 test "a log that's lifted forgets its row, and the others don't" {
   var river = river_at(70, three_rows)
-  river.toggle_log(Reach.estuary.top())
+  river.touch(Reach.estuary.top())
   expect river.astray_from[..3] == [three_rows[0], none, three_rows[2]]
   expect (river.logs_astray(), river.logs_in_hand()) == (2, 11)
 }
 
 test "an astray log from the sea is the last to be dropped, and forgets its old row" {
   var river = river_at(70, three_rows)
-  for row in 0..27 by 3 { river.toggle_log(Place { reach: :moss_upper, row }) }
+  for row in 0..27 by 3 { river.touch(Place { reach: :moss_upper, row }) }
   expect (river.logs_astray(), river.logs_in_hand()) == (3, 1)
-  river.toggle_log(Reach.moss_upper.foot())
+  river.touch(Reach.moss_upper.foot())
   expect (river.logs_astray(), river.logs_in_hand()) == (2, 0)
   expect river.logs[2] == :lodged(Reach.moss_upper.foot()) and river.astray_from[2] is none
 }
@@ -426,7 +426,7 @@ test "a log that's put back in a flood drifts from its row again, whether it had
 
 test "a log that was lifted isn't put back" {
   var river = river_at(70, three_rows)
-  river.toggle_log(Reach.estuary.top())
+  river.touch(Reach.estuary.top())
   expect river.put_back() == [0, 2]
   expect river.logs[..3] == [:lodged(three_rows[0]), :in_hand, :lodged(three_rows[2])]
 }
@@ -434,18 +434,18 @@ test "a log that was lifted isn't put back" {
 test "a log goes back to exactly its row, even right beside another" {
   beside = Place { reach: :south_middle, row: 9 }
   var river = river_at(70, three_rows)
-  river.toggle_log(beside)
+  river.touch(beside)
   expect river.put_back() == [0, 1, 2]
   expect river.logs[..4] == lodged_in(three_rows + [beside])
 }
 
 test "a log whose row has been filled stays astray where it is, until that row is free" {
   var river = river_at(70, three_rows)
-  river.toggle_log(three_rows[0])
+  river.touch(three_rows[0])
   expect river.put_back() == [1, 2]
   expect river.logs[..4] == lodged_in([Reach.south_lower.top()] + three_rows[1..] + [three_rows[0]])
   expect river.put_back() == [] and river.logs_astray() == 1
-  river.toggle_log(three_rows[0])
+  river.touch(three_rows[0])
   expect river.put_back() == [0]
   expect river.logs[..3] == lodged_in(three_rows)
 }
@@ -453,7 +453,7 @@ test "a log whose row has been filled stays astray where it is, until that row i
 test "a log goes back to a pool that another astray log leaves in the same press" {
   (top, stream) = (Reach.south_upper.top(), Reach.heather_lower.foot())
   var river = river_at(150, [top])
-  river.toggle_log(stream)
+  river.touch(stream)
   run(edit river, 150, 180)
   expect river.logs[..2] == lodged_in([Reach.south_lower.top(), top])
   expect river.put_back() == [1, 0]
@@ -472,7 +472,7 @@ test "of two logs that remember one calm row, the one in a pool goes back, and n
 
 test "two logs that remember one flooded row both go back, and drift from it" {
   var river = river_at(84, [above_north_rapids])
-  river.toggle_log(above_north_rapids)
+  river.touch(above_north_rapids)
   run(edit river, 84, 86)
   expect river.put_back() == [0, 1]
   expect river.logs[..2] == [:adrift(above_north_rapids); 2]
@@ -496,13 +496,13 @@ test "whatever the viewer does, a press returns each log to where it was last dr
   for step in steps {
     before = copy river.logs
     match step {
-      :gate(gate) => river.toggle(gate)
+      :gate(gate) => river.work_gate(gate)
       :wait(seconds) => {
         run(edit river, now, now + seconds)
         now += seconds
       }
       :touch(row) => {
-        river.toggle_log(busy_rows[row]) catch NoLogsLeft(_) {}
+        river.touch(busy_rows[row]) catch NoLogsLeft(_) {}
         for number, log in river.logs {
           if log != before[number] { last_dropped[number] = log.place() }
         }

@@ -26,7 +26,7 @@ test "each spring has 36 founders, and they leave the sea with reserves that dif
 // A valley with the Snow channel running, and one fish that's about to climb.
 fn lone_fish(home: Water, fat: Size) -> Valley {
   var valley = Valley { river: River(), is_steady: true, next_id: 1, rng: random.new(1) }
-  valley.river.toggle(:snow)
+  valley.river.work_gate(:snow)
   valley.river.settle()
   valley.lives.push(Life(1, 1, Fry.hatch(home).grown(fat), 0))
   valley
@@ -49,7 +49,7 @@ test "a family that nests in a channel is gone soon after its gate is shut" {
   var valley = lone_fish(Water { drops: [20, 80, 0, 0, 0, 0] }, 1650)
   while valley.lives[0].stage is not :eggs(_) { valley.tick() }
   expect valley.lives[0].stage is :eggs(nest) and nest.reach == :snow_channel
-  if is_shut { valley.river.toggle(:snow) }
+  if is_shut { valley.river.work_gate(:snow) }
   pass(edit valley, 11)
   expect (valley.find(1) is none) == is_shut
 }
@@ -63,7 +63,7 @@ test "low water kills the eggs and fry in a channel as it leaves them, and the a
     valley.add_adult(valley.new_id(), 1, Fry.hatch(Water.pure(:snow, 1)), k * 30)
   }
 
-  for gate in Gate.all { valley.river.toggle(gate) }
+  for gate in Gate.all { valley.river.work_gate(gate) }
   pass(edit valley, 45)
   while valley.now < 45 * ticks_per_second {
     before = copy valley.lives
@@ -114,7 +114,7 @@ test "left alone for ten years of seasons, the six first runs all survive" {
 
 test "a log at the first fork leaves many fish lost or worn out" {
   var valley = in_steady_autumn(1)
-  valley.river.toggle_log(Reach.estuary.top())
+  valley.river.touch(Reach.estuary.top())
   pass(edit valley, 120)
   expect valley.endings.count(ending => ending == :lost) >= 5
   expect valley.endings.count(ending => ending == :home) <= 30
@@ -123,14 +123,14 @@ test "a log at the first fork leaves many fish lost or worn out" {
 test "an open gate makes a blend that no fish knew before, and strays make it their home" {
   is_open = each(false, true)
   var valley = in_steady_autumn(1)
-  if is_open { valley.river.toggle(:iron) }
+  if is_open { valley.river.work_gate(:iron) }
   pass(edit valley, 300)
   expect (size_of(valley, [:iron, :moss]) > 0) == is_open
 }
 
 test "a log jam starves the runs above it, and spares the rest" {
   var valley = in_steady_autumn(1)
-  for row in 8..38 by 3 { valley.river.toggle_log(Place { reach: :north_upper, row }) }
+  for row in 8..38 by 3 { valley.river.touch(Place { reach: :north_upper, row }) }
   pass(edit valley, 600)
   expect size_of(valley, [:snow]) + size_of(valley, [:iron]) == 0
   expect size_of(valley, [:moss]) >= 10
@@ -145,8 +145,8 @@ test "whatever the viewer does, no climber gains fat and no two lives share an i
   for meddling in meddlings {
     before = Map.of(valley.lives, life => ((life.id, life.generation), life.stage))
     match meddling {
-      :gate(gate) => valley.river.toggle(gate)
-      :log(place) => valley.river.toggle_log(place) catch river.NoLogsLeft(_) {}
+      :gate(gate) => valley.river.work_gate(gate)
+      :log(place) => valley.river.touch(place) catch river.NoLogsLeft(_) {}
       :wait(ticks) => for _ in 0..ticks { valley.tick() }
     }
 

@@ -52,7 +52,7 @@ test "every point of a bed finds a row that crosses it, in that stream or one at
 test "in any season and with any gates open, the water stays within the trees' bounds" {
   var waters = River()
   for gate in map.Gate.all {
-    if each(false, true) { waters.toggle(gate) }
+    if each(false, true) { waters.work_gate(gate) }
   }
 
   bounds = Reach.all.map(flood_half_width)

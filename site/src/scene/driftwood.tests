@@ -3,7 +3,7 @@ import ../rules/calendar { ticks_per_second }
 // Runs the valley until a second of the year, and shows the logs' poses before and after each tick.
 fn watch(places: [Place], seconds: Int, look: fn(Valley, Driftwood, Driftwood)) {
   var world = Valley(1), wood = Driftwood()
-  for place in places { world.river.toggle_log(place) }
+  for place in places { world.river.touch(place) }
   wood.notice(world.river)
   while world.now < seconds * ticks_per_second {
     before = copy wood
@@ -75,7 +75,7 @@ test "at no moment does one of three logs hide another, even as it tears loose" 
 test "a log that's lifted and dropped while time stands still is drawn in its new place" {
   var waters = River(), wood = Driftwood()
   for place in [Reach.snow_upper.top(), Reach.snow_upper.top(), Reach.moss_upper.top()] {
-    waters.toggle_log(place)
+    waters.touch(place)
     wood.notice(waters)
   }
 

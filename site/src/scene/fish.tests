@@ -7,7 +7,7 @@ import ../rules/water { Water }
 test "a fish grows thinner as it climbs, and is only in the air over a log" {
   log = Place { reach: :estuary, row: 20 }
   var waters = River(), rng = random.new(1), girths = List<F32>(), has_leapt = false
-  waters.toggle_log(log)
+  waters.touch(log)
   var life = Life(1, 1, Fry.hatch(Water.pure(:iron, 1)).grown(most_fat), 0)
   loop {
     life.tick(waters, edit rng)

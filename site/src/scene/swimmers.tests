@@ -4,7 +4,7 @@ import ./course
 test "a climber's body stays by its row, and a cast ends on the side that it sniffs" {
   var world = Valley(1, lead_in: 40 * ticks_per_second), casts = 0
   var swimmers = Swimmers(world)
-  for gate in Gate.all { world.river.toggle(gate) }
+  for gate in Gate.all { world.river.work_gate(gate) }
   for _ in 0..20 * ticks_per_second {
     world.tick()
     swimmers.follow(world)

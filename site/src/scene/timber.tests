@@ -15,21 +15,21 @@ fn points_on(beam: Beam) -> List<Vec2> {
 test "wherever a log lies, a touch on any part of it lifts it" {
   var waters = River()
   for place in course.places {
-    waters.toggle_log(place)
+    waters.touch(place)
     log = waters.logs[0].place() else panic("no log was dropped")
     logs = drawn(waters)
     for point in log_beams(Pose.lodged(log), seconds: F32(place.row)).flat_map(points_on) {
       expect target_at(logs, point) == :log(0)
     }
 
-    waters.toggle_log(log)
+    waters.touch(log)
   }
 }
 
 test "of two logs that lie side by side, a touch finds the one that it's on" {
   (upper, lower) = (map.Reach.snow_upper.foot(), Place { reach: :snow_lower, row: 0 })
   var waters = River()
-  for log in each([upper, lower], [lower, upper]) { waters.toggle_log(log) }
+  for log in each([upper, lower], [lower, upper]) { waters.touch(log) }
   for log in [upper, lower] {
     expect target_at(drawn(waters), course.middle_of(log).at) is some(:log(number))
       and waters.logs[number] == :lodged(log)
@@ -38,7 +38,7 @@ test "of two logs that lie side by side, a touch finds the one that it's on" {
 
 test "of logs that drift together, a touch finds the one that it's on" {
   var world = Valley(1), logs = Driftwood()
-  for row in [8, 14, 20] { world.river.toggle_log(Place { reach: :south_middle, row }) }
+  for row in [8, 14, 20] { world.river.touch(Place { reach: :south_middle, row }) }
   while world.now < 2870 {
     world.tick()
     logs.follow(world)
