@@ -16,7 +16,7 @@ test "the pointer shows no log to drop while the twelfth is adrift, or over a lo
   for reach in Reach.all[..11] { waters.touch(reach.foot()) }
   expect ghost_log(waters, :log(0)) is none
   waters.touch(Reach.heather_upper.top())
-  expect waters.logs[11] is :adrift(_)
+  expect waters.logs[11].whereabouts is :adrift(_)
   expect ghost_log(waters, :bed(Reach.long_channel.foot())) is none
 }
 

@@ -86,7 +86,7 @@ spec fn Move.casts_where_a_log_would_churn(self) -> Bool {
 // Nor has any log lodged there by itself.
 spec fn Move.casts_above_no_log(self) -> Bool {
   @after.activity != :casting or every log in @waters.logs {
-    if log is :lodged(at) and at.reach == @after.place.reach and at.row < pool_rows {
+    if log.whereabouts is :lodged(at) and at.reach == @after.place.reach and at.row < pool_rows {
       at.row <= @after.place.row
     }
   }

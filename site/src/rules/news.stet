@@ -55,8 +55,8 @@ pub fn FloodWatch.forget(edit self, number: LogNumber) { @was_adrift[number] = f
 pub fn FloodWatch.update(edit self, waters: River, now: Int) -> List<News> {
   var found = List<News>()
   for number, log in waters.logs {
-    was_adrift = replace(edit @was_adrift[number], log is :adrift(_))
-    :adrift(place) = log else continue
+    was_adrift = replace(edit @was_adrift[number], log.whereabouts is :adrift(_))
+    :adrift(place) = log.whereabouts else continue
     if was_adrift { continue }
 
     // Only these two springs ever give more than their usual flow.

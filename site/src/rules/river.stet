@@ -1,7 +1,8 @@
 // The water in every reach, and the gates and logs with which the viewer changes it.
 import ./calendar { Season, height_of_autumn }
 import ./log_laws {
-  is_accounted_for, is_flooded, is_just_dropped, is_left_alone, keeps_its_row, may_carry,
+  changes_only, has_fresh_log, is_accounted_for, is_flooded, is_just_dropped, is_left_alone,
+  keeps_its_row, may_carry,
 }
 import ./map { Gate, Place, Reach }
 import ./springs
@@ -39,44 +40,48 @@ const longest_route = 240
 
 pub data NoLogsLeft {}
 
-pub type Log = in_hand | lodged(Place) | adrift(Place)
+pub type Whereabouts = in_hand | lodged(Place) | adrift(Place)
+
+// A log is astray from when a flood tears it loose. `astray_from` then has the row where the viewer
+// last dropped it.
+pub data Log { whereabouts: Whereabouts = :in_hand, astray_from: Place? = none }
+
+pub fn Log.is_in_hand(self) -> Bool { @whereabouts == :in_hand }
 
 pub fn Log.place(self) -> Place? {
-  if self is :lodged(place) | :adrift(place) { place } else { none }
+  if @whereabouts is :lodged(place) | :adrift(place) { place } else { none }
 }
 
 fn Log.lodged_place(self) -> Place? {
-  if self is :lodged(place) { place } else { none }
+  if @whereabouts is :lodged(place) { place } else { none }
 }
 
 // Each of the twelve logs keeps its number, wherever it is.
 pub type LogNumber = Int where 0 <= it < max_logs
 
-// A log is astray from when a flood tears it loose. `astray_from` then has the row where the viewer
-// last dropped it.
 pub type River {
   bands: List<List<Band>>,
   open_gates: Set<Gate> = Set(),
-  pub readonly logs: [Log; max_logs] = [:in_hand; max_logs],
-  pub readonly astray_from: [Place?; max_logs] = [none; max_logs],
+  pub readonly logs: [Log; max_logs] = [Log {}; max_logs],
 }
   // Every row of the map has its water.
   claim @bands.size == Reach.all.size
     and every reach: Reach { @bands[Int(reach)].size == reach.rows }
   // No log lodges at the mouth, or anywhere in a pool but at its top, or in a row with another.
   claim every log in @logs {
-    if log is :lodged(place) { place == lodging_place(place) }
+    if log.whereabouts is :lodged(place) { place == lodging_place(place) }
   }
   claim every later in 0..max_logs {
     every earlier in 0..later {
-      @logs[later] is not :lodged(_) or @logs[earlier] != @logs[later]
+      @logs[later].whereabouts is not :lodged(_)
+        or @logs[earlier].whereabouts != @logs[later].whereabouts
     }
   }
   // Every drifting log is astray, and an astray log remembers a row where it could lodge.
-  claim every number in 0..max_logs {
-    match @astray_from[number] {
+  claim every log in @logs {
+    match log.astray_from {
       some(place) => place == lodging_place(place)
-      none => @logs[number] is not :adrift(_)
+      none => log.whereabouts is not :adrift(_)
     }
   }
 
@@ -151,16 +156,12 @@ pub spec fn River.drops_of(self, dye: Dye) -> Int { @bands.sum(rows => drops_alo
 
 // Logs take turns, so of two that enter a pool together, only the first lodges.
 fn River.move_logs(edit self) {
-  claim identical(self, River { ..old self, logs: @logs, astray_from: @astray_from })
+  claim identical(self, River { ..old self, logs: @logs })
   claim every number in 0..max_logs { may_carry((old @logs)[number], number, self) }
   claim every number in 0..max_logs { keeps_its_row(old self, self, number) }
 
   for next in 0..max_logs {
     invariant every number in 0..next { may_carry((old @logs)[number], number, self) }
-
-    if @logs[next] is :lodged(place) and @astray_from[next] is none and @is_in_flood(place) {
-      @astray_from[next] = place
-    }
 
     @logs[next] = @carried(@logs[next])
   }
@@ -173,27 +174,29 @@ fn River.churn(edit self) {
   claim every dye: Dye { @drops_of(dye) == old @drops_of(dye) }
 
   for log in @logs {
-    if log is :lodged(place) {
+    if log.whereabouts is :lodged(place) {
       @bands[Int(place.reach)][place.row] = @at(place).stirred(100)
     }
   }
 }
 
-// A drifting log keeps to the main stream, and lodges at the top of the first pool that has room.
 fn River.carried(self, log: Log) -> Log {
-  match log {
-    :in_hand => log
-    :lodged(place) => @log_left_at(place)
-    :adrift(place) => {
-      below = place.downstream() else return :in_hand
-      is_top_of_pool = below.row == 0 and below.reach.head() is :fork(_, _)
-      if is_top_of_pool and not @has_log_at(below) { @log_left_at(below) } else { :adrift(below) }
+  match log.whereabouts {
+    :lodged(place) if @is_in_flood(place) => Log {
+      whereabouts: :adrift(place),
+      astray_from: log.astray_from else place,
     }
+    :adrift(place) => Log { ..log, whereabouts: @drifted_from(place) }
+    :lodged(_) | :in_hand => log
   }
 }
 
-fn River.log_left_at(self, place: Place) -> Log {
-  if @is_in_flood(place) { :adrift(place) } else { :lodged(place) }
+// A drifting log keeps to the main stream, and lodges at the top of the first pool that has room.
+fn River.drifted_from(self, place: Place) -> Whereabouts {
+  below = place.downstream() else return :in_hand
+  is_top_of_pool = below.row == 0 and below.reach.head() is :fork(_, _)
+  has_room = is_top_of_pool and not @has_log_at(below) and not @is_in_flood(below)
+  if has_room { :lodged(below) } else { :adrift(below) }
 }
 
 fn River.arriving_in(self, reach: Reach, now: Int) -> Band {
@@ -262,46 +265,57 @@ pub fn lodging_place(place: Place) -> Place {
 }
 
 pub fn River.has_log_at(self, place: Place) -> Bool {
-  claim result == any log in @logs { log == :lodged(place) }
+  claim result == any log in @logs { log.whereabouts == :lodged(place) }
 
-  @logs.has(:lodged(place))
+  @logs.any(log => log.whereabouts is :lodged(at) and at == place)
 }
 
 pub fn River.logs_in_hand(self) -> Int {
-  claim result + @logs.count(log => log is :lodged(_)) + @logs.count(log => log is :adrift(_)) == 12
+  claim result
+      + @logs.count(log => log.whereabouts is :lodged(_))
+      + @logs.count(log => log.whereabouts is :adrift(_))
+    == 12
 
-  @logs.count(log => log == :in_hand)
+  @logs.count(log => log.is_in_hand())
 }
 
-pub fn River.logs_astray(self) -> Int { @astray_from.count(row => row is not none) }
+pub fn River.logs_astray(self) -> Int { @logs.count(log => log.astray_from is not none) }
 
 // Lifts out the log that a touch finds, or else drops one.
 pub fn River.touch(edit self, touched: Place) {
-  claim if fails { not old @logs.has(:in_hand) and identical(self, old self) }
-  claim identical(self, River { ..old self, logs: @logs, astray_from: @astray_from })
+  claim if fails {
+    (every log in old @logs { log.whereabouts != :in_hand }) and identical(self, old self)
+  }
+
+  claim identical(self, River { ..old self, logs: @logs })
 
   // Just one log is lifted or dropped, and the rest stay put. One that's dropped in a flood drifts.
   spec spot = lodging_place(touched)
-  spec dropped = if is_flooded(old self, spot) { Log.adrift(spot) } else { Log.lodged(spot) }
+  spec dropped = if is_flooded(old self, spot) {
+    Whereabouts.adrift(spot)
+  } else {
+    Whereabouts.lodged(spot)
+  }
+
   claim match old @log_touched_at(touched) {
     some(found) => succeeds and changes_only(old @logs, @logs, found, :in_hand)
     none => fails or any spare in 0..max_logs {
-      (old @logs)[spare] == :in_hand and changes_only(old @logs, @logs, spare, dropped)
+      (old @logs)[spare].whereabouts == :in_hand and changes_only(old @logs, @logs, spare, dropped)
     }
   }
 
   // Only that log forgets its row. An astray one is dropped only if all those in hand are astray.
   claim every number in 0..max_logs {
     is_left_alone(old self, self, number)
-      or if @logs[number] == :in_hand {
-        (old @logs)[number] != :in_hand and @astray_from[number] is none
+      or if @logs[number].whereabouts == :in_hand {
+        (old @logs)[number].whereabouts != :in_hand and @logs[number].astray_from is none
       } else {
         is_just_dropped(self, number, spot)
-          and ((old @astray_from)[number] is none or not old @has_fresh_log())
+          and ((old @logs)[number].astray_from is none or not has_fresh_log(old self))
       }
   }
 
-  claim if old @log_touched_at(touched) is some(found) { @astray_from[found] is none }
+  claim if old @log_touched_at(touched) is some(found) { @logs[found].astray_from is none }
 
   if @log_touched_at(touched) is some(found) {
     @lift_log(found)
@@ -312,41 +326,32 @@ pub fn River.touch(edit self, touched: Place) {
   @drop_log(spare, lodging_place(touched))
 }
 
-spec fn River.has_fresh_log(self) -> Bool {
-  any number in 0..max_logs { @logs[number] == :in_hand and @astray_from[number] is none }
-}
-
 // An astray log would forget its row, so it's only used if there's no other in hand.
 fn River.spare_log(self) -> LogNumber? {
   for number, log in @logs {
-    if log == :in_hand and @astray_from[number] is none { return number }
+    if log.is_in_hand() and log.astray_from is none { return number }
   }
 
-  try @logs.find(:in_hand)
+  try @logs.find_where(log => log.is_in_hand())
 }
 
 fn River.drop_log(edit self, number: LogNumber, place: Place) {
   proved require place == lodging_place(place) and not @has_log_at(place)
 
-  log = @log_left_at(place)
-  @logs[number] = log
-  @astray_from[number] = if log is :adrift(_) { place } else { none }
+  @logs[number] = if @is_in_flood(place) {
+    Log { whereabouts: :adrift(place), astray_from: place }
+  } else {
+    Log { whereabouts: :lodged(place) }
+  }
 }
 
 pub fn River.lift_log(edit self, number: LogNumber) {
-  claim identical(self, River { ..old self, logs: @logs, astray_from: @astray_from })
+  claim identical(self, River { ..old self, logs: @logs })
   claim changes_only(old @logs, @logs, number, :in_hand)
-  claim @astray_from[number] is none
+  claim @logs[number].astray_from is none
   claim every other in 0..max_logs { other == number or is_left_alone(old self, self, other) }
 
-  @logs[number] = :in_hand
-  @astray_from[number] = none
-}
-
-spec fn changes_only(before: [Log], after: [Log], number: Int, to: Log) -> Bool {
-  every other in 0..max_logs {
-    after[other] == if other == number { to } else { before[other] }
-  }
+  @logs[number] = Log { whereabouts: :in_hand }
 }
 
 // The log that a touch would lift.
@@ -376,9 +381,9 @@ fn River.nearest_log(self, place: Place, place_of: fn(Log) -> Place?) -> LogNumb
 // Drops each astray log in the row that it remembers, and returns those that went back. One whose
 // row stays taken by another log is left as it is.
 pub fn River.put_back(edit self) -> List<LogNumber> {
-  claim identical(self, River { ..old self, logs: @logs, astray_from: @astray_from })
+  claim identical(self, River { ..old self, logs: @logs })
   claim every number in 0..max_logs {
-    match (old @astray_from)[number] {
+    match (old @logs)[number].astray_from {
       some(place) if result.has(number) => is_just_dropped(self, number, place)
       some(place) => is_left_alone(old self, self, number) and @has_log_at(place)
       none => is_left_alone(old self, self, number) and not result.has(number)
@@ -391,8 +396,9 @@ pub fn River.put_back(edit self) -> List<LogNumber> {
 
   // What must never happen: a press sends a log out of the river, or makes one stray.
   claim every number in 0..max_logs {
-    (@logs[number] != :in_hand or (old @logs)[number] == :in_hand)
-      and (@astray_from[number] is none or @astray_from[number] == (old @astray_from)[number])
+    (before, after) = ((old @logs)[number], @logs[number])
+    (after.whereabouts != :in_hand or before.whereabouts == :in_hand)
+      and (after.astray_from is none or after.astray_from == before.astray_from)
   }
 
   var returned = List<LogNumber>()
@@ -401,7 +407,7 @@ pub fn River.put_back(edit self) -> List<LogNumber> {
   while @next_to_put_back(returned) is some((next, row)) {
     invariant every number in 0..max_logs {
       if returned.has(number) {
-        (old @astray_from)[number] is some(place) and is_just_dropped(self, number, place)
+        (old @logs)[number].astray_from is some(place) and is_just_dropped(self, number, place)
       } else {
         is_left_alone(old self, self, number)
       }
@@ -418,17 +424,17 @@ pub fn River.put_back(edit self) -> List<LogNumber> {
 fn River.next_to_put_back(self, returned: [LogNumber]) -> (LogNumber, Place)? {
   claim match result {
     some((number, place)) =>
-      @astray_from[number] == place and not returned.has(number) and not @has_log_at(place)
+      @logs[number].astray_from == place and not returned.has(number) and not @has_log_at(place)
     none => every number in 0..max_logs {
-      if @astray_from[number] is some(place) { returned.has(number) or @has_log_at(place) }
+      if @logs[number].astray_from is some(place) { returned.has(number) or @has_log_at(place) }
     }
   }
 
   var in_hand: (LogNumber, Place)? = none
   for number, log in @logs {
-    place = @astray_from[number] else continue
+    place = log.astray_from else continue
     if returned.has(number) or @has_log_at(place) { continue }
-    if log != :in_hand { return (number, place) }
+    if not log.is_in_hand() { return (number, place) }
     in_hand = (number, place)
   }
 
@@ -452,7 +458,7 @@ pub fn River.going_at(self, place: Place) -> Going {
 }
 
 fn Log.shelters(self, place: Place) -> Bool {
-  self is :lodged(at) and at.reach == place.reach and 0 < place.row - at.row <= lee_rows
+  @whereabouts is :lodged(at) and at.reach == place.reach and 0 < place.row - at.row <= lee_rows
 }
 
 // The fat that it takes to swim into a row. A swollen stream costs more, and a drained one less.

@@ -225,16 +225,22 @@ test "a gate that's shut in low water says so, and stays shut when the water is 
 
 // ## Floods
 
+fn set_adrift(edit river: River, number: LogNumber, place: Place) {
+  river.logs[number] = Log { whereabouts: :adrift(place), astray_from: place }
+}
+
+fn whereabouts_in(river: River) -> List<Whereabouts> { river.logs.map(log => log.whereabouts) }
+
 // What has become of a log, to the nearest second.
-data Event { number: Int, seconds: Int, log: Log }
+data Event { number: Int, seconds: Int, log: Whereabouts }
 
 // Each time that a log tears loose, lodges or reaches the sea.
 fn events_until(edit river: River, seconds: Int) -> List<Event> {
   var events = List<Event>()
   for row in 1..=seconds * 6 {
-    before = copy river.logs
+    before = whereabouts_in(river)
     river.flow(row * 10)
-    for number, log in river.logs {
+    for number, log in whereabouts_in(river) {
       if log != before[number] and not (log is :adrift(_) and before[number] is :adrift(_)) {
         events.push(Event { number, seconds: (row + 3) / 6, log })
       }
@@ -289,15 +295,15 @@ test "of three logs that drift together, one lodges in each pool, and the third 
 
 test "a log stays in a row at exactly 160%, and tears loose at a drop more, even if just dropped" {
   (place, above) = (Place { reach: :snow_upper, row: 9 }, Place { reach: :snow_upper, row: 8 })
-  (drops, expected) = each((16_000, Log.lodged(place)), (16_001, Log.adrift(place)))
+  (drops, expected) = each((16_000, Whereabouts.lodged(place)), (16_001, Whereabouts.adrift(place)))
   var river = River()
   river.touch(place)
   fill(edit river, above, drops)
   river.flow(0)
-  expect river.logs[0] == expected
+  expect river.logs[0].whereabouts == expected
   river.lift_log(0)
   river.touch(place)
-  expect river.logs[0] == expected
+  expect river.logs[0].whereabouts == expected
 }
 
 test "a drifting log keeps to the main stream at an open gate, and lodges where an arm is dry" {
@@ -307,14 +313,14 @@ test "a drifting log keeps to the main stream at an open gate, and lodges where 
   )
   var river = River()
   if from.reach == :snow_upper { river.work_gate(:snow) }
-  river.logs[0] = :adrift(from)
+  set_adrift(edit river, 0, from)
   expect events_until(edit river, 10).map(event => event.log) == [:lodged(pool_top)]
 }
 
 test "a drifting log passes a pool that's in flood, and one that has a log, which it leaves be" {
   var river = River()
   river.touch(cedar_pool)
-  river.logs[1] = :adrift(Reach.snow_lower.foot())
+  set_adrift(edit river, 1, Reach.snow_lower.foot())
   fill(edit river, Reach.snow_lower.foot(), 22_001)
   expect events_until(edit river, 15).map(event => (event.number, event.log))
     == [(1, :lodged(Reach.north_lower.top()))]
@@ -322,7 +328,7 @@ test "a drifting log passes a pool that's in flood, and one that has a log, whic
 
 test "a drifting log costs no leap, shelters nothing and churns nothing" {
   var river = River(), untouched = River()
-  river.logs[0] = :adrift(Reach.north_upper.top())
+  set_adrift(edit river, 0, Reach.north_upper.top())
   for _ in 0..30 {
     river.flow(0)
     untouched.flow(0)
@@ -334,14 +340,14 @@ test "a drifting log costs no leap, shelters nothing and churns nothing" {
 test "a drifting log counts among the twelve until a touch lifts it" {
   var river = River()
   for reach in Reach.all[..11] { river.touch(reach.foot()) }
-  river.logs[11] = :adrift(Reach.north_upper.top())
+  set_adrift(edit river, 11, Reach.north_upper.top())
 
   // Only a lodged log is lifted from anywhere in its pool.
   expect river.touch(pool) fails NoLogsLeft {}
   river.touch(Reach.north_upper.top())
-  expect river.logs[11] == :in_hand
+  expect river.logs[11].whereabouts == :in_hand
   river.touch(pool)
-  expect river.logs[11] == :lodged(Reach.north_upper.top())
+  expect river.logs[11].whereabouts == :lodged(Reach.north_upper.top())
 }
 
 // ## Logs astray
@@ -360,27 +366,27 @@ test "a log is astray from when it tears loose, whether adrift, lodged or in han
   expect river_at(each(0, 40), three_rows).logs_astray() == 0
   river = river_at(each(48, 50, 70, 460), three_rows)
   expect river.logs_astray() == 3
-  expect river.astray_from.filter_map(row => row) == three_rows
+  expect river.logs.filter_map(log => log.astray_from) == three_rows
 }
 
 test "a log that's torn loose a second time still remembers where it was dropped" {
   var river = river_at(30, [Reach.heather_lower.foot()])
-  expect river.logs[0] == :lodged(Reach.south_upper.top())
+  expect river.logs[0].whereabouts == :lodged(Reach.south_upper.top())
   run(edit river, 30, 70)
-  expect river.logs[0] == :lodged(Reach.south_lower.top())
-  expect river.astray_from[0] == Reach.heather_lower.foot()
+  expect river.logs[0].whereabouts == :lodged(Reach.south_lower.top())
+  expect river.logs[0].astray_from == Reach.heather_lower.foot()
 }
 
 test "a log that's dropped in a flood is astray at once, from the row where it would have lodged" {
   var river = river_at(44, [])
   river.touch(Place { reach: :south_upper, row: 5 })
-  expect river.astray_from[0] == Reach.south_upper.top()
+  expect river.logs[0].astray_from == Reach.south_upper.top()
 }
 
 test "a log that's lifted forgets its row, and the others don't" {
   var river = river_at(70, three_rows)
   river.touch(Reach.estuary.top())
-  expect river.astray_from[..3] == [three_rows[0], none, three_rows[2]]
+  expect river.logs[..3].map(log => log.astray_from) == [three_rows[0], none, three_rows[2]]
   expect (river.logs_astray(), river.logs_in_hand()) == (2, 11)
 }
 
@@ -390,12 +396,15 @@ test "an astray log from the sea is the last to be dropped, and forgets its old 
   expect (river.logs_astray(), river.logs_in_hand()) == (3, 1)
   river.touch(Reach.moss_upper.foot())
   expect (river.logs_astray(), river.logs_in_hand()) == (2, 0)
-  expect river.logs[2] == :lodged(Reach.moss_upper.foot()) and river.astray_from[2] is none
+  expect river.logs[2].whereabouts == :lodged(Reach.moss_upper.foot())
+    and river.logs[2].astray_from is none
 }
 
 // ## Putting logs back
 
-fn lodged_in(places: [Place]) -> List<Log> { places.map(place => Log.lodged(place)) }
+fn lodged_in(places: [Place]) -> List<Whereabouts> {
+  places.map(place => Whereabouts.lodged(place))
+}
 
 test "three logs go back from two pools and the sea, and stay until the next winter's flood" {
   var river = river_at(70, three_rows)
@@ -403,7 +412,7 @@ test "three logs go back from two pools and the sea, and stay until the next win
   expect (river.logs_astray(), river.logs_in_hand()) == (0, 9)
   expect river.put_back() == []
   run(edit river, 70, 194)
-  expect river.logs[..3] == lodged_in(three_rows)
+  expect whereabouts_in(river)[..3] == lodged_in(three_rows)
   run(edit river, 194, 200)
   expect river.logs_astray() == 3
 }
@@ -412,15 +421,15 @@ test "a log that's put back in a flood drifts from its row again, whether it had
   (pressed, lodges) = each((86, 89), (82, 85))
   var river = river_at(pressed, [above_north_rapids])
   expect river.put_back() == [0]
-  expect river.logs[0] == :adrift(above_north_rapids)
+  expect river.logs[0].whereabouts == :adrift(above_north_rapids)
   run(edit river, pressed, lodges)
-  expect river.logs[0] is :adrift(_)
+  expect river.logs[0].whereabouts is :adrift(_)
   run(edit river, lodges, lodges + 1)
-  expect river.logs[0] == :lodged(cedar_pool) and river.logs_astray() == 1
+  expect river.logs[0].whereabouts == :lodged(cedar_pool) and river.logs_astray() == 1
 
   run(edit river, lodges + 1, 100)
   expect river.put_back() == [0]
-  expect river.logs[0] == :lodged(above_north_rapids) and river.logs_astray() == 0
+  expect river.logs[0].whereabouts == :lodged(above_north_rapids) and river.logs_astray() == 0
   expect river.going_at(Place { reach: :north_upper, row: 19 }) == :slack
 }
 
@@ -428,7 +437,7 @@ test "a log that was lifted isn't put back" {
   var river = river_at(70, three_rows)
   river.touch(Reach.estuary.top())
   expect river.put_back() == [0, 2]
-  expect river.logs[..3] == [:lodged(three_rows[0]), :in_hand, :lodged(three_rows[2])]
+  expect whereabouts_in(river)[..3] == [:lodged(three_rows[0]), :in_hand, :lodged(three_rows[2])]
 }
 
 test "a log goes back to exactly its row, even right beside another" {
@@ -436,18 +445,19 @@ test "a log goes back to exactly its row, even right beside another" {
   var river = river_at(70, three_rows)
   river.touch(beside)
   expect river.put_back() == [0, 1, 2]
-  expect river.logs[..4] == lodged_in(three_rows + [beside])
+  expect whereabouts_in(river)[..4] == lodged_in(three_rows + [beside])
 }
 
 test "a log whose row has been filled stays astray where it is, until that row is free" {
   var river = river_at(70, three_rows)
   river.touch(three_rows[0])
   expect river.put_back() == [1, 2]
-  expect river.logs[..4] == lodged_in([Reach.south_lower.top()] + three_rows[1..] + [three_rows[0]])
+  expect whereabouts_in(river)[..4]
+    == lodged_in([Reach.south_lower.top()] + three_rows[1..] + [three_rows[0]])
   expect river.put_back() == [] and river.logs_astray() == 1
   river.touch(three_rows[0])
   expect river.put_back() == [0]
-  expect river.logs[..3] == lodged_in(three_rows)
+  expect whereabouts_in(river)[..3] == lodged_in(three_rows)
 }
 
 test "a log goes back to a pool that another astray log leaves in the same press" {
@@ -455,18 +465,19 @@ test "a log goes back to a pool that another astray log leaves in the same press
   var river = river_at(150, [top])
   river.touch(stream)
   run(edit river, 150, 180)
-  expect river.logs[..2] == lodged_in([Reach.south_lower.top(), top])
+  expect whereabouts_in(river)[..2] == lodged_in([Reach.south_lower.top(), top])
   expect river.put_back() == [1, 0]
-  expect river.logs[..2] == [:lodged(top), :adrift(stream)]
+  expect whereabouts_in(river)[..2] == [:lodged(top), :adrift(stream)]
 }
 
 test "of two logs that remember one calm row, the one in a pool goes back, and not the one in hand" {
   (in_pool, in_hand) = each((0, 1), (1, 0))
   var river = River()
-  river.logs[in_pool] = :lodged(cedar_pool)
-  for number in 0..2 { river.astray_from[number] = above_north_rapids }
+  river.logs[in_pool] = Log { whereabouts: :lodged(cedar_pool), astray_from: above_north_rapids }
+  river.logs[in_hand] = Log { whereabouts: :in_hand, astray_from: above_north_rapids }
   expect river.put_back() == [in_pool]
-  expect river.logs[in_pool] == :lodged(above_north_rapids) and river.logs[in_hand] == :in_hand
+  expect river.logs[in_pool].whereabouts == :lodged(above_north_rapids)
+    and river.logs[in_hand].whereabouts == :in_hand
   expect river.logs_astray() == 1
 }
 
@@ -475,7 +486,7 @@ test "two logs that remember one flooded row both go back, and drift from it" {
   river.touch(above_north_rapids)
   run(edit river, 84, 86)
   expect river.put_back() == [0, 1]
-  expect river.logs[..2] == [:adrift(above_north_rapids); 2]
+  expect whereabouts_in(river)[..2] == [:adrift(above_north_rapids); 2]
 }
 
 // A few rows that flood, and the pools below them, so that logs often want the same one.
@@ -494,7 +505,7 @@ test "whatever the viewer does, a press returns each log to where it was last dr
   var river = river_at(40, busy_rows[..5]), now = 40
   var last_dropped = List.filled_by(max_logs, number => busy_rows[..5].get(number))
   for step in steps {
-    before = copy river.logs
+    before = whereabouts_in(river)
     match step {
       :gate(gate) => river.work_gate(gate)
       :wait(seconds) => {
@@ -503,13 +514,13 @@ test "whatever the viewer does, a press returns each log to where it was last dr
       }
       :touch(row) => {
         river.touch(busy_rows[row]) catch NoLogsLeft(_) {}
-        for number, log in river.logs {
-          if log != before[number] { last_dropped[number] = log.place() }
+        for number, log in whereabouts_in(river) {
+          if log != before[number] { last_dropped[number] = river.logs[number].place() }
         }
       }
       :press => {
         returned = river.put_back()
-        for number, log in river.logs {
+        for number, log in whereabouts_in(river) {
           if not returned.has(number) { expect log == before[number] }
           place = last_dropped[number] else continue
           expect if river.is_in_flood(place) {
@@ -521,9 +532,9 @@ test "whatever the viewer does, a press returns each log to where it was last dr
       }
     }
 
-    for number, log in river.logs {
+    for number, log in whereabouts_in(river) {
       is_astray = last_dropped[number] is some(place) and log != :lodged(place)
-      expect river.astray_from[number] == if is_astray { last_dropped[number] } else { none }
+      expect river.logs[number].astray_from == if is_astray { last_dropped[number] } else { none }
     }
   }
 }

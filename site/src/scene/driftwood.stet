@@ -51,7 +51,7 @@ pub fn Driftwood.follow(edit self, world: Valley) {
   @notice(world.river)
   for number, log in world.river.logs {
     if edit @poses[number] is some(pose) {
-      match log {
+      match log.whereabouts {
         :lodged(place) => pose.ease_toward(Pose.lodged(place))
         :adrift(place) => pose.drift_toward(drifting(number, place, world))
         :in_hand => {}
@@ -80,8 +80,8 @@ fn Pose.drift_toward(edit self, goal: Pose) {
 // so that one is still seen as it crosses a lodged log. The first is the first to lodge, so any
 // further lines go ahead of it. They fade as they reach the sea.
 fn drifting(number: LogNumber, place: Place, world: Valley) -> Pose {
-  raft = world.river.logs.count(log => log == :adrift(place))
-  rank = world.river.logs[..number].count(log => log == :adrift(place))
+  raft = world.river.logs.count(log => log.whereabouts == :adrift(place))
+  rank = world.river.logs[..number].count(log => log.whereabouts == :adrift(place))
   (line, lane) = (rank / lanes, F32(rank % lanes) - F32(min(raft, lanes) - 1) / 2)
   rows_down = F32(place.row) + 0.5 + F32(world.now.floor_mod(ticks_per_row)) / ticks_per_row
   middle = run_on(place.reach, rows_down + trail + F32(line) * (drifting_length + 1))

@@ -27,7 +27,7 @@ test "a log never jumps or backs up, and the first of a raft stays by its row" {
       (some(was), some(pose)) = (before.poses[number], after.poses[number]) else continue
       step = pose.middle.at - was.middle.at
       expect step.length() < 0.3 and (pose.slant - was.slant).abs() < 0.16
-      :adrift(place) = log else continue
+      :adrift(place) = log.whereabouts else continue
       expect step.dot(was.middle.upstream) < 0.01
       if number == 0 {
         row = course.middle_of(place)
@@ -48,7 +48,7 @@ test "logs that drift in one row are drawn apart, and each comes to rest in its 
   watch(below_long_gate, 62, (world, _, wood) => {
     shown = wood.poses.filter_map(pose => pose?.middle.at)
     if world.now == 48 * ticks_per_second - 10 {
-      expect Set.of(world.river.logs[..3]).size == 1
+      expect Set.of(world.river.logs[..3].map(log => log.whereabouts)).size == 1
       expect (shown[0] - shown[1]).length() > 2 and (shown[1] - shown[2]).length() > 2
     }
 

@@ -32,7 +32,7 @@ test "of two logs that lie side by side, a touch finds the one that it's on" {
   for log in each([upper, lower], [lower, upper]) { waters.touch(log) }
   for log in [upper, lower] {
     expect target_at(drawn(waters), course.middle_of(log).at) is some(:log(number))
-      and waters.logs[number] == :lodged(log)
+      and waters.logs[number].whereabouts == :lodged(log)
   }
 }
 
@@ -45,7 +45,7 @@ test "of logs that drift together, a touch finds the one that it's on" {
   }
 
   for number in 0..3 {
-    expect world.river.logs[number] is :adrift(_)
+    expect world.river.logs[number].whereabouts is :adrift(_)
     pose = logs.poses[number] else panic("a drifting log has no pose")
     expect target_at(logs, pose.middle.at) == :log(number)
   }
