@@ -1,6 +1,7 @@
 // The card that tells the story of the family that the viewer is following.
 import icons { Icon }
 import ./rules/climb { Climber }
+import ./rules/effort { going_at }
 import ./rules/life { Life, Stage }
 import ./rules/river { River }
 import ./rules/runs { Run }
@@ -91,7 +92,7 @@ fn swimming(climber: Climber, waters: River) -> Text {
     return "She takes the {side.name} arm."
   }
 
-  match waters.going_at(climber.place) {
+  match going_at(waters, climber.place) {
     :rapids => "She fights the rapids."
     :slack => "She slips up the slack water below a log."
     else => "She swims upstream."

@@ -1,6 +1,7 @@
 // A salmon's way upstream, one move at a time.
 import random { Rng }
 import ./climb_laws { Move, may_move }
+import ./effort { effort_at, going_at }
 import ./map { Place }
 import ./nose { Search }
 import ./river { River }
@@ -85,7 +86,7 @@ fn Climber.must_cast(self, waters: River) -> Bool {
 }
 
 fn Climber.has_found_gravel(self, waters: River) -> Bool {
-  @rows_to_wander == 0 and waters.going_at(@place) is :slack | :steady
+  @rows_to_wander == 0 and going_at(waters, @place) is :slack | :steady
 }
 
 fn Climber.swim_on(edit self, waters: River, is_home: Bool, edit rng: Rng) {
@@ -96,9 +97,9 @@ fn Climber.swim_on(edit self, waters: River, is_home: Bool, edit rng: Rng) {
 
   if waters.at(ahead).is_dry() {
     @fall_back(edit rng)
-  } else if @salmon.burn(waters.effort_at(ahead)) {
+  } else if @salmon.burn(effort_at(waters, ahead)) {
     @move_to(ahead, edit rng)
-    @activity = if waters.going_at(ahead) == :leap { :leaping } else { :swimming }
+    @activity = if going_at(waters, ahead) == :leap { :leaping } else { :swimming }
   } else {
     @activity = :spawning(if is_home { :home } else { :worn_out })
   }

@@ -2,6 +2,7 @@
 // carry them up to the valley. None of this runs, and it's kept apart from the code that it judges.
 import random { Rng }
 import ./climb { Climber, cast_cost }
+import ./effort { effort_at }
 import ./map { Place }
 import ./nose { Search }
 import ./river { River, lodging_place, pool_rows }
@@ -49,7 +50,7 @@ spec fn Move.keeps_memory_and_gains_no_fat(self) -> Bool {
 spec fn Move.pays_its_way(self) -> Bool {
   burnt = @before.salmon.fat - @after.salmon.fat
   match @after.activity {
-    :swimming | :leaping => burnt > 0 and burnt == @waters.effort_at(@after.place)
+    :swimming | :leaping => burnt > 0 and burnt == effort_at(@waters, @after.place)
     :casting => burnt > 0 and burnt == cast_cost
     :falling_back | :spawning(_) => burnt == 0
   }
@@ -109,7 +110,7 @@ spec fn Move.settles_for_a_reason(self) -> Bool {
     :home => true
     :lost => here.row == 0 and here.reach.head() is :spring(_)
     :worn_out => (@is_undecided() and salmon.fat < cast_cost)
-      or any place: Place { @is_way_on(place) and salmon.fat < @waters.effort_at(place) }
+      or any place: Place { @is_way_on(place) and salmon.fat < effort_at(@waters, place) }
   }
 }
 

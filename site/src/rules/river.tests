@@ -1,3 +1,4 @@
+import ./effort { effort_at, going_at }
 import ./salmon { Fry }
 import ./scent { Scent }
 
@@ -8,7 +9,7 @@ fn snow_at(river: River, bank: water.Side) -> Int {
 }
 
 fn effort_through(river: River, reach: Reach) -> Int {
-  List.filled_by(reach.rows, row => Int(river.effort_at(Place { reach, row }))).sum()
+  List.filled_by(reach.rows, row => Int(effort_at(river, Place { reach, row }))).sum()
 }
 
 test "every spring's dye reaches the sea, whichever gates are open" {
@@ -39,7 +40,7 @@ test "each gate sends 55% of its stream down a channel that's easier than steady
 
   // Each bank's share of each dye is rounded down, and no gate has more than two dyes.
   expect 0 <= stream * 55 / 100 - river.at(gate.channel.foot()).volume() < 4
-  expect river.effort_at(gate.channel.foot()) == 7
+  expect effort_at(river, gate.channel.foot()) == 7
 }
 
 test "the banks below a fork smell different, until a log churns them together" {
@@ -81,8 +82,8 @@ test "a gate eases the stream that it drains, and hardens the one that it swells
   var river = River()
   river.work_gate(:snow)
   river.settle()
-  expect river.effort_at(Reach.snow_lower.foot()) == 7
-  expect river.effort_at(Reach.cedar_lower.foot()) == 12
+  expect effort_at(river, Reach.snow_lower.foot()) == 7
+  expect effort_at(river, Reach.cedar_lower.foot()) == 12
 }
 
 test "a second touch lifts the log that the first one dropped" (place: Place) {
@@ -157,7 +158,7 @@ test "a spring's peak of 26,000 drops travels down with the water, and makes the
   run(edit river, 0, each(75, 225))
   expect river.at(Reach.snow_upper.top()).volume() == 26_000
   expect river.at(Reach.iron_upper.top()).volume() == 10_000
-  expect river.effort_at(Reach.snow_upper.top()) == 18
+  expect effort_at(river, Reach.snow_upper.top()) == 18
   run(edit river, 75, 79)
   expect river.at(Reach.snow_upper.foot()).volume() == 26_000
   expect river.at(Reach.snow_upper.top()).volume() == 24_200
@@ -261,7 +262,7 @@ test "the spring flood carries a log to the pool where Cedar joins, where it's l
     Event { number: 0, seconds: 84, log: :lodged(cedar_pool) },
   ]
 
-  expect river.going_at(cedar_pool) == :leap and river.going_at(above_north_rapids) == :steady
+  expect going_at(river, cedar_pool) == :leap and going_at(river, above_north_rapids) == :steady
   (left, right) = (Scent.of(river.at(cedar_pool).left), Scent.of(river.at(cedar_pool).right))
   expect left.likeness(right) >= 97
 }
@@ -430,7 +431,7 @@ test "a log that's put back in a flood drifts from its row again, whether it had
   run(edit river, lodges + 1, 100)
   expect river.put_back() == [0]
   expect river.logs[0].whereabouts == :lodged(above_north_rapids) and river.logs_astray() == 0
-  expect river.going_at(Place { reach: :north_upper, row: 19 }) == :slack
+  expect going_at(river, Place { reach: :north_upper, row: 19 }) == :slack
 }
 
 test "a log that was lifted isn't put back" {

@@ -2,8 +2,11 @@
 // rules is about one unit long.
 import math { pi }
 import shading { Vec2, direction, sin, smoothstep, sqrt, vec2 }
+import ../rules/calendar { Season }
 import ../rules/map { Place, Reach }
 import ../rules/river { River }
+import ../rules/springs
+import ../rules/water { Dye }
 
 pub const map_size = vec2(176, 100)
 
@@ -53,7 +56,26 @@ pub fn bed_half_width(reach: Reach) -> F32 {
 }
 
 // Half the width of a reach's highest flood.
-pub fn flood_half_width(reach: Reach) -> F32 { half_width_for(F32(river.peak_volume(reach))) }
+pub fn flood_half_width(reach: Reach) -> F32 { half_width_for(F32(peak_volume(reach))) }
+
+// The most that a reach can carry at the height of any season, with the gates set to swell it.
+fn peak_volume(reach: Reach) -> Int {
+  volumes = Season.all.map(season => Dye.all.sum(dye => {
+    river.spring_volume * springs.percent_in(dye, season) * greatest_share(dye, reach) / 10_000
+  }))
+
+  volumes.max() else panic("there are seasons")
+}
+
+// The percentage of a spring's water that can be sent down a reach.
+fn greatest_share(dye: Dye, reach: Reach) -> Int {
+  match reach.head() {
+    :spring(source) => if source == dye { 100 } else { 0 }
+    :fork(left, right) => min(greatest_share(dye, left) + greatest_share(dye, right), 100)
+    :past(gate) => greatest_share(dye, gate.above)
+    :through(gate) => greatest_share(dye, gate.above) * river.diverted_share / 100
+  }
+}
 
 // The share of its usual width that a reach has at some point. It narrows toward a spring.
 pub fn taper(reach: Reach, rows_down: F32) -> F32 {

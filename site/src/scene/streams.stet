@@ -3,6 +3,7 @@ import gpu
 import graphics { RenderPass }
 import shading { Rgba, Vec2, abs, mix, noise, rgb, saturate, smoothstep, vec2 }
 import ../rules/calendar { ticks_per_second }
+import ../rules/effort { going_at }
 import ../rules/map { Place, Reach }
 import ../rules/river { River }
 import ../rules/scent { Scent }
@@ -25,7 +26,7 @@ const margin = 2
 data Flow { left: Tint, right: Tint, seam: F32, half_width: F32, foam: F32, calm: F32, spate: F32 }
 
 fn Flow.at(waters: River, place: Place) -> Flow {
-  (band, going) = (waters.at(place), waters.going_at(place))
+  (band, going) = (waters.at(place), going_at(waters, place))
   Flow {
     left: Tint.of(Scent.of(band.left)),
     right: Tint.of(Scent.of(band.right)),
