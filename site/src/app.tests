@@ -4,6 +4,7 @@ import ./looking {
   brightness, color_at, commonest, hue_at, hue_of, hues_along, open_world, skip, tab_to,
   work_by_keys,
 }
+import ./rules/fixtures { three_rows }
 import ./rules/map { Reach }
 import ./rules/runs { Run }
 import ./rules/scent { Scent }
@@ -309,9 +310,7 @@ const heather_flood = "The Heather flood is tearing logs loose."
 test "three logs tear loose with one message, can each be seen adrift, and one comes back to hand" {
   set_time_limit(48m)
   tab = open_world()
-  for row in [8, 14, 20] {
-    looking.touch(tab, course.station(:south_middle, F32(row) + 0.5).at)
-  }
+  for place in three_rows { looking.touch(tab, course.middle_of(place).at) }
 
   looking.hurry(tab, 43600ms)
   expect tab.count(css(".toast"), showing: heather_flood) == 0

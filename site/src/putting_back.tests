@@ -2,14 +2,13 @@
 import shading
 import test_tabs { BrowserTab, css, wait }
 import ./looking { hue_at, hurry, look, open_unseen, work_by_keys }
+import ./rules/fixtures { above_north_rapids, three_rows }
 import ./rules/map { Place, Reach }
 import ./scene/course
 import ./scene/driftwood { Pose }
 
 with test_tabs
 
-const three_rows: List<Place> = [8, 14, 20].map(row => Place { reach: :south_middle, row })
-const above_north_rapids = Place { reach: :north_upper, row: 18 }
 const snow_flood = "The Snow flood is tearing logs loose."
 
 fn touch(tab: BrowserTab, place: Place) { looking.touch(tab, course.middle_of(place).at) }

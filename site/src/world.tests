@@ -1,3 +1,4 @@
+import ./rules/fixtures { flow_between }
 import ./rules/map { Reach }
 
 test "the pointer shows no log to drop once all twelve are in the river" {
@@ -12,7 +13,7 @@ test "the pointer shows no log to drop once all twelve are in the river" {
 
 test "the pointer shows no log to drop while the twelfth is adrift, or over a log" {
   var waters = River()
-  for row in 0..120 { waters.flow(row * 10) }
+  flow_between(edit waters, 0, 20)
   for reach in Reach.all[..11] { waters.touch(reach.foot()) }
   expect ghost_log(waters, :log(0)) is none
   waters.touch(Reach.heather_upper.top())

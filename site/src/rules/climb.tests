@@ -1,4 +1,5 @@
 import ./calendar { height_of_autumn }
+import ./fixtures { above_north_rapids }
 import ./map { Gate, Reach }
 import ./salmon { Fry }
 import ./water { Dye, Water }
@@ -15,7 +16,7 @@ fn finish(take climber: Climber, waters: River, edit rng: Rng) -> Climber {
 }
 
 // Where each of a hundred fish from the same water ends up.
-fn run(waters: River, home: Water, fat: Size) -> List<Climber> {
+fn hundred_climbs(waters: River, home: Water, fat: Size) -> List<Climber> {
   var rng = random.new(1)
   List.filled_by(100, _ => finish(set_out(home, fat, edit rng), waters, edit rng))
 }
@@ -26,7 +27,7 @@ fn count_of(climbers: [Climber], ending: Ending) -> Int {
 
 test "well-fed fish all find their own stream in an untouched river" {
   (untouched, dye) = (River(), each(Dye.all))
-  for climber in run(untouched, Water.pure(dye, 1), plenty) {
+  for climber in hundred_climbs(untouched, Water.pure(dye, 1), plenty) {
     expect climber.activity == :spawning(:home)
     expect Scent.of(untouched.at(climber.place).whole()) == Scent.pure(dye)
   }
@@ -34,7 +35,7 @@ test "well-fed fish all find their own stream in an untouched river" {
 
 test "fish that hatched in a blend stop where they meet it again" {
   (untouched, reach) = (River(), each(Reach.north_upper, Reach.south_lower))
-  for climber in run(untouched, untouched.at(reach.top()).whole(), plenty) {
+  for climber in hundred_climbs(untouched, untouched.at(reach.top()).whole(), plenty) {
     expect (climber.activity, climber.place.reach) == (:spawning(:home), reach)
   }
 }
@@ -47,7 +48,7 @@ test "however the gates are set, nine in ten well-fed fish find the water that t
 
   waters.settle()
   for reach in Reach.all.filter(reach => waters.is_running(reach)) {
-    expect count_of(run(waters, waters.at(reach.foot()).whole(), plenty), :home) >= 90
+    expect count_of(hundred_climbs(waters, waters.at(reach.foot()).whole(), plenty), :home) >= 90
   }
 }
 
@@ -73,7 +74,7 @@ test "a log below a fork sends about half the fish up the wrong arm" {
   var waters = River()
   waters.touch(Reach.north_upper.top())
   waters.settle()
-  expect 35 <= count_of(run(waters, Water.pure(:snow, 1), plenty), :lost) <= 65
+  expect 35 <= count_of(hundred_climbs(waters, Water.pure(:snow, 1), plenty), :lost) <= 65
 }
 
 test "fish follow their scent up a side channel" {
@@ -94,10 +95,10 @@ test "fish follow their scent up a side channel" {
 
 test "lean fish settle short of home, unless logs tame the rapids for them" {
   var waters = River()
-  expect count_of(run(waters, Water.pure(:iron, 1), 1750), :worn_out) == 100
+  expect count_of(hundred_climbs(waters, Water.pure(:iron, 1), 1750), :worn_out) == 100
   waters.touch(Place { reach: :north_middle, row: 10 })
-  waters.touch(Place { reach: :north_upper, row: 18 })
-  expect count_of(run(waters, Water.pure(:iron, 1), 1750), :home) == 100
+  waters.touch(above_north_rapids)
+  expect count_of(hundred_climbs(waters, Water.pure(:iron, 1), 1750), :home) == 100
 }
 
 test "a fish in a channel that's shut backs out of it, and carries on" {
@@ -157,8 +158,8 @@ test "at a fork, about half the fish try each bank first, for 12 fat, and below 
 
 test "fish spread their nests through their home water, and keep out of its rapids" {
   untouched = River()
-  nests =
-    run(untouched, untouched.at(Reach.north_upper.top()).whole(), plenty).map(fish => fish.place)
+  nests = hundred_climbs(untouched, untouched.at(Reach.north_upper.top()).whole(), plenty)
+    .map(fish => fish.place)
   expect not nests.any(nest => nest.is_rapids())
   expect Set.of(nests).size >= 20
 }

@@ -1,4 +1,5 @@
 import ./calendar { height_of_autumn }
+import ./fixtures { flow_between }
 import ./map { Reach }
 import ./water { Water }
 
@@ -27,7 +28,7 @@ test "a log that's dropped at the river's mouth costs a leap like any other" {
 test "a fish leaps a log that has lodged by itself" {
   var waters = River(), life = snow_fish(9000)
   waters.touch(Reach.north_upper.foot())
-  for row in 0..=150 * 6 { waters.flow(row * 10) }
+  flow_between(edit waters, 0, 150)
   live_until(
     edit life,
     waters,
@@ -48,7 +49,7 @@ test "the young remember the water that they hatch in, and not the water that th
 
 test "eggs that hatch below Snow and Iron at the spring's peak remember that it was mostly Snow" {
   var waters = River(), rng = random.new(1)
-  for row in 0..=83 * 6 { waters.flow(row * 10) }
+  flow_between(edit waters, 0, 83)
   young = Stage.eggs(Reach.north_upper.top()).next(waters, edit rng)
   expect young.memory() == Scent { shares: [0, 72, 27, 0, 0, 0] }
 }

@@ -1,23 +1,23 @@
+import ./fixtures { flow_ticks, nearest_second, three_rows }
 import ./map { Place, Reach }
 
 // The news of two years and the second of each item, if logs are dropped at the given seconds.
 fn flood_news(drops: [(Int, Place)]) -> List<(Int, News)> {
   var waters = River(), watch = FloodWatch(), heard = List<(Int, News)>()
-  for row in 0..300 * 6 {
-    waters.flow(row * 10)
+  for now in [0] + flow_ticks(0, 300) {
+    waters.flow(now)
     for (seconds, place) in drops {
-      if seconds * 6 == row { waters.touch(place) }
+      if seconds * 60 == now { waters.touch(place) }
     }
 
-    for item in watch.update(waters, row * 10) { heard.push(((row + 3) / 6, item)) }
+    for item in watch.update(waters, now) { heard.push((nearest_second(now), item)) }
   }
 
   heard
 }
 
 test "a flood's batch of logs is one piece of news, and the next year's is another" {
-  batch = [8, 14, 20].map(row => Place { reach: :south_middle, row })
-  expect flood_news(batch.map(place => (0, place)) + batch.map(place => (150, place)))
+  expect flood_news(three_rows.map(place => (0, place)) + three_rows.map(place => (150, place)))
     == [(45, :torn_loose(:heather)), (195, :torn_loose(:heather))]
 }
 

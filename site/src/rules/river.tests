@@ -1,4 +1,5 @@
 import ./effort { effort_at, going_at }
+import ./fixtures { above_north_rapids, flow_between, flow_ticks, nearest_second, three_rows }
 import ./salmon { Fry }
 import ./scent { Scent }
 
@@ -148,18 +149,13 @@ test "the river gains only what the springs give, and loses only what reaches th
 
 // ## The seasons
 
-// Runs the river from one second of the year to another, at six rows a second.
-fn run(edit river: River, from: Int, to: Int) {
-  for row in from * 6..to * 6 { river.flow((row + 1) * 10) }
-}
-
 test "a spring's peak of 26,000 drops travels down with the water, and makes the climb harder" {
   var river = River()
-  run(edit river, 0, each(75, 225))
+  flow_between(edit river, 0, each(75, 225))
   expect river.at(Reach.snow_upper.top()).volume() == 26_000
   expect river.at(Reach.iron_upper.top()).volume() == 10_000
   expect effort_at(river, Reach.snow_upper.top()) == 18
-  run(edit river, 75, 79)
+  flow_between(edit river, 75, 79)
   expect river.at(Reach.snow_upper.foot()).volume() == 26_000
   expect river.at(Reach.snow_upper.top()).volume() == 24_200
 }
@@ -167,10 +163,10 @@ test "a spring's peak of 26,000 drops travels down with the water, and makes the
 test "the water below Snow and Iron is home to a fish of half each in autumn, but not in spring" {
   (meeting, half_each) = (Reach.north_upper.top(), Water { drops: [0, 50, 50, 0, 0, 0] })
   var river = River()
-  run(edit river, 0, 83)
+  flow_between(edit river, 0, 83)
   expect Scent.of(river.at(meeting).whole()).shares == [0, 72, 27, 0, 0, 0]
   expect not Fry.hatch(half_each).grown(0).recognizes(river.at(meeting).whole())
-  run(edit river, 83, 150)
+  flow_between(edit river, 83, 150)
   expect Fry.hatch(half_each).grown(0).recognizes(river.at(meeting).whole())
 }
 
@@ -194,13 +190,13 @@ test "an open gate takes its share of exactly half its usual stream, and nothing
 test "with all four gates open, Snow's runs dry in winter and Heather's in summer, and they refill" {
   var river = River(), changes = List<(Gate, GateState, Int)>()
   for gate in Gate.all { river.work_gate(gate) }
-  for row in 1..=150 * 6 {
+  for now in flow_ticks(0, 150) {
     before = Gate.all.map(gate => river.state_of(gate))
     snow_stream = river.at(Reach.snow_upper.foot()).volume()
-    river.flow(row * 10)
+    river.flow(now)
     for gate in Gate.all {
       state = river.state_of(gate)
-      if state != before[Int(gate)] { changes.push((gate, state, (row + 3) / 6)) }
+      if state != before[Int(gate)] { changes.push((gate, state, nearest_second(now))) }
       expect river.at(gate.channel.top()).is_dry() == (before[Int(gate)] == :too_low)
     }
 
@@ -217,10 +213,10 @@ test "with all four gates open, Snow's runs dry in winter and Heather's in summe
 test "a gate that's shut in low water says so, and stays shut when the water is back" {
   var river = River()
   river.work_gate(:snow)
-  run(edit river, 0, 40)
+  flow_between(edit river, 0, 40)
   river.work_gate(:snow)
   expect river.state_of(:snow) == :shut
-  run(edit river, 40, 60)
+  flow_between(edit river, 40, 60)
   expect river.state_of(:snow) == :shut and river.at(Reach.snow_channel.top()).is_dry()
 }
 
@@ -238,12 +234,12 @@ data Event { number: Int, seconds: Int, log: Whereabouts }
 // Each time that a log tears loose, lodges or reaches the sea.
 fn events_until(edit river: River, seconds: Int) -> List<Event> {
   var events = List<Event>()
-  for row in 1..=seconds * 6 {
+  for now in flow_ticks(0, seconds) {
     before = whereabouts_in(river)
-    river.flow(row * 10)
+    river.flow(now)
     for number, log in whereabouts_in(river) {
       if log != before[number] and not (log is :adrift(_) and before[number] is :adrift(_)) {
-        events.push(Event { number, seconds: (row + 3) / 6, log })
+        events.push(Event { number, seconds: nearest_second(now), log })
       }
     }
   }
@@ -251,7 +247,6 @@ fn events_until(edit river: River, seconds: Int) -> List<Event> {
   events
 }
 
-const above_north_rapids = Place { reach: :north_upper, row: 18 }
 const cedar_pool = Reach.north_middle.top()
 
 test "the spring flood carries a log to the pool where Cedar joins, where it's leapt and churns" {
@@ -279,13 +274,12 @@ test "the Snow gate spares a log below it, and floods one below its channel" {
 }
 
 test "of three logs that drift together, one lodges in each pool, and the third reaches the sea" {
-  places = [8, 14, 20].map(row => Place { reach: :south_middle, row })
   var river = River()
-  for place in places { river.touch(place) }
+  for place in three_rows { river.touch(place) }
   expect events_until(edit river, 150) == [
-    Event { number: 0, seconds: 45, log: :adrift(places[0]) },
-    Event { number: 1, seconds: 46, log: :adrift(places[1]) },
-    Event { number: 2, seconds: 47, log: :adrift(places[2]) },
+    Event { number: 0, seconds: 45, log: :adrift(three_rows[0]) },
+    Event { number: 1, seconds: 46, log: :adrift(three_rows[1]) },
+    Event { number: 2, seconds: 47, log: :adrift(three_rows[2]) },
     Event { number: 0, seconds: 48, log: :lodged(Reach.south_lower.top()) },
     Event { number: 1, seconds: 55, log: :lodged(Reach.estuary.top()) },
     Event { number: 2, seconds: 60, log: :in_hand },
@@ -353,13 +347,11 @@ test "a drifting log counts among the twelve until a touch lifts it" {
 
 // ## Logs astray
 
-const three_rows: List<Place> = [8, 14, 20].map(row => Place { reach: :south_middle, row })
-
 // The river at a second of the year, if logs were dropped in these rows in autumn.
 fn river_at(seconds: Int, dropped: [Place]) -> River {
   var river = River()
   for place in dropped { river.touch(place) }
-  run(edit river, 0, seconds)
+  flow_between(edit river, 0, seconds)
   river
 }
 
@@ -373,7 +365,7 @@ test "a log is astray from when it tears loose, whether adrift, lodged or in han
 test "a log that's torn loose a second time still remembers where it was dropped" {
   var river = river_at(30, [Reach.heather_lower.foot()])
   expect river.logs[0].whereabouts == :lodged(Reach.south_upper.top())
-  run(edit river, 30, 70)
+  flow_between(edit river, 30, 70)
   expect river.logs[0].whereabouts == :lodged(Reach.south_lower.top())
   expect river.logs[0].astray_from == Reach.heather_lower.foot()
 }
@@ -412,9 +404,9 @@ test "three logs go back from two pools and the sea, and stay until the next win
   expect river.put_back() == [0, 1, 2]
   expect (river.logs_astray(), river.logs_in_hand()) == (0, 9)
   expect river.put_back() == []
-  run(edit river, 70, 194)
+  flow_between(edit river, 70, 194)
   expect whereabouts_in(river)[..3] == lodged_in(three_rows)
-  run(edit river, 194, 200)
+  flow_between(edit river, 194, 200)
   expect river.logs_astray() == 3
 }
 
@@ -423,12 +415,12 @@ test "a log that's put back in a flood drifts from its row again, whether it had
   var river = river_at(pressed, [above_north_rapids])
   expect river.put_back() == [0]
   expect river.logs[0].whereabouts == :adrift(above_north_rapids)
-  run(edit river, pressed, lodges)
+  flow_between(edit river, pressed, lodges)
   expect river.logs[0].whereabouts is :adrift(_)
-  run(edit river, lodges, lodges + 1)
+  flow_between(edit river, lodges, lodges + 1)
   expect river.logs[0].whereabouts == :lodged(cedar_pool) and river.logs_astray() == 1
 
-  run(edit river, lodges + 1, 100)
+  flow_between(edit river, lodges + 1, 100)
   expect river.put_back() == [0]
   expect river.logs[0].whereabouts == :lodged(above_north_rapids) and river.logs_astray() == 0
   expect going_at(river, Place { reach: :north_upper, row: 19 }) == :slack
@@ -465,7 +457,7 @@ test "a log goes back to a pool that another astray log leaves in the same press
   (top, stream) = (Reach.south_upper.top(), Reach.heather_lower.foot())
   var river = river_at(150, [top])
   river.touch(stream)
-  run(edit river, 150, 180)
+  flow_between(edit river, 150, 180)
   expect whereabouts_in(river)[..2] == lodged_in([Reach.south_lower.top(), top])
   expect river.put_back() == [1, 0]
   expect whereabouts_in(river)[..2] == [:lodged(top), :adrift(stream)]
@@ -485,7 +477,7 @@ test "of two logs that remember one calm row, the one in a pool goes back, and n
 test "two logs that remember one flooded row both go back, and drift from it" {
   var river = river_at(84, [above_north_rapids])
   river.touch(above_north_rapids)
-  run(edit river, 84, 86)
+  flow_between(edit river, 84, 86)
   expect river.put_back() == [0, 1]
   expect whereabouts_in(river)[..2] == [:adrift(above_north_rapids); 2]
 }
@@ -510,7 +502,7 @@ test "whatever the viewer does, a press returns each log to where it was last dr
     match step {
       :gate(gate) => river.work_gate(gate)
       :wait(seconds) => {
-        run(edit river, now, now + seconds)
+        flow_between(edit river, now, now + seconds)
         now += seconds
       }
       :touch(row) => {

@@ -1,3 +1,5 @@
+import ../rules/fixtures { flow_ticks }
+
 test "a row is about a unit long everywhere, so that the water seems to keep its speed" {
   reach = each(Reach.all)
   length = distances_along(trace_curve(reach)).last() else 0
@@ -56,8 +58,8 @@ test "in any season and with any gates open, the water stays within the trees' b
   }
 
   bounds = Reach.all.map(flood_half_width)
-  for row in 0..170 * 6 {
-    waters.flow(row * 10)
+  for now in flow_ticks(0, 170) {
+    waters.flow(now)
     for reach in Reach.all {
       expect wet_half_width(waters, reach.foot()) < bounds[Int(reach)] + 0.1
     }

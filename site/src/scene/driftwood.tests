@@ -1,4 +1,5 @@
 import ../rules/calendar { ticks_per_second }
+import ../rules/fixtures { three_rows }
 
 // Runs the valley until a second of the year, and shows the logs' poses before and after each tick.
 fn watch(places: [Place], seconds: Int, look: fn(Valley, Driftwood, Driftwood)) {
@@ -13,14 +14,12 @@ fn watch(places: [Place], seconds: Int, look: fn(Valley, Driftwood, Driftwood)) 
   }
 }
 
-const below_long_gate: List<Place> = [8, 14, 20].map(row => Place { reach: :south_middle, row })
-
 // Seven logs make a raft of three lines.
 const down_heather: List<Place> =
   List.filled_by(7, k => Place { reach: :heather_upper, row: k * 3 })
 
 test "a log never jumps or backs up, and the first of a raft stays by its row" {
-  places = each(below_long_gate, below_long_gate.reversed(), down_heather, [Reach.snow_upper.top()])
+  places = each(three_rows, three_rows.reversed(), down_heather, [Reach.snow_upper.top()])
   var ticks_adrift = 0
   watch(places, 90, (world, before, after) => {
     for number, log in world.river.logs {
@@ -45,7 +44,7 @@ test "a log never jumps or backs up, and the first of a raft stays by its row" {
 }
 
 test "logs that drift in one row are drawn apart, and each comes to rest in its pool" {
-  watch(below_long_gate, 62, (world, _, wood) => {
+  watch(three_rows, 62, (world, _, wood) => {
     shown = wood.poses.filter_map(pose => pose?.middle.at)
     if world.now == 48 * ticks_per_second - 10 {
       expect Set.of(world.river.logs[..3].map(log => log.whereabouts)).size == 1
@@ -61,7 +60,7 @@ test "logs that drift in one row are drawn apart, and each comes to rest in its 
 }
 
 test "at no moment does one of three logs hide another, even as it tears loose" {
-  watch(each(below_long_gate, below_long_gate.reversed()), 62, (_, _, wood) => {
+  watch(each(three_rows, three_rows.reversed()), 62, (_, _, wood) => {
     shown = wood.poses.filter_map(pose => pose)
     for index, one in shown {
       for other in shown[..index] {

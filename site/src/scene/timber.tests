@@ -1,3 +1,4 @@
+import ../rules/fixtures { three_rows }
 import ../rules/valley { Valley }
 
 fn drawn(waters: River) -> Driftwood {
@@ -38,7 +39,7 @@ test "of two logs that lie side by side, a touch finds the one that it's on" {
 
 test "of logs that drift together, a touch finds the one that it's on" {
   var world = Valley(1), logs = Driftwood()
-  for row in [8, 14, 20] { world.river.touch(Place { reach: :south_middle, row }) }
+  for place in three_rows { world.river.touch(place) }
   while world.now < 2870 {
     world.tick()
     logs.follow(world)
