@@ -1,5 +1,5 @@
 import ./calendar { height_of_autumn }
-import ./fixtures { above_north_rapids }
+import ./fixtures { Meddling, above_north_rapids, meddle }
 import ./map { Gate, Reach }
 import ./salmon { Fry }
 import ./water { Dye, Water }
@@ -164,11 +164,10 @@ test "fish spread their nests through their home water, and keep out of its rapi
   expect Set.of(nests).size >= 20
 }
 
-// The viewer works a gate and touches the river, and then the water moves on by some rows.
-data Meddling { gate: Gate, touched: Place, rows: Int } where 0 <= rows <= 40
+type Rows = Int where 0 <= it <= 40
 
 test "whatever the viewer did, a climb comes to an end" (
-  meddlings: List<Meddling>,
+  turns: List<(Meddling, Rows)>,
   dye: Dye,
   seed: u32,
   start: u16?,
@@ -176,10 +175,9 @@ test "whatever the viewer did, a climb comes to an end" (
   // With no `start`, the flows are those of a steady autumn.
   var waters = River(), rng = random.new(seed), now = start.map(tick => Int(tick))
   var climber = set_out(Water.pure(dye, 1), plenty, edit rng)
-  for meddling in meddlings {
-    waters.work_gate(meddling.gate)
-    waters.touch(meddling.touched) catch river.NoLogsLeft(_) {}
-    swim_against(edit climber, edit waters, edit now, meddling.rows, edit rng)
+  for (meddling, rows) in turns {
+    meddle(edit waters, meddling)
+    swim_against(edit climber, edit waters, edit now, rows, edit rng)
   }
 
   swim_against(edit climber, edit waters, edit now, 600, edit rng)

@@ -1,5 +1,8 @@
 import ./effort { effort_at, going_at }
-import ./fixtures { above_north_rapids, flow_between, flow_ticks, nearest_second, three_rows }
+import ./fixtures {
+  Meddling, above_north_rapids, busy_rows, flow_between, flow_ticks, meddle, nearest_second,
+  three_rows,
+}
 import ./salmon { Fry }
 import ./scent { Scent }
 
@@ -129,14 +132,13 @@ fn drops_in(river: River, dye: Dye) -> Int {
 }
 
 test "the river gains only what the springs give, and loses only what reaches the sea" (
-  meddlings: List<(Gate, Place)>,
+  meddlings: List<Meddling>,
   dye: Dye,
   start: u16,
 ) {
   var river = River(), now = Int(start)
-  for (gate, place) in meddlings {
-    river.work_gate(gate)
-    river.touch(place) catch NoLogsLeft(_) {}
+  for meddling in meddlings {
+    meddle(edit river, meddling)
     for _ in 0..5 {
       now += 10
       given = springs.percent_at(dye, now) * 100
@@ -482,52 +484,43 @@ test "two logs that remember one flooded row both go back, and drift from it" {
   expect whereabouts_in(river)[..2] == [:adrift(above_north_rapids); 2]
 }
 
-// A few rows that flood, and the pools below them, so that logs often want the same one.
-const busy_rows: List<Place> = three_rows + [
-  Reach.heather_lower.foot(), Reach.south_upper.top(), Reach.south_lower.top(), Reach.estuary.top(),
-  above_north_rapids, Reach.north_upper.top(), cedar_pool,
-]
-
-type BusyRow = Int where 0 <= it < 10
 type Seconds = Int where 0 <= it <= 40
-type Step = touch(BusyRow) | gate(Gate) | wait(Seconds) | press
+
+// A log is astray from the row where it was last dropped, unless it's still lodged there.
+fn expect_astray(river: River, last_dropped: [Place?]) {
+  for number, log in river.logs {
+    is_astray = last_dropped[number] is some(place) and log.whereabouts != :lodged(place)
+    expect log.astray_from == if is_astray { last_dropped[number] } else { none }
+  }
+}
 
 test "whatever the viewer does, a press returns each log to where it was last dropped, if it can" (
-  steps: List<Step>,
+  turns: List<(Meddling, Seconds)>,
 ) {
   var river = river_at(40, busy_rows[..5]), now = 40
   var last_dropped = List.filled_by(max_logs, number => busy_rows[..5].get(number))
-  for step in steps {
+  for (meddling, seconds) in turns {
     before = whereabouts_in(river)
-    match step {
-      :gate(gate) => river.work_gate(gate)
-      :wait(seconds) => {
-        flow_between(edit river, now, now + seconds)
-        now += seconds
+    returned = meddle(edit river, meddling)
+    for number, log in river.logs {
+      has_moved = log.whereabouts != before[number]
+      if meddling.logs != :put_back {
+        if has_moved { last_dropped[number] = log.place() }
+        continue
       }
-      :touch(row) => {
-        river.touch(busy_rows[row]) catch NoLogsLeft(_) {}
-        for number, log in whereabouts_in(river) {
-          if log != before[number] { last_dropped[number] = river.logs[number].place() }
-        }
-      }
-      :press => {
-        returned = river.put_back()
-        for number, log in whereabouts_in(river) {
-          if not returned.has(number) { expect log == before[number] }
-          place = last_dropped[number] else continue
-          expect if river.is_in_flood(place) {
-            log == :adrift(place)
-          } else {
-            river.has_log_at(place)
-          }
-        }
+
+      expect returned.has(number) or not has_moved
+      place = last_dropped[number] else continue
+      expect if river.is_in_flood(place) {
+        log.whereabouts == :adrift(place)
+      } else {
+        river.has_log_at(place)
       }
     }
 
-    for number, log in whereabouts_in(river) {
-      is_astray = last_dropped[number] is some(place) and log != :lodged(place)
-      expect river.logs[number].astray_from == if is_astray { last_dropped[number] } else { none }
-    }
+    expect_astray(river, last_dropped)
+    flow_between(edit river, now, now + seconds)
+    now += seconds
+    expect_astray(river, last_dropped)
   }
 }

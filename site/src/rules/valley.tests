@@ -1,3 +1,4 @@
+import ./fixtures { Meddling, meddle }
 import ./map { Place, Reach }
 import ./scent { Scent }
 
@@ -136,19 +137,14 @@ test "a log jam starves the runs above it, and spares the rest" {
   expect size_of(valley, [:moss]) >= 10
 }
 
-type Meddling = gate(Gate) | log(Place) | wait(ticks: u8)
-
 test "whatever the viewer does, no climber gains fat and no two lives share an id" (
-  meddlings: List<Meddling>,
+  turns: List<(Meddling, u8)>,
 ) {
   var valley = Valley(1, lead_in: 20 * ticks_per_second)
-  for meddling in meddlings {
+  for (meddling, ticks) in turns {
     before = Map.of(valley.lives, life => ((life.id, life.generation), life.stage))
-    match meddling {
-      :gate(gate) => valley.river.work_gate(gate)
-      :log(place) => valley.river.touch(place) catch river.NoLogsLeft(_) {}
-      :wait(ticks) => for _ in 0..ticks { valley.tick() }
-    }
+    meddle(edit valley.river, meddling)
+    for _ in 0..ticks { valley.tick() }
 
     expect Set.of(valley.lives.map(life => life.id)).size == valley.lives.size
     for life in valley.lives {
