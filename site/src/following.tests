@@ -36,7 +36,7 @@ fn Visit.new(width: Int, height: Int) -> Visit {
 fn Visit.catch_up(edit self, ticks: Int) {
   for _ in 0..ticks {
     @twin.tick()
-    @bodies.follow(@twin)
+    @bodies.catch_up(@twin)
   }
 }
 

@@ -157,7 +157,7 @@ pub fn lone_lives(ticks: Int = 12) -> List<(Life, Vec2)> {
   var bodies = Swimmers(twin)
   for _ in 0..ticks {
     twin.tick()
-    bodies.follow(twin)
+    bodies.catch_up(twin)
   }
 
   all = twin.lives.filter_map(life => (life, (try bodies.body_of(life)).at))

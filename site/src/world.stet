@@ -77,9 +77,9 @@ pub fn pass_time(seconds: F64) {
 
 fn tick() {
   @valley.tick()
-  @bodies.follow(@valley)
-  @logs.follow(@valley)
-  @rings.follow(@valley.lives, @bodies)
+  @bodies.catch_up(@valley)
+  @logs.catch_up(@valley)
+  @rings.catch_up(@valley.lives, @bodies)
   announce_floods()
   if @valley.now % ticks_per_second != 0 { return }
   for item in @watch.update(runs.census(@valley.lives), @valley.now) { toasts.show(headline(item)) }

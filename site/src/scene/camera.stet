@@ -49,19 +49,32 @@ pub fn Camera.to_pixel(self, point: Vec2) -> Vec2 {
   (point - @shown().top_left) * @pixels_per_unit()
 }
 
-// The view goes on from where it is. `zoom` takes over as much of the shift as the map's edges
-// allow, and the rest can only shrink, so the viewer can't go any further past them.
+// Pans or zooms from wherever the view is, keeping the point that's held under the pointer.
 pub fn Camera.steer(edit self, motion: Motion) {
-  (to, moved) = (vec2(F32(motion.x), F32(motion.y)), vec2(F32(motion.dx), F32(motion.dy)))
-  (held, most) = (@to_map(to - moved), @shift * F32(min(motion.scale, 1.0)))
-  @move(Motion { ..motion, dx: motion.dx + F64(@shift.x), dy: motion.dy + F64(@shift.y) })
-  @shift = Vec2.zero()
-  @shift = (to - @to_pixel(held)).max(most.min(Vec2.zero())).min(most.max(Vec2.zero()))
+  pointer = vec2(F32(motion.x), F32(motion.y))
+  held = @to_map(pointer - vec2(F32(motion.dx), F32(motion.dy)))
+
+  // The shift is added to the motion, so `zoom` takes over as much of it as the map's edges allow.
+  inside = @moved(Motion { ..motion, dx: motion.dx + F64(@shift.x), dy: motion.dy + F64(@shift.y) })
+  wanted_shift = pointer - inside.to_pixel(held)
+
+  // The viewer can't go any further past an edge, and zooming out draws the view back in.
+  greatest_shift = @shift * F32(min(motion.scale, 1.0))
+  (@zoom, @shift) = (inside.zoom, between_zero_and(greatest_shift, wanted_shift))
 }
 
-fn Camera.move(edit self, motion: Motion) {
+// The nearest to `wanted` that lies between zero and a limit, which may be negative, on each axis.
+fn between_zero_and(limit: Vec2, wanted: Vec2) -> Vec2 {
+  (low, high) = (limit.min(Vec2.zero()), limit.max(Vec2.zero()))
+  wanted.max(low).min(high)
+}
+
+// The view after a motion, kept within the map's edges and with no shift.
+fn Camera.moved(self, motion: Motion) -> Camera {
   (frame, picture) = (@frame.to_f64(), (map_size * @fit()).to_f64())
-  @zoom.follow(motion, Extent(frame.x, picture.x), Extent(frame.y, picture.y), closest_scale)
+  var zoom = @zoom
+  zoom.follow(motion, Extent(frame.x, picture.x), Extent(frame.y, picture.y), closest_scale)
+  Camera { ..self, zoom, shift: Vec2.zero() }
 }
 
 pub fn Camera.glide_to_overview(edit self, seconds: F64) {
@@ -76,7 +89,7 @@ pub fn Camera.set_off(edit self) {
 // Zooms about the fish that's being followed, and follows her at that closeness from now on.
 pub fn Camera.zoom_on(edit self, fish: Vec2, factor: F64) {
   pixel = (@to_pixel(fish) - @shift).to_f64()
-  @move(Motion { x: pixel.x, y: pixel.y, scale: factor })
+  @zoom = @moved(Motion { x: pixel.x, y: pixel.y, scale: factor }).zoom
   @chosen_scale = @zoom.scale
 }
 
@@ -108,11 +121,9 @@ fn Camera.way_to_clear(self, fish: Vec2, clearance: F32) -> Vec2 {
 fn Camera.looking_at(self, point: Vec2, pixels_per_unit: F32) -> Camera {
   middle = (point / map_size).to_f64()
   zoom = Zoom(pixels_per_unit / @fit(), middle.x, middle.y)
-  var looking = Camera { ..self, zoom, shift: Vec2.zero() }
 
   // A motion that goes nowhere still pulls the view back inside the map's edges.
-  looking.move(Motion { x: 0.0, y: 0.0 })
-  looking
+  Camera { ..self, zoom }.moved(Motion { x: 0.0, y: 0.0 })
 }
 
 fn Camera.glide(edit self, goal: Camera, seconds: F64) {

@@ -47,7 +47,7 @@ pub fn Driftwood.notice(edit self, waters: River) {
 pub fn Driftwood.forget(edit self, number: LogNumber) { @poses[number] = none }
 
 // Call this after each of the valley's ticks.
-pub fn Driftwood.follow(edit self, world: Valley) {
+pub fn Driftwood.catch_up(edit self, world: Valley) {
   @notice(world.river)
   for number, log in world.river.logs {
     if edit @poses[number] is some(pose) {

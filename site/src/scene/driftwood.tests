@@ -9,7 +9,7 @@ fn watch(places: [Place], seconds: Int, look: fn(Valley, Driftwood, Driftwood)) 
   while world.now < seconds * ticks_per_second {
     before = copy wood
     world.tick()
-    wood.follow(world)
+    wood.catch_up(world)
     look(world, before, wood)
   }
 }

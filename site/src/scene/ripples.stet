@@ -18,7 +18,7 @@ pub type Ripples { rings: List<Ring> = [] }
 pub fn Ripples.new() -> Ripples { Ripples {} }
 
 // Call this after each of the valley's ticks.
-pub fn Ripples.follow(edit self, lives: [Life], bodies: Swimmers) {
+pub fn Ripples.catch_up(edit self, lives: [Life], bodies: Swimmers) {
   for edit ring in @rings { ring.age += 0.04 / ring.radius }
   @rings.retain(ring => ring.age < 1)
   @rings.append(lives.filter_map(life => ring_from(life, bodies)))

@@ -15,14 +15,14 @@ pub type Swimmers { bodies: Map<(Int, Int), Body> = Map() }
 
 pub fn Swimmers.new(world: Valley) -> Swimmers {
   var swimmers = Swimmers {}
-  swimmers.follow(world)
+  swimmers.catch_up(world)
   swimmers
 }
 
 pub fn Swimmers.body_of(self, life: Life) -> Body? { @bodies.get((life.id, life.generation)) }
 
 // Call this after each of the valley's ticks.
-pub fn Swimmers.follow(edit self, world: Valley) {
+pub fn Swimmers.catch_up(edit self, world: Valley) {
   var moved = Map<(Int, Int), Body>()
   for life in world.lives {
     goal = paths.goal_of(life, world) else continue

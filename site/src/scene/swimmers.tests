@@ -7,7 +7,7 @@ test "a climber's body stays by its row, and a cast ends on the side that it sni
   for gate in Gate.all { world.river.work_gate(gate) }
   for _ in 0..20 * ticks_per_second {
     world.tick()
-    swimmers.follow(world)
+    swimmers.catch_up(world)
     for life in world.lives {
       :climbing(climber) = life.stage else continue
       body = swimmers.body_of(life) else panic("a climber has no body")

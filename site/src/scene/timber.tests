@@ -42,7 +42,7 @@ test "of logs that drift together, a touch finds the one that it's on" {
   for place in three_rows { world.river.touch(place) }
   while world.now < 2870 {
     world.tick()
-    logs.follow(world)
+    logs.catch_up(world)
   }
 
   for number in 0..3 {
