@@ -6,6 +6,7 @@ import ./rules/river
 import ./rules/valley
 import ./stage { Stage }
 import ./story { Story }
+import ./viewing
 import ./world
 
 // Only a tap or the Enter key drops or lifts a log, so a drag or a pinch doesn't.
@@ -35,7 +36,7 @@ view Page() {
   <main class="dark">
     <div class="stage">
       <Stage/>
-      if world.followed is some(life) { <Story life={life}/> } else { <Heading/> }
+      if viewing.followed is some(life) { <Story life={life}/> } else { <Heading/> }
     </div>
     <Ledger/>
     <toasts.ToastList/>

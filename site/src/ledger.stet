@@ -6,6 +6,7 @@ import ./rules/climb { Ending }
 import ./rules/river
 import ./rules/runs
 import ./swatch { Swatch }
+import ./viewing
 import ./world { Pace }
 
 pub view Ledger() {
@@ -28,7 +29,7 @@ view Runs() {
           class="small"
           aria-label="Follow a fish from {count.run.title()}"
           disabled={count.fish == 0}
-          on.click={world.follow(count.run)}
+          on.click={viewing.follow(count.run)}
         >
           <Swatch shown={count.run.dyes}/>"{count.run.title()} "<b>"{count.fish}"</b>
         </button>

@@ -11,6 +11,7 @@ import ./rules/springs
 import ./scene/course
 import ./scene/scene { Scene }
 import ./scene/timber
+import ./viewing
 import ./world
 
 // A key moves the sight by this many pixels.
@@ -51,17 +52,18 @@ task play {
   loop {
     now = await Window.next_frame()
     graphics.resize_to_display(canvas)
-    world.resize(canvas.client_width, canvas.client_height)
+    viewing.resize(canvas.client_width, canvas.client_height)
 
     // A hidden tab gets no frames, so the gap is limited.
     seconds = min(now - last_frame, 100.0) / 1000.0
     last_frame = now
     world.pass_time(seconds)
+    viewing.give_up_if_died_out()
 
     // The card grows and shrinks with its story, so it's measured once it has the latest.
     await next_draw()
-    world.place_card(card_corner())
-    world.aim_camera(seconds)
+    viewing.place_card(card_corner())
+    viewing.move_camera(seconds)
     scene.draw(canvas, world.valley, world.bodies, world.logs, world.rings, world.viewpoint)
   }
 }
@@ -83,7 +85,7 @@ fn move_pointer(event: PointerEvent) {
   if @pointers.move(event) is some(motion) {
     distance = motion.dx.hypot(motion.dy)
     @slack_left = if motion.pointer_count > 1 { pinch_slack } else { @slack_left - distance }
-    if @slack_left > 0.0 { world.zoom(motion) } else { world.steer(motion) }
+    if @slack_left > 0.0 { viewing.zoom(motion) } else { viewing.steer(motion) }
   }
 
   world.hover(if event.touch { none } else { pixel_of(event) })
@@ -105,14 +107,14 @@ table direction_of(key: Str) -> Vec2? {
 }
 
 fn press_key(event: KeyEvent) {
-  frame = world.camera.frame
+  frame = viewing.camera.frame
   if is_log_key(event) {
     world.touch(@sight * frame)
   } else if event.shift and direction_of(event.key) is some(direction) {
     @sight = (@sight + direction * sight_step / frame).map(saturate)
     world.hover(@sight * frame)
   } else if gestures.key(event, F64(frame.x), F64(frame.y)) is some(motion) {
-    if direction_of(event.key) is none { world.zoom(motion) } else { world.steer(motion) }
+    if direction_of(event.key) is none { viewing.zoom(motion) } else { viewing.steer(motion) }
   }
 }
 
@@ -128,7 +130,7 @@ pub view Stage() {
     on.pointerup={if @pointers.lift(event) { world.touch(pixel_of(event)) }}
     on.pointercancel={@pointers.cancel(event)}
     on.pointerleave={world.hover(none)}
-    on.wheel.prevent={world.zoom(gestures.wheel(event, always_zooms: true))}
+    on.wheel.prevent={viewing.zoom(gestures.wheel(event, always_zooms: true))}
     on.keydown={press_key(event)}
     on.blur={world.hover(none)}
   ></canvas>
@@ -150,11 +152,12 @@ view Sight() {
 
 // While a fish is followed from close by, each name stands past its spring, where she never goes.
 view SpringNames() {
-  live is_close_up = world.followed is not none and world.camera.pixels_per_unit() > close_up_scale
+  live is_close_up =
+    viewing.followed is not none and viewing.camera.pixels_per_unit() > close_up_scale
 
   for reach in Reach.all {
     :spring(dye) = reach.head() else continue
-    at = world.camera.to_pixel(course.station(reach, 0).at + vec2(3.2, 0))
+    at = viewing.camera.to_pixel(course.station(reach, 0).at + vec2(3.2, 0))
     <span
       class="spring-name {dye.name}"
       class.close-up={@is_close_up}
@@ -202,12 +205,12 @@ fn is_by_pointer(click: PointerEvent) -> Bool {
 // A button that goes out of sight keeps the focus, so that its keys aren't passed to the river.
 view GateButton(gate: Gate) {
   var is_tab_stop = true
-  live at = world.camera.to_pixel(timber.gate_station(gate).at + button_offset(gate))
+  live at = viewing.camera.to_pixel(timber.gate_station(gate).at + button_offset(gate))
   live state = world.valley.river.state_of(gate)
   live verb = if @state == :shut { "Open" } else { "Shut" }
 
   task watch {
-    restart on world.camera, @state
+    restart on viewing.camera, viewing.family, @state
 
     await next_draw()
     @is_tab_stop = is_in_sight(gate)

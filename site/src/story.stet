@@ -8,6 +8,7 @@ import ./rules/runs { Run }
 import ./rules/scent { Scent }
 import ./rules/valley { most_fat }
 import ./swatch { Swatch }
+import ./viewing
 import ./world
 
 // The card has a tabindex so that it takes the focus when "Find her" goes.
@@ -15,13 +16,13 @@ pub view Story(life: Life) {
   <aside class="story" aria-label="The fish that you're following" tabindex="-1">
     <header>
       <h2>"Generation {life.generation}"</h2>
-      if world.is_let_go {
-        <button class="small" on.click={world.find_her()}>"Find her"</button>
+      if viewing.can_find_her {
+        <button class="small" on.click={viewing.find_her()}>"Find her"</button>
       }
       <button
         class="ghost icon small"
         aria-label="Stop following"
-        on.click={world.stop_following()}
+        on.click={viewing.stop_following()}
       >
         <Icon name={icons.x}/>
       </button>

@@ -1,19 +1,18 @@
 // The state of the page's world, and the clock that moves it on.
-import shading { Vec2, vec2 }
-import extra/gestures { Motion }
+import shading { Vec2 }
 import widgets/toasts
 import ./rules/calendar { ticks_per_second }
 import ./rules/map { Gate, Place }
 import ./rules/news { FloodWatch, News, Watch }
 import ./rules/river { River }
-import ./rules/runs { Run }
+import ./rules/runs
 import ./rules/valley { Valley }
-import ./scene/camera { Camera }
 import ./scene/driftwood { Driftwood }
 import ./scene/ripples { Ripples }
 import ./scene/scene { Viewpoint }
 import ./scene/swimmers { Swimmers }
 import ./scene/timber { Target }
+import ./viewing
 
 // By this time, there are salmon at every stage of life.
 const lead_in = 70 * ticks_per_second
@@ -29,31 +28,22 @@ pub var bodies = Swimmers(@valley)
 pub var logs = Driftwood()
 pub var rings = Ripples()
 pub var pace = Pace.usual
-pub var camera = Camera()
 
 var pointer: Vec2? = none
 var ticks_owed = 0.25
 var watch = Watch(runs.census(@valley.lives), @valley.now)
 var flood_watch = FloodWatch()
-var followed_id: Int? = none
-
-// The camera moves by itself until the viewer takes hold of it.
-var is_steered = false
-
-pub live followed = if @followed_id is some(id) { @valley.find(id) } else { none }
-live followed_body = if @followed is some(life) { @bodies.body_of(life) } else { none }
-pub live is_let_go = @is_steered and @followed_body is not none
 
 pub live hovered = if @pointer is some(pixel) {
-  timber.target_at(@logs, @camera.to_map(pixel))
+  timber.target_at(@logs, viewing.camera.to_map(pixel))
 } else {
   none
 }
 
 pub live viewpoint = Viewpoint {
-  shown: @camera.shown(),
+  shown: viewing.camera.shown(),
   ghost_log: ghost_log(@valley.river, @hovered),
-  followed: @followed_body,
+  followed: viewing.followed_body,
 }
 
 fn ghost_log(waters: River, pointed_at: Target?) -> Place? {
@@ -67,11 +57,6 @@ pub fn pass_time(seconds: F64) {
   while @ticks_owed >= 1.0 {
     tick()
     @ticks_owed -= 1.0
-  }
-
-  if @followed_id is not none and @followed is none {
-    toasts.show("None of her young lived to come back.")
-    stop_following()
   }
 }
 
@@ -97,53 +82,12 @@ fn headline(item: News) -> Text {
   }
 }
 
-pub fn aim_camera(seconds: F64) {
-  if @is_steered { return }
-  if @followed_body is some(body) {
-    @camera.follow(body.at, seconds)
-  } else {
-    @camera.glide_to_overview(seconds)
-  }
-}
-
-pub fn follow(run: Run) {
-  @followed_id = run.next_to_climb(@valley.lives)?.id
-  find_her()
-}
-
-pub fn find_her() {
-  @is_steered = false
-  @camera.set_off()
-}
-
-pub fn stop_following() { (@followed_id, @is_steered) = (none, false) }
-
-pub fn resize(width: Int, height: Int) {
-  @camera.frame = vec2(F32(max(width, 1)), F32(max(height, 1)))
-}
-
-pub fn place_card(corner: Vec2) { @camera.card_corner = corner }
-
 pub fn set_pace(chosen: Pace) { @pace = chosen }
-
-pub fn steer(motion: Motion) {
-  @is_steered = true
-  @camera.steer(motion)
-}
-
-// A zoom doesn't let go of a fish that the camera is following.
-pub fn zoom(motion: Motion) {
-  if not @is_steered and @followed_body is some(body) {
-    @camera.zoom_on(body.at, motion.scale)
-  } else {
-    steer(motion)
-  }
-}
 
 pub fn hover(pixel: Vec2?) { @pointer = pixel }
 
 pub fn touch(pixel: Vec2) {
-  target = timber.target_at(@logs, @camera.to_map(pixel)) else return
+  target = timber.target_at(@logs, viewing.camera.to_map(pixel)) else return
   match target {
     :log(number) => @valley.river.lift_log(number)
     :bed(place) => @valley.river.touch(place) catch river.NoLogsLeft(_) {

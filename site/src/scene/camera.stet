@@ -25,8 +25,6 @@ pub type Camera {
   pub card_corner: Vec2 = Vec2.zero(),
   zoom: Zoom = Zoom(),
   shift: Vec2 = Vec2.zero(),
-  seconds_to_arrive: F64 = 0.0,
-  chosen_scale: F64? = none,
 }
 
 pub fn Camera.new() -> Camera { Camera {} }
@@ -81,42 +79,6 @@ pub fn Camera.glide_to_overview(edit self, seconds: F64) {
   @glide(@looking_at(map_size / 2, @fit()), seconds)
 }
 
-// Call this as following begins. The camera then glides to her, and to the usual closeness.
-pub fn Camera.set_off(edit self) {
-  (@seconds_to_arrive, @chosen_scale) = (approach_seconds, none)
-}
-
-// Zooms about the fish that's being followed, and follows her at that closeness from now on.
-pub fn Camera.zoom_on(edit self, fish: Vec2, factor: F64) {
-  pixel = (@to_pixel(fish) - @shift).to_f64()
-  @zoom = @moved(Motion { x: pixel.x, y: pixel.y, scale: factor }).zoom
-  @chosen_scale = @zoom.scale
-}
-
-// The camera trails after a fish, but once it has arrived it never lets her ring out of sight.
-pub fn Camera.follow(edit self, fish: Vec2, seconds: F64) {
-  usual = min(@frame.x, @frame.y) / close_up_span
-  var goal = @looking_at(fish, @chosen_scale.map(scale => @fit() * F32(scale)) else usual)
-  goal.shift = goal.way_to_clear(fish, usual_clearance)
-  @glide(goal, seconds)
-
-  share = if seconds < @seconds_to_arrive { seconds / @seconds_to_arrive } else { 1.0 }
-  @shift += @way_to_clear(fish, least_clearance) * F32(share)
-  @seconds_to_arrive = max(@seconds_to_arrive - seconds, 0.0)
-}
-
-// The least shift that leaves this many pixels round a fish's ring, either beside the card or below
-// it. If neither has that much room, she goes in the middle of the one that has more.
-fn Camera.way_to_clear(self, fish: Vec2, clearance: F32) -> Vec2 {
-  (pixel, wanted) = (@to_pixel(fish), marker_radius * @pixels_per_unit() + clearance)
-  ways = [vec2(@card_corner.x, 0), vec2(0, @card_corner.y)].map(room_start => {
-    margin = ((@frame - room_start) / 2).min(vec2(wanted, wanted))
-    (min(margin.x, margin.y), pixel.max(room_start + margin).min(@frame - margin) - pixel)
-  })
-
-  ways.min_by(((margin, way)) => (-margin, way.length()))?.1 else panic("there are two ways")
-}
-
 // A view that has a point as near to its middle as the map's edges allow.
 fn Camera.looking_at(self, point: Vec2, pixels_per_unit: F32) -> Camera {
   middle = (point / map_size).to_f64()
@@ -131,4 +93,43 @@ fn Camera.glide(edit self, goal: Camera, seconds: F64) {
   middle = @middle().mix(goal.middle(), easing)
   @zoom = @looking_at(middle, mix(@pixels_per_unit(), goal.pixels_per_unit(), easing)).zoom
   @shift = @shift.mix(goal.shift, easing)
+}
+
+// ## Following a fish
+
+// One spell of following. The camera glides to her first, and keeps to the usual closeness until a
+// zoom chooses another.
+pub type Chase { seconds_to_arrive: F64 = approach_seconds, chosen_scale: F64? = none }
+
+pub fn Chase.new() -> Chase { Chase {} }
+
+// Zooms about the fish that's being followed, and follows her at that closeness from now on.
+pub fn Camera.zoom_on(edit self, fish: Vec2, edit chase: Chase, factor: F64) {
+  pixel = (@to_pixel(fish) - @shift).to_f64()
+  @zoom = @moved(Motion { x: pixel.x, y: pixel.y, scale: factor }).zoom
+  chase.chosen_scale = @zoom.scale
+}
+
+// The camera trails after a fish, but once it has arrived it never lets her ring out of sight.
+pub fn Camera.follow(edit self, fish: Vec2, edit chase: Chase, seconds: F64) {
+  usual = min(@frame.x, @frame.y) / close_up_span
+  var goal = @looking_at(fish, chase.chosen_scale.map(scale => @fit() * F32(scale)) else usual)
+  goal.shift = goal.way_to_clear(fish, usual_clearance)
+  @glide(goal, seconds)
+
+  share = if seconds < chase.seconds_to_arrive { seconds / chase.seconds_to_arrive } else { 1.0 }
+  @shift += @way_to_clear(fish, least_clearance) * F32(share)
+  chase.seconds_to_arrive = max(chase.seconds_to_arrive - seconds, 0.0)
+}
+
+// The least shift that leaves this many pixels round a fish's ring, either beside the card or below
+// it. If neither has that much room, she goes in the middle of the one that has more.
+fn Camera.way_to_clear(self, fish: Vec2, clearance: F32) -> Vec2 {
+  (pixel, wanted) = (@to_pixel(fish), marker_radius * @pixels_per_unit() + clearance)
+  ways = [vec2(@card_corner.x, 0), vec2(0, @card_corner.y)].map(room_start => {
+    margin = ((@frame - room_start) / 2).min(vec2(wanted, wanted))
+    (min(margin.x, margin.y), pixel.max(room_start + margin).min(@frame - margin) - pixel)
+  })
+
+  ways.min_by(((margin, way)) => (-margin, way.length()))?.1 else panic("there are two ways")
 }

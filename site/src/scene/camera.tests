@@ -31,31 +31,29 @@ test "a fish is in sight half a second after she's picked, at any zoom, wherever
   seed: Int,
 ) {
   var rng = random.new(seed)
-  var camera = any_camera(edit rng), fish = anywhere(edit rng)
-  camera.set_off()
+  var camera = any_camera(edit rng), fish = anywhere(edit rng), chase = Chase()
   for frame in 1..=300 {
     if rng.below(30) == 0 { fish = anywhere(edit rng) }
     if rng.below(10) == 0 { camera.retell(edit rng) }
-    if rng.below(30) == 0 { camera.zoom_on(fish, 0.2 + rng.float() * 3.0) }
-    camera.follow(fish, 1.0 / 60.0)
+    if rng.below(30) == 0 { camera.zoom_on(fish, edit chase, 0.2 + rng.float() * 3.0) }
+    camera.follow(fish, edit chase, 1.0 / 60.0)
     expect frame < 30 or camera.shows_ring_at(fish)
   }
 }
 
 test "the camera glides to a fish that's under the card, and doesn't jump" {
-  var camera = Camera { frame: vec2(844, 300), card_corner: vec2(381, 186) }
-  camera.set_off()
+  var camera = Camera { frame: vec2(844, 300), card_corner: vec2(381, 186) }, chase = Chase()
   for _ in 0..120 {
     before = camera.to_pixel(course.river_mouth)
-    camera.follow(course.river_mouth, 1.0 / 60.0)
+    camera.follow(course.river_mouth, edit chase, 1.0 / 60.0)
     expect (camera.to_pixel(course.river_mouth) - before).length() < 20
   }
 }
 
 test "a view that's past the map's edge is dragged from where it is, and only back" {
-  var camera = Camera { frame: vec2(320, 366), card_corner: vec2(307, 206) }
+  var camera = Camera { frame: vec2(320, 366), card_corner: vec2(307, 206) }, chase = Chase()
   spring = course.station(:cedar_upper, 0).at
-  camera.follow(spring, 10.0)
+  camera.follow(spring, edit chase, 10.0)
   start = camera.to_pixel(spring)
   expect camera.shown().top_left.y < -20
 
