@@ -1,6 +1,7 @@
 import extra/gestures
 import widgets/dialog { Dialog }
 import widgets/toasts
+import ./clock
 import ./ledger { Ledger }
 import ./rules/river
 import ./rules/valley
@@ -29,8 +30,8 @@ claim before world.work_gate(gate) {
 claim never uses river.River.work_gate except [world.work_gate]
 
 // Only the clock moves the fish on, so no way of looking at them does.
-claim never uses valley.Valley.tick except [valley.Valley.new, world.pass_time]
-claim never uses world.pass_time except [stage.play]
+claim never uses valley.Valley.tick except [valley.Valley.new, clock.pass_time]
+claim never uses clock.pass_time except [stage.play]
 
 view Page() {
   <main class="dark">

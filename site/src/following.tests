@@ -2,6 +2,7 @@
 import random
 import shading { Vec2, vec2 }
 import test_tabs { BoundingBox, BrowserTab, css, wait }
+import ./clock { Pace }
 import ./looking { brightness, canvas, hue_of, is_inside, open_unseen }
 import ./rules/map { Reach }
 import ./rules/runs { Run }
@@ -9,7 +10,6 @@ import ./rules/valley { Valley }
 import ./rules/water { Dye }
 import ./scene/course
 import ./scene/swimmers { Swimmers }
-import ./world { Pace }
 
 with test_tabs
 

@@ -1,13 +1,14 @@
 // The bar below the river: how the runs are doing, the logs in hand, and the year with its
 // controls.
 import icons { Icon }
+import ./clock { Pace }
 import ./rules/calendar { Season }
 import ./rules/climb { Ending }
 import ./rules/river
 import ./rules/runs
 import ./swatch { Swatch }
 import ./viewing
-import ./world { Pace }
+import ./world
 
 pub view Ledger() {
   <footer class="ledger">
@@ -113,8 +114,8 @@ view PaceButton(pace: Pace, children: view()) {
   <button
     class="small"
     aria-label={pace.label}
-    aria-pressed={world.pace == pace}
-    on.click={world.set_pace(pace)}
+    aria-pressed={clock.pace == pace}
+    on.click={clock.set_pace(pace)}
   >
     children()
   </button>

@@ -5,6 +5,7 @@ import graphics
 import page
 import shading { Vec2, saturate, vec2 }
 import extra/gestures
+import ./clock
 import ./rules/map { Gate, Reach }
 import ./rules/river { GateState }
 import ./rules/springs
@@ -57,7 +58,7 @@ task play {
     // A hidden tab gets no frames, so the gap is limited.
     seconds = min(now - last_frame, 100.0) / 1000.0
     last_frame = now
-    world.pass_time(seconds)
+    clock.pass_time(seconds)
     viewing.give_up_if_died_out()
 
     // The card grows and shrinks with its story, so it's measured once it has the latest.

@@ -2,7 +2,7 @@
 // Nothing here changes the world.
 import shading { Vec2, vec2 }
 import extra/gestures { Motion }
-import widgets/toasts
+import ./messages
 import ./rules/runs { Run }
 import ./scene/camera { Camera, Chase }
 import ./world
@@ -36,7 +36,7 @@ pub fn stop_following() { @mode = :overview }
 // Call this once time has passed.
 pub fn give_up_if_died_out() {
   if @family is not none and @followed is none {
-    toasts.show("None of her young lived to come back.")
+    messages.say_family_died_out()
     stop_following()
   }
 }

@@ -1,10 +1,10 @@
-// The state of the page's world, and the clock that moves it on.
+// The page's valley, and all that has to keep in step with it. Only this file can change them.
 import shading { Vec2 }
-import widgets/toasts
+import ./messages
 import ./rules/calendar { ticks_per_second }
 import ./rules/map { Gate, Place }
-import ./rules/news { FloodWatch, News, Watch }
-import ./rules/river { River }
+import ./rules/news { FloodWatch, Watch }
+import ./rules/river { LogNumber, NoLogsLeft, River }
 import ./rules/runs
 import ./rules/valley { Valley }
 import ./scene/driftwood { Driftwood }
@@ -17,21 +17,13 @@ import ./viewing
 // By this time, there are salmon at every stage of life.
 const lead_in = 70 * ticks_per_second
 
-pub table Pace | label: Str     | speed: F64 {
-  paused       | "Pause"        | 0.0
-  usual        | "Play"         | 1.0
-  fast         | "Fast forward" | 4.0
-}
-
 pub var valley = Valley(1, lead_in: lead_in)
 pub var bodies = Swimmers(@valley)
 pub var logs = Driftwood()
 pub var rings = Ripples()
-pub var pace = Pace.usual
 
 var pointer: Vec2? = none
-var ticks_owed = 0.25
-var watch = Watch(runs.census(@valley.lives), @valley.now)
+var run_watch = Watch(runs.census(@valley.lives), @valley.now)
 var flood_watch = FloodWatch()
 
 pub live hovered = if @pointer is some(pixel) {
@@ -52,58 +44,46 @@ fn ghost_log(waters: River, pointed_at: Target?) -> Place? {
   if waters.log_touched_at(place) is none { river.lodging_place(place) } else { none }
 }
 
-pub fn pass_time(seconds: F64) {
-  @ticks_owed += seconds * ticks_per_second * @pace.speed
-  while @ticks_owed >= 1.0 {
-    tick()
-    @ticks_owed -= 1.0
-  }
-}
-
-fn tick() {
+pub fn tick() {
   @valley.tick()
   @bodies.catch_up(@valley)
   @logs.catch_up(@valley)
   @rings.catch_up(@valley.lives, @bodies)
   announce_floods()
-  if @valley.now % ticks_per_second != 0 { return }
-  for item in @watch.update(runs.census(@valley.lives), @valley.now) { toasts.show(headline(item)) }
-}
-
-fn announce_floods() {
-  for item in @flood_watch.update(@valley.river, @valley.now) { toasts.show(headline(item)) }
-}
-
-fn headline(item: News) -> Text {
-  match item {
-    :founded(run) => "A new run has hatched. To them, home is {run.title()}."
-    :died_out(run) => "No fish remembers {run.title()} any more."
-    :torn_loose(spring) => "The {spring.label} flood is tearing logs loose."
+  if @valley.now % ticks_per_second == 0 {
+    messages.announce(@run_watch.update(runs.census(@valley.lives), @valley.now))
   }
 }
 
-pub fn set_pace(chosen: Pace) { @pace = chosen }
+pub fn work_gate(gate: Gate) { @valley.river.work_gate(gate) }
 
 pub fn hover(pixel: Vec2?) { @pointer = pixel }
 
 pub fn touch(pixel: Vec2) {
   target = timber.target_at(@logs, viewing.camera.to_map(pixel)) else return
-  match target {
-    :log(number) => @valley.river.lift_log(number)
-    :bed(place) => @valley.river.touch(place) catch river.NoLogsLeft(_) {
-      toasts.show("All {river.max_logs} logs are in the river. Touch one to lift it out.")
+  change_logs(() => {
+    match target {
+      :log(number) => @valley.river.lift_log(number)
+      :bed(place) => @valley.river.touch(place) catch NoLogsLeft(_) { messages.say_no_logs_left() }
     }
-  }
 
-  @logs.notice(@valley.river)
-  announce_floods()
+    []
+  })
 }
 
 pub fn put_back_logs() {
-  astray = @valley.river.logs_astray()
-  returned = @valley.put_back_logs()
-  toasts.show(put_back_message(returned.size, astray - returned.size))
-  for number in returned {
+  change_logs(() => {
+    astray = @valley.river.logs_astray()
+    returned = @valley.put_back_logs()
+    messages.say_logs_put_back(returned.size, astray - returned.size)
+    returned
+  })
+}
+
+// Time may be paused, so the picture and the news can't wait for a tick to learn what the viewer
+// did with the logs. `change` returns any that it put back, which both then take as newly dropped.
+fn change_logs(change: fn() -> List<LogNumber>) {
+  for number in change() {
     @logs.forget(number)
     @flood_watch.forget(number)
   }
@@ -112,13 +92,6 @@ pub fn put_back_logs() {
   announce_floods()
 }
 
-fn put_back_message(returned: Int, left: Int) -> Text {
-  message = "{returned.with_noun("log", "logs")} put back."
-  match left {
-    0 => message
-    1 => "{message} 1 can't go back, since another log has its row."
-    else => "{message} {left} can't go back, since other logs have their rows."
-  }
+fn announce_floods() {
+  messages.announce(@flood_watch.update(@valley.river, @valley.now))
 }
-
-pub fn work_gate(gate: Gate) { @valley.river.work_gate(gate) }

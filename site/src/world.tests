@@ -30,6 +30,3 @@ test "the pointer shows just the log that a touch would drop" (touches: List<Pla
     expect shown == waters.logs.filter(log => not before.has(log)).first()?.place()
   }
 }
-
-expect put_back_message(0, 2)
-  == "0 logs put back. 2 can't go back, since other logs have their rows."
