@@ -18,9 +18,9 @@ canvas { position: absolute; inset: 0; width: 100%; height: 100%; touch-action: 
 canvas.over-water { cursor: pointer; }
 .no-gpu { position: absolute; top: 50%; left: 50%; translate: -50% -50%; }
 
-.sight, .keys { display: none; position: absolute; pointer-events: none; }
-canvas:focus-visible ~ .sight, canvas:focus-visible ~ .keys { display: block; }
-.sight { z-index: 1; width: 1.1rem; height: 1.1rem; translate: -50% -50%; border: 2px solid #ffe3b0; border-radius: 50%; box-shadow: 0 0 0 2px black; }
+.keyboard-ring, .keys { display: none; position: absolute; pointer-events: none; }
+canvas:focus-visible ~ .keyboard-ring, canvas:focus-visible ~ .keys { display: block; }
+.keyboard-ring { z-index: 1; width: 1.1rem; height: 1.1rem; translate: -50% -50%; border: 2px solid #ffe3b0; border-radius: 50%; box-shadow: 0 0 0 2px black; }
 .keys { bottom: 0.8rem; left: 0.8rem; max-width: min(24rem, 100% - 1.6rem); margin: 0; padding: 0.4rem 0.8rem; border-radius: 0.7rem; background: var(--glass); }
 
 .gate { position: absolute; translate: -50% -50%; border: 1px solid #e8b96a99; border-radius: 1rem; color: #ffe3b0; background: var(--glass); }

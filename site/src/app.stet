@@ -2,6 +2,9 @@ import extra/gestures
 import widgets/dialog { Dialog }
 import widgets/toasts
 import ./clock
+import ./frames
+import ./input
+import ./labels
 import ./ledger { Ledger }
 import ./rules/river
 import ./rules/valley
@@ -12,7 +15,7 @@ import ./world
 
 // Only a tap or the Enter key drops or lifts a log, so a drag or a pinch doesn't.
 claim before world.touch(_) {
-  gestures.Pointers.lift returned true or stage.is_log_key returned true
+  gestures.Pointers.lift returned true or input.is_log_key returned true
 }
 
 claim never uses river.River.touch except [world.touch]
@@ -24,14 +27,14 @@ claim never uses world.put_back_logs except [ledger.PutBackButton]
 
 // No key works a gate that's out of sight.
 claim before world.work_gate(gate) {
-  stage.is_by_pointer returned true or stage.is_in_sight(gate) returned true
+  labels.is_by_pointer returned true or labels.is_in_sight(gate) returned true
 }
 
 claim never uses river.River.work_gate except [world.work_gate]
 
 // Only the clock moves the fish on, so no way of looking at them does.
 claim never uses valley.Valley.tick except [valley.Valley.new, clock.pass_time]
-claim never uses clock.pass_time except [stage.play]
+claim never uses clock.pass_time except [frames.play]
 
 view Page() {
   <main class="dark">

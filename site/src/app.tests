@@ -407,7 +407,7 @@ test "a log can be asked for with the keyboard" {
   use_every_log(tab)
 
   // Seven steps below the middle of the picture is dry land, and ten is the south river. A key
-  // that's still held when the sight gets there asks for nothing.
+  // that's still held when the ring gets there asks for nothing.
   tab.focus(looking.canvas)
   for _ in 0..7 { tab.press("shift+down") }
   tab.key_down("enter")
@@ -422,14 +422,14 @@ test "a log can be asked for with the keyboard" {
 test "all that a pointer can do, keys alone can do" {
   set_time_limit(48m)
   tab = looking.open_unseen()
-  expect not tab.is_visible(css(".sight"))
+  expect not tab.is_visible(css(".keyboard-ring"))
   tab_to(tab, looking.canvas)
-  expect tab.is_visible(css(".sight")) and tab.is_visible(css(".keys"))
+  expect tab.is_visible(css(".keyboard-ring")) and tab.is_visible(css(".keys"))
 
   // A step is one of the map's units. This lays twelve logs down the Heather and its channel.
   for _ in 0..34 { tab.press("shift+down") }
   for _ in 0..62 { tab.press("shift+right") }
-  (ring, aimed) = (tab.bounding_box(css(".sight")), looking.pixel_of(tab, vec2(150, 84)))
+  (ring, aimed) = (tab.bounding_box(css(".keyboard-ring")), looking.pixel_of(tab, vec2(150, 84)))
   expect (ring.x + ring.width / 2.0 - aimed.0).abs() < 1.0
   expect (ring.y + ring.height / 2.0 - aimed.1).abs() < 1.0
   for _ in 0..12 {

@@ -1,5 +1,6 @@
 // The card that tells the story of the family that the viewer is following.
 import icons { Icon }
+import page
 import ./rules/climb { Climber }
 import ./rules/effort { going_at }
 import ./rules/life { Life, Stage }
@@ -37,6 +38,9 @@ pub view Story(life: Life) {
     </dl>
   </aside>
 }
+
+// Where the card is in the window, if it's open. The camera and the gates' buttons both go by this.
+pub fn card_box() -> page.Rect? { page.rect(".story") }
 
 view Reserves(climber: Climber) {
   <Gauge label="Fat" amount={climber.salmon.fat} most={most_fat}/>

@@ -1,18 +1,15 @@
 // The page's valley, and all that has to keep in step with it. Only this file can change them.
-import shading { Vec2 }
 import ./messages
 import ./rules/calendar { ticks_per_second }
-import ./rules/map { Gate, Place }
+import ./rules/map { Gate }
 import ./rules/news { FloodWatch, Watch }
-import ./rules/river { LogNumber, NoLogsLeft, River }
+import ./rules/river { LogNumber, NoLogsLeft }
 import ./rules/runs
 import ./rules/valley { Valley }
 import ./scene/driftwood { Driftwood }
 import ./scene/ripples { Ripples }
-import ./scene/scene { Viewpoint }
 import ./scene/swimmers { Swimmers }
 import ./scene/timber { Target }
-import ./viewing
 
 // By this time, there are salmon at every stage of life.
 const lead_in = 70 * ticks_per_second
@@ -22,27 +19,8 @@ pub var bodies = Swimmers(@valley)
 pub var logs = Driftwood()
 pub var rings = Ripples()
 
-var pointer: Vec2? = none
 var run_watch = Watch(runs.census(@valley.lives), @valley.now)
 var flood_watch = FloodWatch()
-
-pub live hovered = if @pointer is some(pixel) {
-  timber.target_at(@logs, viewing.camera.to_map(pixel))
-} else {
-  none
-}
-
-pub live viewpoint = Viewpoint {
-  shown: viewing.camera.shown(),
-  ghost_log: ghost_log(@valley.river, @hovered),
-  followed: viewing.followed_body,
-}
-
-fn ghost_log(waters: River, pointed_at: Target?) -> Place? {
-  :bed(place) = try pointed_at else return none
-  if waters.logs_in_hand() == 0 { return none }
-  if waters.log_touched_at(place) is none { river.lodging_place(place) } else { none }
-}
 
 pub fn tick() {
   @valley.tick()
@@ -57,10 +35,7 @@ pub fn tick() {
 
 pub fn work_gate(gate: Gate) { @valley.river.work_gate(gate) }
 
-pub fn hover(pixel: Vec2?) { @pointer = pixel }
-
-pub fn touch(pixel: Vec2) {
-  target = timber.target_at(@logs, viewing.camera.to_map(pixel)) else return
+pub fn touch(target: Target) {
   change_logs(() => {
     match target {
       :log(number) => @valley.river.lift_log(number)
