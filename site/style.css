@@ -23,17 +23,6 @@ canvas:focus-visible ~ .keyboard-ring, canvas:focus-visible ~ .keys { display: b
 .keyboard-ring { z-index: 1; width: 1.1rem; height: 1.1rem; translate: -50% -50%; border: 2px solid #ffe3b0; border-radius: 50%; box-shadow: 0 0 0 2px black; }
 .keys { bottom: 0.8rem; left: 0.8rem; max-width: min(24rem, 100% - 1.6rem); margin: 0; padding: 0.4rem 0.8rem; border-radius: 0.7rem; background: var(--glass); }
 
-.gate { position: absolute; translate: -50% -50%; border: 1px solid #e8b96a99; border-radius: 1rem; color: #ffe3b0; background: var(--glass); }
-.gate:hover { border-color: #ffe3b0; }
-.gate.open { color: #1a1205; background: #e8b96a; }
-.gate.too_low { border: 1px dashed #1a1205; color: #1a1205; background: #c4c0b4; }
-
-/* A name has its own dark ground, since the land below it may be snow. */
-.spring-name { position: absolute; translate: -0.3em -50%; padding: 0 0.3em 0.25em; border-radius: 0.4rem; font: italic 1.05rem var(--font-heading); color: #f2ecdd; background: var(--glass); pointer-events: none; white-space: nowrap; }
-.spring-name.iron { translate: -60% -125%; }
-.stage .spring-name.close-up { translate: 0 -50%; }
-.spring-name small { display: block; font: 600 0.8rem/1 var(--font-sans); font-variant-numeric: tabular-nums; color: inherit; }
-
 .heading { position: absolute; top: 0; left: 0; width: min(32rem, 100%); padding: 1.2rem 7rem 5rem 1.5rem; color: #f2ecdd; text-shadow: var(--halo); pointer-events: none; background: radial-gradient(farthest-side at 0 0, rgb(6 13 20 / 0.85) 45%, transparent); }
 .heading h1 { width: fit-content; margin: 0; font: italic 2.2rem/1.15 var(--font-heading); }
 .heading p { margin: 0.4rem 0 0.2rem; }
@@ -107,34 +96,6 @@ main:has(canvas:focus-visible) { --hint-height: 4.5rem; }
 @media (max-width: 800px) and (max-height: calc(480px + 57vw)), (max-height: 520px) {
   .heading .introduction { display: none; }
   dialog .introduction { display: block; }
-}
-
-/* On a smaller map, the Heather gate's button grows away from Slate's name. */
-@media (max-width: 1100px), (max-height: 760px) {
-  .gate.heather { translate: -1.2rem -50%; }
-}
-
-/* On a phone or a tablet the labels are large beside the river, so each is moved to clear ground. */
-@media (max-width: 1020px), (max-height: 640px) {
-  .spring-name { padding: 0 0.25em; border-radius: 0.25rem; font-size: 0.8rem; line-height: 1.1; }
-  .spring-name small { display: inline; font-size: 0.7rem; }
-  .spring-name.cedar { translate: calc(-100% - 1.4rem) -65%; }
-  .spring-name.snow { translate: -65% -150%; }
-  .spring-name.iron { translate: -88% -150%; }
-  .spring-name.moss { translate: -80% 50%; }
-  .spring-name.heather { translate: -72% -215%; }
-  .spring-name.slate { translate: calc(-100% - 1.6rem) -15%; }
-  .gate { width: 3rem; height: auto; min-height: 1.5rem; padding: 0; border-radius: 0.75rem; font-size: 0.7rem; line-height: 1; white-space: normal; }
-  .gate.too_low { padding: 2px 0 3px; border-radius: 0.5rem; }
-  .gate.snow, .gate.long { translate: -50% -75%; }
-  .gate.iron { translate: -20% -50%; }
-  .gate.heather { translate: -50% -25%; }
-}
-
-@media (max-width: 380px) {
-  .spring-name:is(.snow, .heather) small { display: block; }
-  .spring-name.snow { translate: -60% -125%; }
-  .spring-name.heather { translate: -65% 25%; }
 }
 
 @media (max-height: 520px) {

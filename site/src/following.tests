@@ -59,21 +59,21 @@ fn Visit.pick(edit self, dye: Dye) {
   @family = Run { dyes: [dye] }.next_to_climb(@twin.lives)?.id else panic("the run has died out")
 }
 
-// A spring's name is pinned to the map, so two of them show where the camera is, and how close.
-fn pin_of(tab: BrowserTab, dye: Dye) -> Vec2 {
+// A name is given its spring's pixel, so two of them show where the camera is, and how close.
+fn spring_pixel(tab: BrowserTab, dye: Dye) -> Vec2 {
   style = tab.attribute(css(".spring-name.{dye.name}"), "style") else panic("it has no place")
-  vec2(pixels_after("left: ", style), pixels_after("top: ", style))
+  vec2(pixels_after("--x: ", style), pixels_after("--y: ", style))
 }
 
 fn pixels_after(name: Str, style: Str) -> F32 {
   F32(style.cut_text(name).1?.cut('p').0.to_float() else panic("no {name} in {style}"))
 }
 
-const cedar_pin = course.station(:cedar_upper, 0).at + vec2(3.2, 0)
-const slate_pin = course.station(:slate_upper, 0).at + vec2(3.2, 0)
+const cedar_spring = course.station(:cedar_upper, 0).at
+const slate_spring = course.station(:slate_upper, 0).at
 
 fn pixels_per_unit(tab: BrowserTab) -> F32 {
-  (pin_of(tab, :slate).y - pin_of(tab, :cedar).y) / (slate_pin.y - cedar_pin.y)
+  (spring_pixel(tab, :slate).y - spring_pixel(tab, :cedar).y) / (slate_spring.y - cedar_spring.y)
 }
 
 // The square round her ring, in the window.
@@ -81,7 +81,7 @@ fn Visit.ring(self) -> BoundingBox {
   life = @twin.find(@family) else panic("the family has died out")
   body = @bodies.body_of(life) else panic("her young are stranded")
   unit = pixels_per_unit(@tab)
-  corner = (pin_of(@tab, :cedar) + (body.at - cedar_pin - ring_radius) * unit).to_f64()
+  corner = (spring_pixel(@tab, :cedar) + (body.at - cedar_spring - ring_radius) * unit).to_f64()
   width = 2.0 * ring_radius * F64(unit)
   BoundingBox { x: corner.x, y: corner.y, width, height: width }
 }
@@ -260,9 +260,9 @@ test "a drag lets go of her, and Find her follows the same family again, even wh
   expect not visit.tab.is_visible("Find her")
   drag(visit.tab)
   zoom(visit.tab, :wheel, true)
-  left_at = pin_of(visit.tab, :cedar)
+  left_at = spring_pixel(visit.tab, :cedar)
   visit.play_until(56)
-  expect pin_of(visit.tab, :cedar) == left_at
+  expect spring_pixel(visit.tab, :cedar) == left_at
   expect not is_inside(visit.ring(), visit.tab.bounding_box(canvas))
 
   visit.set_pace(:paused)
@@ -310,8 +310,11 @@ test "an arrow or a finger lets go of her too, keys can find her, and the world 
 }
 
 // The pixels by which the camera has moved either of two springs from where they were.
-fn distance_from(pins: [Vec2], tab: BrowserTab) -> F32 {
-  max((pin_of(tab, :cedar) - pins[0]).length(), (pin_of(tab, :slate) - pins[1]).length())
+fn distance_from(springs: [Vec2], tab: BrowserTab) -> F32 {
+  max(
+    (spring_pixel(tab, :cedar) - springs[0]).length(),
+    (spring_pixel(tab, :slate) - springs[1]).length(),
+  )
 }
 
 test "0 shows the whole river without letting go of her, and so does Stop following" {
@@ -320,7 +323,7 @@ test "0 shows the whole river without letting go of her, and so does Stop follow
   tab.resize(1280, 800)
   tab.click("Pause")
   wait(100ms)
-  opening = [pin_of(tab, :cedar), pin_of(tab, :slate)]
+  opening = [spring_pixel(tab, :cedar), spring_pixel(tab, :slate)]
   tab.focus(canvas)
   for key in ["+", "+", "right"] { tab.press(key) }
   expect distance_from(opening, tab) > 100

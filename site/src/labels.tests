@@ -1,4 +1,5 @@
 import random
+import shading { vec2 }
 import test_tabs { BoundingBox, BrowserTab, css, wait }
 import ./looking { canvas, hurry, is_inside, open_unseen, tab_to }
 import ./rules/map { Gate, Reach }
