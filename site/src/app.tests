@@ -8,9 +8,9 @@ import ./rules/fixtures { three_rows }
 import ./rules/map { Reach }
 import ./rules/runs { Run }
 import ./rules/scent { Scent }
-import ./rules/valley { Valley }
 import ./scene/course
 import ./scene/timber
+import ./twin { Twin }
 
 with test_tabs
 
@@ -60,7 +60,7 @@ test "each salmon is drawn where it is, brighter than the water, in the color of
   set_time_limit(48m)
   tab = open_world()
   var seen = 0
-  for (life, at) in looking.lone_lives() {
+  for (life, at) in Twin().lone_lives() {
     :climbing(climber) = life.stage else continue
     color = color_at(tab, at)
     expect hue_of(color) == looking.hue_for(Run.of(climber.salmon.home).dyes[0])
@@ -73,7 +73,7 @@ test "each salmon is drawn where it is, brighter than the water, in the color of
 
 test "salmon wait at sea, and fry swim down to it" {
   set_time_limit(48m)
-  (tab, lives) = (open_world(), looking.lone_lives())
+  (tab, lives) = (open_world(), Twin().lone_lives())
   (_, adult) =
     lives.first_where(((life, at)) => life.stage is :at_sea(_) and at.y > 66) else panic("no adult")
   (_, shoal) = lives.first_where(((life, _)) => life.stage is :fry(_, _)) else panic("no fry")
@@ -172,7 +172,7 @@ test "the wheel zooms in on what's under the pointer" {
 
 test "a fish that has come home sends out a ring, and leaves orange eggs" {
   set_time_limit(48m)
-  (spawner, at) = looking.lone_lives().first_where(((life, _)) => {
+  (spawner, at) = Twin().lone_lives().first_where(((life, _)) => {
     life.stage is :climbing(climber)
       and climber.activity == :spawning(:home)
       and Run.of(climber.salmon.home).dyes != [:cedar]
@@ -195,11 +195,10 @@ test "the ledger counts the runs and the latest climbs, and the springs are name
   expect tab.texts(css(".spring-name"))
     == ["Cedar 99%", "Snow 99%", "Iron 99%", "Moss 99%", "Heather 100%", "Slate 99%"]
 
-  var twin = Valley(1, lead_in: 70 * 60)
-  for _ in 0..12 { twin.tick() }
-  moss = twin.lives.count(life => life.stage.memory() == Scent.pure(:moss))
+  valley = Twin().valley
+  moss = valley.lives.count(life => life.stage.memory() == Scent.pure(:moss))
   expect tab.texts(css(".runs li"))[3] == "Moss {moss}"
-  worn_out = twin.endings.count(ending => ending == :worn_out)
+  worn_out = valley.endings.count(ending => ending == :worn_out)
   expect 0 < worn_out < 25
   expect tab.texts(css(".endings p"))
     == ["Of the last 50: {50 - worn_out} came home {worn_out} wore out 0 got lost"]
@@ -310,7 +309,7 @@ const heather_flood = "The Heather flood is tearing logs loose."
 test "three logs tear loose with one message, can each be seen adrift, and one comes back to hand" {
   set_time_limit(48m)
   tab = open_world()
-  for place in three_rows { looking.touch(tab, course.middle_of(place).at) }
+  for place in three_rows { looking.touch_row(tab, place) }
 
   looking.hurry(tab, 43600ms)
   expect tab.count(css(".toast"), showing: heather_flood) == 0

@@ -6,10 +6,9 @@ import ./clock { Pace }
 import ./looking { brightness, canvas, hue_of, is_inside, open_unseen }
 import ./rules/map { Reach }
 import ./rules/runs { Run }
-import ./rules/valley { Valley }
 import ./rules/water { Dye }
 import ./scene/course
-import ./scene/swimmers { Swimmers }
+import ./twin { Twin }
 
 with test_tabs
 
@@ -17,36 +16,21 @@ const card = css(".story")
 const ring_radius = 2.4
 
 // A tab, and a twin of its world that keeps in step and says where the family is.
-type Visit {
-  tab: BrowserTab,
-  twin: Valley,
-  bodies: Swimmers,
-  ticks_per_frame: Int = 6,
-  family: Int = 0,
-}
+type Visit { tab: BrowserTab, twin: Twin, ticks_per_frame: Int = 6, family: Int = 0 }
 
 fn Visit.new(width: Int, height: Int) -> Visit {
-  twin = Valley(1, lead_in: 70 * 60)
-  var visit = Visit { tab: open_unseen(), twin, bodies: Swimmers(twin) }
-  visit.tab.resize(width, height)
-  visit.catch_up(12)
-  visit
-}
-
-fn Visit.catch_up(edit self, ticks: Int) {
-  for _ in 0..ticks {
-    @twin.tick()
-    @bodies.catch_up(@twin)
-  }
+  tab = open_unseen()
+  tab.resize(width, height)
+  Visit { tab, twin: Twin() }
 }
 
 fn Visit.play(edit self, frames: Int) {
   wait(100ms * frames)
-  @catch_up(frames * @ticks_per_frame)
+  @twin.catch_up(frames * @ticks_per_frame)
 }
 
 fn Visit.play_until(edit self, seconds: Int) {
-  @play((seconds * 60 - @twin.now).ceil_div(@ticks_per_frame))
+  @play((seconds * 60 - @twin.valley.now).ceil_div(@ticks_per_frame))
 }
 
 fn Visit.set_pace(edit self, pace: Pace) {
@@ -56,7 +40,8 @@ fn Visit.set_pace(edit self, pace: Pace) {
 
 fn Visit.pick(edit self, dye: Dye) {
   @tab.click("Follow a fish from {dye.label}")
-  @family = Run { dyes: [dye] }.next_to_climb(@twin.lives)?.id else panic("the run has died out")
+  @family =
+    Run { dyes: [dye] }.next_to_climb(@twin.valley.lives)?.id else panic("the run has died out")
 }
 
 // A name is given its spring's pixel, so two of them show where the camera is, and how close.
@@ -78,8 +63,8 @@ fn pixels_per_unit(tab: BrowserTab) -> F32 {
 
 // The square round her ring, in the window.
 fn Visit.ring(self) -> BoundingBox {
-  life = @twin.find(@family) else panic("the family has died out")
-  body = @bodies.body_of(life) else panic("her young are stranded")
+  life = @twin.valley.find(@family) else panic("the family has died out")
+  body = @twin.bodies.body_of(life) else panic("her young are stranded")
   unit = pixels_per_unit(@tab)
   corner = (spring_pixel(@tab, :cedar) + (body.at - cedar_spring - ring_radius) * unit).to_f64()
   width = 2.0 * ring_radius * F64(unit)
@@ -95,7 +80,7 @@ fn Visit.expect_in_sight(self, clear_of: Str = ".story, .spring-name") {
 // This takes a frame, and finds the ring's top and bottom in the picture itself.
 fn Visit.expect_ring_drawn(edit self) {
   looking.look(@tab)
-  @catch_up(@ticks_per_frame)
+  @twin.catch_up(@ticks_per_frame)
   @expect_in_sight()
   ring = @ring()
   for y in [ring.y, ring.y + ring.height] {
@@ -139,7 +124,7 @@ test "every run's family is in sight from the sea to its nest and back, in any w
   for dye in Dye.all {
     visit.set_pace(Pace.all[Int(dye) % 3])
     visit.pick(dye)
-    generation = visit.twin.find(visit.family)?.generation
+    generation = visit.twin.valley.find(visit.family)?.generation
     visit.play(if visit.ticks_per_frame > 6 { 5 } else { 20 })
     visit.expect_in_sight()
 
@@ -151,7 +136,7 @@ test "every run's family is in sight from the sea to its nest and back, in any w
       }
 
       visit.play(1)
-      life = visit.twin.find(visit.family) else break
+      life = visit.twin.valley.find(visit.family) else break
       visit.expect_in_sight()
       if life.generation != generation {
         families_back_at_sea += 1

@@ -1,5 +1,7 @@
-import test_tabs { becomes_true, css, role }
-import ./looking { hurry, is_inside, open_unseen, opening_time }
+import test_tabs { BrowserTab, becomes_true, css, role }
+import ./looking { hurry, is_inside, open_unseen, opening_time, touch_row }
+import ./rules/fixtures { estuary_jam }
+import ./rules/map { Place }
 import ./scene/course
 
 with test_tabs
@@ -35,20 +37,20 @@ test "the bar names spring, summer and autumn in turn, and then the second year"
   expect tab.is_visible("Autumn, year 2")
 }
 
+// Fish that wear out low in the river found the runs with the longest names. Time is left hurrying.
+fn found_eleven_runs(tab: BrowserTab) {
+  for gate in ["Snow", "Iron", "Long", "Heather"] { tab.click("{gate} channel: Shut") }
+  for place in estuary_jam { touch_row(tab, place) }
+  tab.click("Fast forward")
+  expect becomes_true(60s, () => tab.count(css(".runs button")) >= 11)
+}
+
 test "at 1280 by 800, each of eleven runs has a whole button" {
   set_time_limit(48m)
   tab = open_unseen()
   tab.resize(1280, 800)
   picture = tab.bounding_box(looking.canvas)
-  for gate in ["Snow", "Iron", "Long", "Heather"] { tab.click("{gate} channel: Shut") }
-
-  // Fish that wear out low in the river found the runs with the longest names.
-  for row in 9..29 by 4 {
-    looking.touch(tab, course.station(:estuary, F32(row) + 0.5).at)
-  }
-
-  tab.click("Fast forward")
-  expect becomes_true(60s, () => tab.count(css(".runs button")) >= 11)
+  found_eleven_runs(tab)
   tab.click("Pause")
 
   list = tab.bounding_box(css(".runs"))
@@ -63,21 +65,14 @@ test "at 1280 by 800, each of eleven runs has a whole button" {
 test "with eleven runs, the button for twelve logs is whole, and nothing in the bar covers another" {
   set_time_limit(48m)
   tab = open_unseen()
-  for gate in ["Snow", "Iron", "Long", "Heather"] { tab.click("{gate} channel: Shut") }
-  jam = List.filled_by(5, k => course.station(:estuary, 9.5 + F32(k) * 4).at)
-  for spot in jam { looking.touch(tab, spot) }
-  tab.click("Fast forward")
-  expect becomes_true(60s, () => tab.count(css(".runs button")) >= 11)
+  found_eleven_runs(tab)
   expect becomes_true(60s, () => tab.has_text(css(".spring-name.snow"), "25"))
   tab.click("Pause")
 
   // Logs that are dropped in Snow's flood are astray at once.
-  for spot in jam { looking.touch(tab, spot) }
+  for place in estuary_jam { touch_row(tab, place) }
   for _ in 0..2 {
-    for row in 0..24 by 4 {
-      looking.touch(tab, course.station(:snow_upper, F32(row) + 0.5).at)
-    }
-
+    for row in 0..24 by 4 { touch_row(tab, Place { reach: :snow_upper, row }) }
     hurry(tab, 4400ms)
   }
 

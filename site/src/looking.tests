@@ -2,12 +2,9 @@
 import random { Rng }
 import shading { Vec2 }
 import test_tabs { BoundingBox, BrowserTab, TestColor, css, open_blank_tab, wait }
-import ./rules/life { Life }
-import ./rules/map { Reach }
-import ./rules/valley { Valley }
+import ./rules/map { Place, Reach }
 import ./rules/water { Dye }
 import ./scene/course
-import ./scene/swimmers { Swimmers }
 
 pub const canvas = css("canvas")
 
@@ -99,6 +96,8 @@ pub fn touch(tab: BrowserTab, point: Vec2) {
   tab.pointer_up()
 }
 
+pub fn touch_row(tab: BrowserTab, place: Place) { touch(tab, course.middle_of(place).at) }
+
 pub fn tab_to(tab: BrowserTab, target: Str) {
   for _ in 0..30 {
     if tab.is_focused(target) { return }
@@ -149,17 +148,3 @@ pub table hue_for(dye: Dye) -> Hue {
 }
 
 pub fn brightness(color: TestColor) -> Int { max(color.r, max(color.g, color.b)) }
-
-// The page's world is the same on every visit, so a twin of it can say where to look. This gives
-// each life that has no other near it. `open_world` takes twelve ticks, and each frame takes six.
-pub fn lone_lives(ticks: Int = 12) -> List<(Life, Vec2)> {
-  var twin = Valley(1, lead_in: 70 * 60)
-  var bodies = Swimmers(twin)
-  for _ in 0..ticks {
-    twin.tick()
-    bodies.catch_up(twin)
-  }
-
-  all = twin.lives.filter_map(life => (life, (try bodies.body_of(life)).at))
-  all.filter(((_, at)) => all.count(((_, other)) => (other - at).length() < 2) == 1)
-}

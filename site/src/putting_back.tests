@@ -1,21 +1,18 @@
 // The button that puts the logs back. A tab opens a fifth of a second into the year.
 import shading
 import test_tabs { BrowserTab, css, wait }
-import ./looking { hue_at, hurry, look, open_unseen, work_by_keys }
+import ./looking { hue_at, hurry, look, open_unseen, touch_row, work_by_keys }
 import ./rules/fixtures { above_north_rapids, three_rows }
 import ./rules/map { Place, Reach }
-import ./scene/course
 import ./scene/driftwood { Pose }
 
 with test_tabs
 
 const snow_flood = "The Snow flood is tearing logs loose."
 
-fn touch(tab: BrowserTab, place: Place) { looking.touch(tab, course.middle_of(place).at) }
-
 fn open_with_logs(places: [Place]) -> BrowserTab {
   tab = open_unseen()
-  for place in places { touch(tab, place) }
+  for place in places { touch_row(tab, place) }
   tab
 }
 
@@ -105,7 +102,7 @@ test "a log that has been lifted isn't put back" {
   set_time_limit(48m)
   tab = open_with_logs(three_rows)
   hurry(tab, 70s)
-  touch(tab, Reach.estuary.top())
+  touch_row(tab, Reach.estuary.top())
   expect tab.is_visible("11 logs in hand")
   tab.click("Put back 2 logs")
   look(tab)
@@ -117,9 +114,9 @@ test "the astray log in hand is the last to be dropped, and a press leaves those
   tab = open_with_logs(three_rows)
   down_moss = List.filled_by(10, k => Place { reach: :moss_upper, row: 1 + k * 3 })
   hurry(tab, 70s)
-  for place in down_moss[..9] { touch(tab, place) }
+  for place in down_moss[..9] { touch_row(tab, place) }
   expect tab.is_visible("1 log in hand") and tab.is_enabled("Put back 3 logs")
-  touch(tab, down_moss[9])
+  touch_row(tab, down_moss[9])
   expect tab.is_visible("0 logs in hand")
   tab.click("Put back 2 logs")
   look(tab)
@@ -143,10 +140,10 @@ test "the message says so when a log can't go back, and the button goes on offer
   set_time_limit(48m)
   tab = open_with_logs(three_rows)
   hurry(tab, 70s)
-  touch(tab, three_rows[0])
+  touch_row(tab, three_rows[0])
   tab.click("Put back 3 logs")
   expect tab.is_visible("2 logs put back. 1 can't go back, since another log has its row.")
-  touch(tab, three_rows[0])
+  touch_row(tab, three_rows[0])
   tab.click("Put back 1 log")
   expect tab.is_visible("1 log put back.") and tab.is_disabled("Put back logs")
 }

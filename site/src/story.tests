@@ -1,10 +1,10 @@
 import random { Rng }
 import test_tabs { BrowserTab, becomes_true, css, wait }
 import ./looking { hurry, open_unseen, opening_time }
+import ./rules/fixtures { estuary_jam }
 import ./rules/map { Gate, Reach }
 import ./rules/salmon { Fry }
 import ./rules/water { Dye, Water }
-import ./scene/course
 
 test "the card doesn't say that a fish takes a channel that has since run dry" {
   var waters = River(), rng = random.new(1)
@@ -99,10 +99,7 @@ test "a fish swims on as the season changes her blend, and ends up lost" with te
 test "five logs wear a fish out, and her young remember strange water" with test_tabs {
   set_time_limit(48m)
   tab = open_unseen()
-  for row in 9..=25 by 4 {
-    looking.touch(tab, course.station(:estuary, F32(row) + 0.5).at)
-  }
-
+  for place in estuary_jam { looking.touch_row(tab, place) }
   tab.click("Follow a fish from Iron")
 
   var said: List<Text> = [doing_on(tab)]

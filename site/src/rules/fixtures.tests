@@ -9,6 +9,9 @@ pub const three_rows: List<Place> = [8, 14, 20].map(row => Place { reach: :south
 // Spring's flood takes a log from here.
 pub const above_north_rapids = Place { reach: :north_upper, row: 18 }
 
+// Logs in these rows wear fish out low in the river.
+pub const estuary_jam: List<Place> = [9, 13, 17, 21, 25].map(row => Place { reach: :estuary, row })
+
 // A few rows that flood, and the pools below them, so that logs often want the same one.
 pub const busy_rows: List<Place> = three_rows + [
   Reach.heather_lower.foot(), Reach.south_upper.top(), Reach.south_lower.top(), Reach.estuary.top(),
