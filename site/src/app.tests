@@ -297,11 +297,9 @@ test "a touch off the middle of the log below the first fork lifts it out" {
   set_time_limit(48m)
   tab = looking.open_unseen()
   looking.touch(tab, course.station(:estuary, 4).at)
+  expect tab.is_visible("11 logs in hand")
   looking.touch(tab, course.station(:estuary, 0.5).beside(3))
-
-  // All twelve are to hand again.
-  use_every_log(tab)
-  expect tab.count(css(".toast")) == 0
+  expect tab.is_visible("12 logs in hand") and tab.count(css(".toast")) == 0
 }
 
 const heather_flood = "The Heather flood is tearing logs loose."
@@ -359,11 +357,10 @@ fn is_landmark_at(tab: BrowserTab, x: F64, y: F64) -> Bool {
   (found.0 - x).abs() < 1.0 and (found.1 - y).abs() < 1.0
 }
 
-test "over the river, a pinch zooms and a drag pans, and only a tap tries to drop a log" {
+test "over the river, a pinch zooms and a drag pans, and only a tap drops a log" {
   set_time_limit(48m)
   (tab, canvas) = (open_world(), looking.canvas)
   tab.click("Pause")
-  use_every_log(tab)
 
   // The water follows each pointer, so they're all still over it when they lift.
   (x, y) = looking.pixel_of(tab, course.station(:south_middle, 6).at)
@@ -376,46 +373,45 @@ test "over the river, a pinch zooms and a drag pans, and only a tap tries to dro
   tab.finger_up()
   (zoomed_x, zoomed_y) = (2.0 * mark_x - x, 2.0 * mark_y - y)
   expect is_landmark_at(tab, zoomed_x, zoomed_y)
-  expect not tab.is_visible(no_logs_left)
+  expect tab.is_visible("12 logs in hand")
 
   tab.point_at(canvas, x, y)
   tab.pointer_down()
   tab.point_at(canvas, x + 60.0, y - 40.0)
   tab.pointer_up()
   expect is_landmark_at(tab, zoomed_x + 60.0, zoomed_y - 40.0)
-  expect not tab.is_visible(no_logs_left)
+  expect tab.is_visible("12 logs in hand")
 
   tab.finger_down(canvas, x + 60.0, y - 40.0)
   tab.finger_move(canvas, x - 30.0, y - 70.0)
   tab.finger_up()
   expect is_landmark_at(tab, zoomed_x - 30.0, zoomed_y - 70.0)
-  expect not tab.is_visible(no_logs_left)
+  expect tab.is_visible("12 logs in hand")
 
   // A touch that's interrupted is no tap, and doesn't spoil the next one.
   tab.finger_down(canvas, x - 30.0, y - 70.0)
   tab.cancel_touch()
-  expect not tab.is_visible(no_logs_left)
+  expect tab.is_visible("12 logs in hand")
   tab.finger_down(canvas, x - 30.0, y - 70.0)
   tab.finger_up()
-  expect tab.is_visible(no_logs_left)
+  expect tab.is_visible("11 logs in hand")
 }
 
-test "a log can be asked for with the keyboard" {
+test "a log can be dropped with the keyboard" {
   set_time_limit(48m)
   tab = looking.open_unseen()
-  use_every_log(tab)
 
   // Seven steps below the middle of the picture is dry land, and ten is the south river. A key
-  // that's still held when the ring gets there asks for nothing.
+  // that's still held when the ring gets there drops nothing.
   tab.focus(looking.canvas)
   for _ in 0..7 { tab.press("shift+down") }
   tab.key_down("enter")
   for _ in 0..3 { tab.press("shift+down") }
   tab.key_repeat("enter")
   tab.key_up("enter")
-  expect not tab.is_visible(no_logs_left)
+  expect tab.is_visible("12 logs in hand")
   tab.press("enter")
-  expect tab.is_visible(no_logs_left)
+  expect tab.is_visible("11 logs in hand")
 }
 
 test "all that a pointer can do, keys alone can do" {
@@ -436,15 +432,18 @@ test "all that a pointer can do, keys alone can do" {
     for _ in 0..4 { tab.press("shift+left") }
   }
 
-  // One that's lifted can be dropped further on, and then there are none left.
+  expect tab.is_visible("0 logs in hand")
+
+  // The last one is lifted and dropped further on, and then there's none to drop.
   for _ in 0..4 { tab.press("shift+right") }
-  for _ in 0..3 {
-    expect not tab.is_visible(no_logs_left)
+  for in_hand in ["1 log in hand", "0 logs in hand"] {
     tab.press("enter")
+    expect tab.is_visible(in_hand) and tab.count(css(".toast")) == 0
     for _ in 0..4 { tab.press("shift+left") }
   }
 
-  expect tab.is_visible(no_logs_left)
+  tab.press("enter")
+  expect tab.has_text(css(".toast"), "All 12 logs are in the river.")
 
   (x, _) = landmark(tab)
   tab.press("+")
