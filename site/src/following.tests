@@ -1,9 +1,11 @@
 // Following one family with the camera. A tab opens a fifth of a second into the year.
 import random
 import shading { Vec2, vec2 }
-import test_tabs { BoundingBox, BrowserTab, css, wait }
+import test_tabs { BoundingBox, BrowserTab, becomes_true, css, wait }
 import ./clock { Pace }
-import ./looking { brightness, canvas, hue_of, is_inside, open_unseen }
+import ./looking {
+  brightness, canvas, commonest, hue_of, hues_along, is_inside, open_unseen, open_world, skip,
+}
 import ./rules/map { Reach }
 import ./rules/runs { Run }
 import ./rules/water { Dye }
@@ -87,6 +89,42 @@ fn Visit.expect_ring_drawn(edit self) {
     color = @tab.color_at(canvas, ring.x + ring.width / 2.0, y)
     expect hue_of(color) == :gray and brightness(color) > 180
   }
+}
+
+test "a fish that's followed has a ring, a card and a close-up, and other dyes fade" {
+  set_time_limit(48m)
+  tab = open_world()
+  tab.click("Follow a fish from Snow")
+  expect tab.texts(css(".memory")) == ["100% Snow"]
+  expect tab.is_visible("Generation 1") and tab.is_visible("She swims upstream.")
+  [fat_at_mouth] = gauges(tab) else panic("there should be one gauge")
+
+  expect becomes_true(10s, () => tab.has_text(css(".doing"), "casts from bank to bank"))
+  expect becomes_true(10s, () => tab.has_text(css(".doing"), "She takes the left arm."))
+  [fat, left, right] = gauges(tab) else panic("there should be three gauges")
+  expect fat < fat_at_mouth and left > right
+
+  // While time stands still, the camera comes to rest with the fish in the middle.
+  tab.click("Pause")
+  skip(tab, 3s)
+  box = tab.bounding_box(looking.canvas)
+  (x, y, unit) = (box.width / 2.0, box.height / 2.0, box.height / 42.0)
+  ring = tab.color_at(looking.canvas, x, y - 2.4 * unit)
+  expect hue_of(ring) == :gray and brightness(ring) > 220
+  across = List.filled_by(
+    12,
+    k => hue_of(tab.color_at(looking.canvas, x + 12.0 * unit, y + F64(k + 4) * unit)),
+  )
+  expect across.has(:cyan) and across.count(hue => hue is :pink | :blue) <= 2
+
+  tab.click("Stop following")
+  skip(tab, 3s)
+  expect tab.is_visible("The Smell of Home")
+  expect commonest(hues_along(tab, :heather_upper, 4, 12)) == :pink
+}
+
+fn gauges(tab: BrowserTab) -> List<Int> {
+  tab.texts(css(".gauge")).filter_map(text => text.to_int())
 }
 
 test "on a phone, a Cedar fish is in sight as she digs, and so are her eggs and her young" {

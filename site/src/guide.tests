@@ -13,6 +13,17 @@ fn is_at_title(tab: BrowserTab) -> Bool {
   can_see(tab, "Things to try") and can_see(tab, "Calm the rapids")
 }
 
+test "the guide opens and closes" {
+  tab = open_tab("/")
+  expect tab.is_visible("The Smell of Home")
+  tab.click("Things to try")
+  expect tab.is_visible("Muddle a fork")
+  expect tab.is_visible("Beat the floods") and tab.is_visible("Watch for low water")
+  expect tab.has_text(css(".guide"), "the Put back button")
+  tab.click("Back to the river")
+  expect not tab.is_visible("Muddle a fork")
+}
+
 test "the guide opens at its title, and again after it's been read to the end" {
   tab = open_tab("/")
   for (width, height) in [(390, 664), (844, 390), (1366, 657)] {

@@ -1,7 +1,9 @@
 import random
 import shading { vec2 }
 import test_tabs { BoundingBox, BrowserTab, css, wait }
-import ./looking { canvas, hurry, is_inside, open_unseen, tab_to }
+import ./looking {
+  canvas, commonest, hue_at, hues_along, hurry, is_inside, open_unseen, open_world, skip, tab_to,
+}
 import ./rules/map { Gate, Reach }
 import ./scene/course
 import ./scene/timber
@@ -11,6 +13,8 @@ with test_tabs
 test "each spring's name shows its present flow, which a pause holds still" {
   set_time_limit(48m)
   tab = open_unseen()
+  expect tab.texts(css(".spring-name"))
+    == ["Cedar 99%", "Snow 99%", "Iron 99%", "Moss 99%", "Heather 100%", "Slate 99%"]
 
   // That makes 15 seconds, with the fifth of a second that it took to open.
   hurry(tab, 14800ms)
@@ -32,6 +36,21 @@ test "a gate says whether it's shut, open, or open but too low to run" {
   expect tab.attribute("Snow channel: Open, too low", "title") == "Shut the Snow channel"
   hurry(tab, 14s)
   expect tab.texts(css(".gate")) == ["Open", "Open", "Shut", "Shut"]
+}
+
+test "an open gate fills its channel with dye, and a shut one drains it" {
+  set_time_limit(48m)
+  tab = open_world()
+  leaf = timber.gate_station(:iron).beside(0.9) + timber.gate_station(:iron).upstream * 0.35
+  expect hue_at(tab, leaf) == :amber
+  tab.click("Iron channel: Shut")
+  skip(tab, 5s)
+  expect commonest(hues_along(tab, :iron_channel, 10, 18)) == :red
+  expect hue_at(tab, leaf) == :red
+  expect commonest(hues_along(tab, :snow_channel, 10, 18)) == :gray
+  tab.click("Iron channel: Open")
+  skip(tab, 5s)
+  expect commonest(hues_along(tab, :iron_channel, 10, 18)) == :gray
 }
 
 // The gates that Tab stops at on its way from the river to the bar.

@@ -1,10 +1,38 @@
-import test_tabs { BrowserTab, becomes_true, css, role }
+import test_tabs { BrowserTab, becomes_true, css, role, wait }
 import ./looking { hurry, is_inside, open_unseen, opening_time, touch_row }
 import ./rules/fixtures { estuary_jam }
 import ./rules/map { Place }
+import ./rules/scent { Scent }
 import ./scene/course
+import ./twin { Twin }
 
 with test_tabs
+
+test "the bar counts the runs and the latest climbs" {
+  set_time_limit(48m)
+  tab = open_unseen()
+  valley = Twin().valley
+  moss = valley.lives.count(life => life.stage.memory() == Scent.pure(:moss))
+  expect tab.texts(css(".runs li"))[3] == "Moss {moss}"
+  worn_out = valley.endings.count(ending => ending == :worn_out)
+  expect 0 < worn_out < 25
+  expect tab.texts(css(".endings p"))
+    == ["Of the last 50: {50 - worn_out} came home {worn_out} wore out 0 got lost"]
+  expect tab.count(css(".tally .ended-worn_out")) == worn_out
+}
+
+test "time can be stopped or hurried" {
+  set_time_limit(48m)
+  tab = open_unseen()
+  tab.click("Fast forward")
+  wait(4400ms)
+  tab.click("Pause")
+  wait(3s)
+  expect tab.is_visible("Autumn, year 1")
+  tab.click("Play")
+  wait(2s)
+  expect tab.is_visible("Winter, year 1")
+}
 
 test "the bar shows how far the year has gone, what comes next, and the logs in hand" {
   set_time_limit(48m)
