@@ -12,6 +12,7 @@ import ./rules/water { Dye }
 import ./scene/course
 import ./twin { Twin }
 
+// looking.tests says why each test sets a time limit.
 with test_tabs
 
 const card = css(".story")

@@ -3,6 +3,7 @@ import random
 import test_tabs { BrowserTab, css, open_tab }
 import ./looking { is_inside }
 
+// looking.tests says why each test sets a time limit.
 with test_tabs
 
 fn can_see(tab: BrowserTab, words: Str) -> Bool {
@@ -14,6 +15,7 @@ fn is_at_title(tab: BrowserTab) -> Bool {
 }
 
 test "the guide opens and closes" {
+  set_time_limit(48m)
   tab = open_tab("/")
   expect tab.is_visible("The Smell of Home")
   tab.click("Things to try")
@@ -25,6 +27,7 @@ test "the guide opens and closes" {
 }
 
 test "the guide opens at its title, and again after it's been read to the end" {
+  set_time_limit(48m)
   tab = open_tab("/")
   for (width, height) in [(390, 664), (844, 390), (1366, 657)] {
     tab.resize(width, height)
@@ -39,6 +42,7 @@ test "the guide opens at its title, and again after it's been read to the end" {
 }
 
 test "in any window, keys alone open the guide at its title, read it to the end and close it" {
+  set_time_limit(48m)
   tab = open_tab("/")
   var rng = random.new(1)
   for _ in 0..20 {
@@ -56,6 +60,7 @@ test "in any window, keys alone open the guide at its title, read it to the end 
 }
 
 test "the introduction is in the heading, or in a small window in the guide" {
+  set_time_limit(48m)
   tab = open_tab("/")
   tab.click("Things to try")
   for (width, height, is_small) in [

@@ -38,6 +38,8 @@ test "the pointer shows just the log that a touch would drop" (touches: List<Pla
 
 // ## Pointers and keys, on the page
 
+// looking.tests says why each of these sets a time limit.
+
 test "a touch drops a log, which outlasts the loss of the GPU, and another lifts it"
     with test_tabs {
   set_time_limit(48m)

@@ -8,6 +8,7 @@ import ./rules/map { Gate, Reach }
 import ./scene/course
 import ./scene/timber
 
+// looking.tests says why each test sets a time limit.
 with test_tabs
 
 test "each spring's name shows its present flow, which a pause holds still" {

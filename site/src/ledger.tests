@@ -6,6 +6,7 @@ import ./rules/scent { Scent }
 import ./scene/course
 import ./twin { Twin }
 
+// looking.tests says why each test sets a time limit.
 with test_tabs
 
 test "the bar counts the runs and the latest climbs" {

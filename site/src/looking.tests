@@ -1,4 +1,10 @@
 // Helpers for tests that open the page and look at its picture.
+//
+// Every test of the page begins with `set_time_limit(48m)`. The picture is drawn in software, and
+// the tests share a few cores, so the longest can take 15 minutes and even a short one may be held
+// up for over a minute. The limit is only there to stop a test that hangs, so it leaves room for a
+// machine that's three times as slow. It can't be named or set by a helper, since Stet wants it as
+// a literal in each test's own block.
 import random { Rng }
 import shading { Vec2 }
 import test_tabs { BoundingBox, BrowserTab, TestColor, css, open_blank_tab, wait }

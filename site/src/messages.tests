@@ -4,6 +4,7 @@ import ./rules/fixtures { three_rows }
 import ./rules/map { Reach }
 import ./scene/course
 
+// looking.tests says why each test sets a time limit.
 with test_tabs
 
 const no_logs_left = "All 12 logs are in the river. Touch one to lift it out."

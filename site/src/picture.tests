@@ -6,6 +6,7 @@ import ./rules/runs { Run }
 import ./scene/course
 import ./twin { Twin }
 
+// looking.tests says why each test sets a time limit.
 with test_tabs
 
 // The colors along a line through the woods north of the river.

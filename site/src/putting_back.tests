@@ -6,6 +6,7 @@ import ./rules/fixtures { above_north_rapids, three_rows }
 import ./rules/map { Place, Reach }
 import ./scene/driftwood { Pose }
 
+// looking.tests says why each test sets a time limit.
 with test_tabs
 
 const snow_flood = "The Snow flood is tearing logs loose."

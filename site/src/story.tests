@@ -62,6 +62,8 @@ test "an arm that the card names is the one that she enters, with the gates open
 
 // ## Whole stories, as the card tells them
 
+// looking.tests says why each of these sets a time limit.
+
 fn doing_on(tab: BrowserTab) -> Text { tab.texts(css(".doing")).join("") }
 
 fn home_on(tab: BrowserTab) -> Text { tab.texts(css(".memory")).join("") }
